@@ -16,3 +16,27 @@ test "only an admin adds accounts" {
     expect admin().post("/accounts", `{"name":"eve","role":"mayor"}`).status() == 400
   })
 }
+
+test "a token stops working once it's replaced or revoked" {
+  with_server(() => {
+    first = scenes.add_account("al", "admin")
+    expect first.get("/accounts").json_at("items.1") == `{"id":2,"name":"al","role":"admin"}`
+
+    second = with_token("al", admin().post("/accounts/2/token", "").text_at("token"))
+    expect first.get("/accounts").status() == 401
+    expect second.get("/accounts").status() == 200
+
+    expect admin().delete("/accounts/2/token").status() == 204
+    expect second.get("/accounts").status() == 401
+    expect admin().post("/accounts/3/token", "").status() == 404
+  })
+}
+
+test "a reviewer can't list accounts or take over a token" {
+  with_server(() => {
+    rita = scenes.add_account("rita", "reviewer")
+    expect rita.get("/accounts").status() == 403
+    expect rita.post("/accounts/1/token", "").status() == 403
+    expect rita.delete("/accounts/1/token").status() == 403
+  })
+}

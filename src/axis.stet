@@ -1,0 +1,80 @@
+// Places camera runs on one axis along a pipe. A position is in millimetres from the upstream
+// manhole, while a distance is from whichever manhole the camera went in at.
+import json { Json }
+import sql { Row }
+
+pub const max_mm = 10_000_000  // 10 km
+
+pub type Millimetres = Int where 0 <= it <= max_mm
+pub type Length = Int where 1 <= it <= max_mm
+
+pub type Manhole = upstream | downstream
+pub Manhole is Json
+pub Manhole is Row
+
+// A defect as the crew logged it.
+pub data Sighting is Json { defect_type: Text, distance_mm: Millimetres }
+
+// One drive of the camera, from a manhole to wherever it stopped.
+pub data Run is Json { start: Manhole, length_mm: Length, defects: List<Sighting> }
+
+// The millimetres from `from_mm` up to `to_mm`. Two stretches that only touch share nothing.
+pub data Stretch is Json, Row { from_mm: Millimetres, to_mm: Millimetres } where from_mm <= to_mm
+
+pub fn Stretch.length(self) -> Millimetres { @to_mm - @from_mm }
+
+// Whether it has the millimetre that begins at position `at`.
+pub spec fn Stretch.has(self, at: Int) -> Bool { @from_mm <= at < @to_mm }
+
+// Whether the camera passed through the millimetre of the pipe that begins at position `at`.
+pub spec fn Run.saw(self, pipe_length: Int, at: Int) -> Bool {
+  before_it = match @start {
+    :upstream => at
+    :downstream => pipe_length - at - 1
+  }
+
+  0 <= at < pipe_length and before_it < @length_mm
+}
+
+// A camera's cable slips and stretches, so a distance can be past the pipe's recorded length. That
+// counts as the far manhole.
+pub fn position(pipe_length: Length, start: Manhole, distance: Millimetres) -> Millimetres {
+  claim result <= pipe_length
+  claim if start is :upstream and distance <= pipe_length { result == distance }
+  claim if start is :downstream and distance <= pipe_length { result + distance == pipe_length }
+  claim if distance > pipe_length {
+    result == if start is :upstream { pipe_length } else { 0 }
+  }
+
+  inside = min(distance, pipe_length)
+  match start {
+    :upstream => inside
+    :downstream => pipe_length - inside
+  }
+}
+
+// How far the longest run went past the pipe's recorded length.
+pub fn overshoot(pipe_length: Length, runs: [Run]) -> Millimetres {
+  longest = runs.max_by(run => run.length_mm) else return 0
+  max(longest.length_mm - pipe_length, 0)
+}
+
+// Returns the stretch that no run saw, which is empty if the runs meet. Every run begins at a
+// manhole, so there's never more than one such stretch.
+pub fn unseen(pipe_length: Length, runs: [Run]) -> Stretch {
+  claim result.to_mm <= pipe_length
+  claim every at in 0..pipe_length {
+    result.has(at) == every run in runs { not run.saw(pipe_length, at) }
+  }
+
+  var from_mm: Millimetres = 0, to_mm: Millimetres = pipe_length
+  for run in runs {
+    stopped_at = position(pipe_length, run.start, run.length_mm)
+    match run.start {
+      :upstream => from_mm = max(from_mm, stopped_at)
+      :downstream => to_mm = min(to_mm, stopped_at)
+    }
+  }
+
+  Stretch { from_mm, to_mm: max(from_mm, to_mm) }
+}

@@ -1,0 +1,24 @@
+test position {
+  100, :upstream, 30    => 30
+  100, :downstream, 30  => 70
+  100, :upstream, 104   => 100
+  100, :downstream, 104 => 0
+}
+
+fn run(start: Manhole, length_mm: Length) -> Run { Run { start, length_mm, defects: [] } }
+
+test "blocked runs leave a stretch between them" {
+  runs = [run(:upstream, 30), run(:downstream, 50), run(:upstream, 20)]
+  expect unseen(100, runs) == Stretch { from_mm: 30, to_mm: 50 }
+  expect overshoot(100, runs) == 0
+}
+
+test "runs that meet or pass each other leave nothing" {
+  expect unseen(100, [run(:upstream, each(50, 51, 100)), run(:downstream, 50)]).length() == 0
+}
+
+test "a run past the far manhole sees the whole pipe, and no more" {
+  runs = [run(:upstream, 10), run(each(Manhole.all), 107)]
+  expect unseen(100, runs).length() == 0
+  expect overshoot(100, runs) == 7
+}
