@@ -1,0 +1,128 @@
+// Decides which of a run's sightings are of defects that are already known. Both lists hold the
+// positions of one type of defect, in order along the pipe.
+import ./axis { Millimetres }
+
+// An index in each list.
+pub data Pair { known: Size, seen: Size }
+
+spec fn is_in_order(positions: [Millimetres]) -> Bool {
+  every a in 0..positions.size {
+    every b in a..positions.size { positions[a] <= positions[b] }
+  }
+}
+
+spec fn is_within(tolerance: Int, a: Int, b: Int) -> Bool { -tolerance <= a - b <= tolerance }
+
+// Whether the lists have the same defects one for one, give or take the tolerance.
+spec fn agree(known: [Millimetres], seen: [Millimetres], tolerance: Int) -> Bool {
+  known.size == seen.size
+    and every at in 0..known.size { is_within(tolerance, known[at], seen[at]) }
+}
+
+// Walks both lists from the upstream end. Taking the nearest pairs first would be wrong: with a
+// tolerance of 10, it pairs [0, 12] and [8, 20] as just 12 with 8, and scores two defects as three.
+pub fn pair_up(known: [Millimetres], seen: [Millimetres], tolerance: Millimetres) -> List<Pair> {
+  // The two of a pair are within the tolerance.
+  claim every pair in result {
+    pair.known < known.size
+      and pair.seen < seen.size
+      and is_within(tolerance, known[pair.known], seen[pair.seen])
+  }
+
+  // Nothing is in two pairs, so two defects that one run saw are never taken for one.
+  claim every a in 0..result.size {
+    every b in a + 1..result.size {
+      result[a].known < result[b].known and result[a].seen < result[b].seen
+    }
+  }
+
+  // No two that could be a pair are both left out.
+  claim if is_in_order(known) and is_in_order(seen) {
+    every k in 0..known.size {
+      every s in 0..seen.size {
+        if is_within(tolerance, known[k], seen[s]) {
+          any pair in result { pair.known == k or pair.seen == s }
+        }
+      }
+    }
+  }
+
+  // A run that saw just the known defects adds none, however close together they are.
+  claim if agree(known, seen, tolerance) { result.size == seen.size }
+
+  var pairs = List<Pair>(), next_known: Size = 0, next_seen: Size = 0
+  while next_known < known.size and next_seen < seen.size {
+    invariant every pair in pairs {
+      pair.known < next_known
+        and pair.seen < next_seen
+        and is_within(tolerance, known[pair.known], seen[pair.seen])
+    }
+
+    invariant if agree(known, seen, tolerance) {
+      next_known == pairs.size and next_seen == pairs.size
+    }
+
+    // Something that was passed over can only be near one that's in a pair, or is about to be.
+    invariant if is_in_order(known) and is_in_order(seen) {
+      every k in 0..known.size {
+        every s in 0..seen.size {
+          if (k < next_known or s < next_seen) and is_within(tolerance, known[k], seen[s]) {
+            (any pair in pairs { pair.known == k or pair.seen == s })
+              or (k == next_known and is_only_match(known, k, seen, next_seen, tolerance))
+              or (s == next_seen and is_only_match(seen, s, known, next_known, tolerance))
+          }
+        }
+      }
+    }
+
+    if is_near(known, next_known, seen, next_seen, tolerance)
+        and not has_better_match(known, next_known, seen, next_seen, tolerance)
+        and not has_better_match(seen, next_seen, known, next_known, tolerance) {
+      pairs.push(Pair { known: next_known, seen: next_seen })
+      next_known += 1
+      next_seen += 1
+    } else if known[next_known] < seen[next_seen] {
+      next_known += 1
+    } else {
+      next_seen += 1
+    }
+  }
+
+  pairs
+}
+
+// Whether both `ours[at]` and `theirs[other]` exist, and are within the tolerance.
+fn is_near(
+  ours: [Millimetres],
+  at: Size,
+  theirs: [Millimetres],
+  other: Size,
+  tolerance: Millimetres,
+) -> Bool {
+  at < ours.size and other < theirs.size and (ours[at] - theirs[other]).abs() <= tolerance
+}
+
+// Whether `theirs[other]` is near `ours[at]`, and not near the one after that.
+fn is_only_match(
+  ours: [Millimetres],
+  at: Size,
+  theirs: [Millimetres],
+  other: Size,
+  tolerance: Millimetres,
+) -> Bool {
+  is_near(ours, at, theirs, other, tolerance)
+    and not is_near(ours, at + 1, theirs, other, tolerance)
+}
+
+// Whether the one after `theirs[other]` is closer to `ours[at]`, and has no other partner. Waiting
+// for it then costs no pair.
+fn has_better_match(
+  ours: [Millimetres],
+  at: Size,
+  theirs: [Millimetres],
+  other: Size,
+  tolerance: Millimetres,
+) -> Bool {
+  is_only_match(ours, at, theirs, other + 1, tolerance)
+    and (ours[at] - theirs[other + 1]).abs() < (ours[at] - theirs[other]).abs()
+}

@@ -1,0 +1,55 @@
+fn paired(known: [Millimetres], seen: [Millimetres]) -> List<(Int, Int)> {
+  pair_up(known, seen, 10).map(pair => (known[pair.known], seen[pair.seen]))
+}
+
+test "the tolerance includes its limit" {
+  expect paired([100], [each(90, 100, 110)]).size == 1
+  expect paired([100], [each(89, 111)]).is_empty()
+}
+
+test "a run whose distances have all drifted is paired in full" {
+  expect paired([0, 12], [8, 20]) == [(0, 8), (12, 20)]
+}
+
+test "of several candidates, the closest is taken" {
+  expect paired([100], [92, 99, 108]) == [(100, 99)]
+  expect paired([92, 99, 108], [100]) == [(99, 100)]
+}
+
+// Tries every way of pairing them.
+fn most_pairs(known: [Millimetres], seen: [Millimetres], tolerance: Int) -> Int {
+  first = known.first() else return 0
+  var most = most_pairs(known[1..], seen, tolerance)
+  for at, position in seen {
+    if (position - first).abs() > tolerance { continue }
+    var others = copy seen
+    _ = others.remove(at)
+    most = max(most, 1 + most_pairs(known[1..], others, tolerance))
+  }
+
+  most
+}
+
+// Every list in order, of up to four positions from 0 to 4.
+fn small_lists() -> List<List<Millimetres>> {
+  var lists: List<List<Millimetres>> = [[]], at = 0
+  while at < lists.size {
+    shorter = copy lists[at]
+    if shorter.size < 4 {
+      for position in (shorter.last() else 0)..5 { lists.push(shorter + [position]) }
+    }
+
+    at += 1
+  }
+
+  lists
+}
+
+test "no other pairing has more pairs" {
+  (lists, tolerance) = (small_lists(), each(0..3))
+  for known in lists {
+    for seen in lists {
+      expect pair_up(known, seen, tolerance).size == most_pairs(known, seen, tolerance)
+    }
+  }
+}
