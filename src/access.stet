@@ -6,8 +6,11 @@ import keys
 import sql { Row }
 import server/auth
 import server/http { Staff }
+import server/row_ids { Id }
 import server/tables
 import server/verbs { NoDatabase }
+import ./axis { Length }
+import ./pay { CentsPerMetre }
 
 // ## Callers
 
@@ -59,4 +62,33 @@ Accounts is tables.OfMember {
 
 pub fn editable_accounts(admin: Admin) -> sql.Writable<Accounts, sql.Everyone> {
   Accounts.whole().for_staff(admin.staff)
+}
+
+// ## The city's records
+
+pub type Pipes {}
+
+pub data Pipe is Json, Row {
+  id: Id<Pipes>,
+  name: Text,
+  upstream_manhole: Text,
+  downstream_manhole: Text,
+  length_mm: Length,
+  rate_cents_per_m: CentsPerMetre,
+}
+
+Pipes is tables.Unowned {
+  name = "pipe"
+  Public = Pipe
+}
+
+pub Pipes is row_ids.Table {
+  Key = Int
+  fn column() -> row_ids.Column { Pipes.whole().ids_in("id") }
+}
+
+pub fn pipes() -> sql.Rows<Pipe> { Pipes.readable() }
+
+pub fn editable_pipes(admin: Admin) -> sql.Writable<Pipes, sql.Everyone> {
+  Pipes.whole().for_staff(admin.staff)
 }

@@ -21,5 +21,17 @@ pub Migrations is db.Schema {
         insert into account (name, role) values ('admin', 'admin')
         """,
     ),
+    db.step(
+      "create_pipe",
+      """
+        create table pipe (
+          id bigserial primary key,
+          name text not null unique,
+          upstream_manhole text not null,
+          downstream_manhole text not null,
+          length_mm bigint not null check (length_mm > 0),
+          rate_cents_per_m bigint not null check (rate_cents_per_m >= 0))
+        """,
+    ),
   ]
 }

@@ -27,3 +27,16 @@ pub fn add_account(name: Str, role: Str) -> TestClient {
   added = admin().post("/accounts", json.object().put("name", name).put("role", role).finish())
   with_token(name, added.text_at("token"))
 }
+
+pub fn pipe_json(name: Str, length_mm: Int = 100_000, rate: Int = 250) -> Text {
+  json.object()
+    .put("name", name)
+    .put("upstream_manhole", "MH-1")
+    .put("downstream_manhole", "MH-2")
+    .put("length_mm", length_mm)
+    .put("rate_cents_per_m", rate)
+    .finish()
+}
+
+// It's 100 m long, and pays 250 cents a metre.
+pub fn add_pipe(name: Str) -> Int { admin().post("/pipes", pipe_json(name)).int_at("id") }

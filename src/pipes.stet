@@ -1,0 +1,59 @@
+// The city's pipes, with their lengths and pay rates. Anyone who's signed in may read them.
+import error
+import json { Json }
+import server/db { Page, Tx }
+import server/http { Created, SignedIn }
+import server/owned
+import server/row
+import server/verbs { Verbs }
+import ./access { Admin, Pipe }
+import ./axis { Length }
+import ./pay { CentsPerMetre }
+
+pub fn add_routes(edit router: http.Router<Text>) {
+  router.read("GET /pipes", list_pipes)
+  router.read("GET /pipes/:id", show_pipe)
+  router.change("POST /pipes", add_pipe)
+  router.change("PUT /pipes/:id", correct_pipe)
+}
+
+type Label = Text where 1 <= it.char_count() <= 100
+
+data Filter is http.Query { name: Label? = none }
+
+fn list_pipes(_: SignedIn<Text>, filter: Filter, paging: owned.Wanted<100>) -> Page<Pipe> {
+  var rows = access.pipes()
+  if filter.name is some(name) { rows = rows.where("name = {name}") }
+  db.page<Pipe>(rows, "id", paging.page())
+}
+
+fn show_pipe(_: SignedIn<Text>, id: Int) -> Pipe { error.found(db.find<Pipe>(access.pipes(), id)) }
+
+data NewPipe is Json {
+  name: Label,
+  upstream_manhole: Label,
+  downstream_manhole: Label,
+  length_mm: Length,
+  rate_cents_per_m: CentsPerMetre,
+}
+
+// If the name is taken, the unique key makes the reply a 409.
+fn add_pipe(admin: Admin, edit tx: Tx, new: NewPipe) -> Created<Pipe> {
+  Created(row.required(tx.execute_one<Pipe>("""
+    insert into {access.editable_pipes(admin)}
+      (name, upstream_manhole, downstream_manhole, length_mm, rate_cents_per_m)
+    values ({new.name}, {new.upstream_manhole}, {new.downstream_manhole}, {new.length_mm},
+      {new.rate_cents_per_m})
+    returning *
+    """)))
+}
+
+fn correct_pipe(admin: Admin, edit tx: Tx, id: Int, new: NewPipe) -> Pipe {
+  error.found(tx.execute_one<Pipe>("""
+    update {access.editable_pipes(admin)}
+    set name = {new.name}, upstream_manhole = {new.upstream_manhole},
+      downstream_manhole = {new.downstream_manhole}, length_mm = {new.length_mm},
+      rate_cents_per_m = {new.rate_cents_per_m}
+    where id = {id} returning *
+    """))
+}

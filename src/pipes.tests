@@ -1,0 +1,33 @@
+import keys
+import server/scenarios { anonymous }
+import ./scenes { add_account, admin, pipe_json, server_keys, with_server }
+
+with scenarios, Keys, keys.KeyChecks = server_keys()
+
+test "an admin keeps the pipes, and the others read them" {
+  with_server(() => {
+    (_, id) = (scenes.add_pipe("Elm"), scenes.add_pipe("Oak"))
+    expect admin().put("/pipes/{id}", pipe_json("Oak", length_mm: 90_000)).status() == 200
+    expect admin().put("/pipes/99", pipe_json("Ash")).status() == 404
+    expect anonymous().get("/pipes").status() == 401
+
+    for role in ["contractor", "reviewer"] {
+      other = add_account(role, role)
+      expect other.get("/pipes").int_at("items.size") == 2
+      expect other.get("/pipes?name=Oak").int_at("items.0.id") == id
+      expect other.get("/pipes/{id}").int_at("length_mm") == 90_000
+      expect other.post("/pipes", pipe_json("Ash")).status() == 403
+      expect other.put("/pipes/{id}", pipe_json("Oak", rate: 999)).status() == 403
+    }
+  })
+}
+
+test "a pipe needs a name of its own, a length and a rate" {
+  with_server(() => {
+    (_, id) = (scenes.add_pipe("Elm"), scenes.add_pipe("Oak"))
+    expect admin().post("/pipes", pipe_json("Elm")).status() == 409
+    expect admin().put("/pipes/{id}", pipe_json("Elm")).status() == 409
+    expect admin().post("/pipes", pipe_json("Ash", length_mm: 0)).status() == 400
+    expect admin().post("/pipes", pipe_json("Ash", rate: -1)).status() == 400
+  })
+}
