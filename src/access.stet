@@ -9,7 +9,8 @@ import server/http { Staff }
 import server/row_ids { Id }
 import server/tables
 import server/verbs { NoDatabase }
-import ./axis { Length }
+import ./axis { Length, Millimetres }
+import ./defects { Score }
 import ./pay { CentsPerMetre }
 
 // ## Callers
@@ -91,4 +92,33 @@ pub fn pipes() -> sql.Rows<Pipe> { Pipes.readable() }
 
 pub fn editable_pipes(admin: Admin) -> sql.Writable<Pipes, sql.Everyone> {
   Pipes.whole().for_staff(admin.staff)
+}
+
+pub type DefectTypes {}
+pub data DefectType is Json, Row { code: Text, score: Score }
+
+DefectTypes is tables.Unowned {
+  name = "defect_type"
+  Public = DefectType
+}
+
+pub fn defect_types() -> sql.Rows<DefectType> { DefectTypes.readable() }
+
+pub fn editable_defect_types(admin: Admin) -> sql.Writable<DefectTypes, sql.Everyone> {
+  DefectTypes.whole().for_staff(admin.staff)
+}
+
+// This table has exactly one row.
+pub type Settings {}
+pub data Tolerance is Json, Row { tolerance_mm: Millimetres }
+
+Settings is tables.Unowned {
+  name = "settings"
+  Public = Tolerance
+}
+
+pub fn tolerance() -> sql.Rows<Tolerance> { Settings.readable() }
+
+pub fn editable_settings(admin: Admin) -> sql.Writable<Settings, sql.Everyone> {
+  Settings.whole().for_staff(admin.staff)
 }

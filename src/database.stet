@@ -33,5 +33,15 @@ pub Migrations is db.Schema {
           rate_cents_per_m bigint not null check (rate_cents_per_m >= 0))
         """,
     ),
+    db.step(
+      "create_scoring",
+      """
+        create table defect_type (code text primary key, score bigint not null check (score >= 0));
+        create table settings (
+          is_only_row boolean primary key default true check (is_only_row),
+          tolerance_mm bigint not null check (tolerance_mm >= 0));
+        insert into settings (tolerance_mm) values (500)
+        """,
+    ),
   ]
 }

@@ -12,10 +12,12 @@ import ./access { Role }
 import ./accounts
 import ./database
 import ./pipes
+import ./scoring
 
 fn add_routes(edit router: http.Router<Text>) {
   accounts.add_routes(edit router)
   pipes.add_routes(edit router)
+  scoring.add_routes(edit router)
   router.health("/healthz", () => true)
 }
 

@@ -40,3 +40,12 @@ pub fn pipe_json(name: Str, length_mm: Int = 100_000, rate: Int = 250) -> Text {
 
 // It's 100 m long, and pays 250 cents a metre.
 pub fn add_pipe(name: Str) -> Int { admin().post("/pipes", pipe_json(name)).int_at("id") }
+
+pub fn set_score(code: Str, score: Int) {
+  expect admin().put("/defect-types/{code}", json.object().put("score", score).finish()).status()
+    == 204
+}
+
+pub fn set_tolerance(mm: Int) {
+  expect admin().put("/tolerance", json.object().put("tolerance_mm", mm).finish()).status() == 204
+}

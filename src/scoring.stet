@@ -1,0 +1,47 @@
+// The city's defect types with their scores, and its tolerance for matching two sightings.
+import error
+import json { Json }
+import server/db { Page, Tx }
+import server/http { SignedIn }
+import server/owned
+import server/row
+import server/verbs { Verbs }
+import ./access { Admin, DefectType, Tolerance }
+import ./defects { Score }
+
+pub fn add_routes(edit router: http.Router<Text>) {
+  router.read("GET /defect-types", list_types)
+  router.change("PUT /defect-types/:code", set_score)
+  router.query("GET /tolerance", show_tolerance)
+  router.change("PUT /tolerance", set_tolerance)
+}
+
+// Without capitals, "crack" and "Crack" can't become two types whose sightings never match.
+type Code = Text where is_code(it)
+
+fn is_code(text: Str) -> Bool {
+  1 <= text.size <= 40 and text.bytes.all(byte => byte is 'a'..='z' | '0'..='9' | '-' | '_')
+}
+
+fn list_types(_: SignedIn<Text>, paging: owned.Wanted<100>) -> Page<DefectType> {
+  db.page<DefectType>(access.defect_types(), "code", paging.page())
+}
+
+data NewScore is Json { score: Score }
+
+// Adds the type if it's new. A type is never removed, since sightings refer to it.
+fn set_score(admin: Admin, edit tx: Tx, code: Text, new: NewScore) {
+  checked = error.check_field("code", Code.of(code), "must be 1 to 40 of a-z, 0-9, - and _")
+  tx.execute("""
+    insert into {access.editable_defect_types(admin)} (code, score) values ({checked}, {new.score})
+    on conflict (code) do update set score = excluded.score
+    """)
+}
+
+fn show_tolerance(_: SignedIn<Text>, edit tx: Tx) -> Tolerance {
+  row.required(tx.one<Tolerance>("select * from {access.tolerance()}"))
+}
+
+fn set_tolerance(admin: Admin, edit tx: Tx, new: Tolerance) {
+  tx.must_change("update {access.editable_settings(admin)} set tolerance_mm = {new.tolerance_mm}")
+}
