@@ -1,11 +1,12 @@
 // Who is calling, and which rows they may reach. A statement takes each table from one of these
 // functions, and the library adds the owner's condition, so a handler can't forget it.
 
+import error
 import json { Json }
 import keys
 import sql { Row }
 import server/auth
-import server/http { Staff }
+import server/http { MaybeStaff, SignedIn, Staff }
 import server/row_ids { Id }
 import server/tables
 import server/verbs { NoDatabase }
@@ -49,6 +50,17 @@ pub Admin is verbs.Caller<Text> {
   checks = ["admin"]
   role = Int(Role.admin)
   fn admit(take by: Staff<Text>, _given: (), edit _tx: NoDatabase) -> Admin { Admin { staff: by } }
+}
+
+// The city's staff don't count, so nobody can review their own work.
+pub check Contractor { caller: SignedIn<Text> }
+
+pub Contractor is verbs.Caller<Text> {
+  checks = ["contractor"]
+  fn admit(take by: SignedIn<Text>, _given: (), edit _tx: NoDatabase) -> Contractor {
+    if by.role != Int(Role.contractor) { fail error.forbidden("only a contractor may do that") }
+    Contractor { caller: by }
+  }
 }
 
 // ## Accounts
@@ -121,4 +133,63 @@ pub fn tolerance() -> sql.Rows<Tolerance> { Settings.readable() }
 
 pub fn editable_settings(admin: Admin) -> sql.Writable<Settings, sql.Everyone> {
   Settings.whole().for_staff(admin.staff)
+}
+
+// ## Surveys
+
+pub type Surveys {}
+
+Surveys is tables.OfMember {
+  name = "survey"
+  member_column = "contractor_id"
+  fixed = ["pipe_id"]
+}
+
+pub type Runs {}
+
+Runs is tables.OfParent {
+  Parent = Surveys
+  name = "camera_run"
+  parent_column = "survey_id"
+}
+
+pub type Sightings {}
+
+Sightings is tables.OfParent {
+  Parent = Runs
+  name = "sighting"
+  parent_column = "run_id"
+}
+
+// The city sees everyone's surveys, and a contractor only their own.
+pub fn visible_surveys(user: MaybeStaff<Text>) -> sql.Rows<Surveys> {
+  if user.staff is some(staff) { return Surveys.whole().for_staff(staff).read_only() }
+  Surveys.readable(user.caller.owner())
+}
+
+// One of `visible_surveys`, as the parent of its other rows.
+pub fn visible_survey(user: MaybeStaff<Text>, id: Int) -> sql.Parents<Surveys> {
+  if user.staff is some(staff) {
+    return Surveys.whole().for_staff(staff).where("id = {id}").as_parents()
+  }
+
+  Surveys.writable(user.caller.owner()).where("id = {id}").as_parents()
+}
+
+pub fn runs_of(surveys: sql.Parents<Surveys>) -> sql.Rows<Runs> { Runs.under(surveys).readable() }
+
+pub fn sightings_of(surveys: sql.Parents<Surveys>) -> sql.Rows<Sightings> {
+  Sightings.under(Runs.under(surveys).as_parents()).readable()
+}
+
+pub fn own_surveys(contractor: Contractor) -> sql.Writable<Surveys> {
+  Surveys.writable(contractor.caller.owner())
+}
+
+pub fn own_runs(contractor: Contractor) -> sql.Writable<Runs, sql.Children> {
+  Runs.under(own_surveys(contractor).as_parents()).writable()
+}
+
+pub fn own_sightings(contractor: Contractor) -> sql.Writable<Sightings, sql.Children> {
+  Sightings.under(own_runs(contractor).as_parents()).writable()
 }

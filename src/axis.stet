@@ -17,6 +17,7 @@ pub data Sighting is Json { defect_type: Text, distance_mm: Millimetres }
 
 // One drive of the camera, from a manhole to wherever it stopped.
 pub data Run is Json { start: Manhole, length_mm: Length, defects: List<Sighting> }
+  where defects.all(defect => defect.distance_mm <= length_mm), "has a defect beyond its length_mm"
 
 // The millimetres from `from_mm` up to `to_mm`. Two stretches that only touch share nothing.
 pub data Stretch is Json, Row { from_mm: Millimetres, to_mm: Millimetres } where from_mm <= to_mm

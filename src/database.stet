@@ -43,5 +43,33 @@ pub Migrations is db.Schema {
         insert into settings (tolerance_mm) values (500)
         """,
     ),
+    db.step(
+      "create_survey",
+      """
+        create table survey (
+          id bigserial primary key,
+          contractor_id bigint not null references account,
+          pipe_id bigint not null references pipe,
+          status text not null default 'submitted'
+            check (status in ('submitted', 'returned', 'accepted')),
+          revision bigint not null default 1,
+          submitted_at timestamptz not null default now());
+        create index survey_by_contractor on survey (contractor_id, status, id);
+        create index survey_by_pipe on survey (pipe_id, id);
+        create index survey_by_status on survey (status, id);
+        create table camera_run (
+          id bigserial primary key,
+          survey_id bigint not null references survey on delete cascade,
+          start text not null check (start in ('upstream', 'downstream')),
+          length_mm bigint not null check (length_mm > 0));
+        create index camera_run_by_survey on camera_run (survey_id);
+        create table sighting (
+          run_id bigint not null references camera_run on delete cascade,
+          number bigint not null,
+          defect_type text not null references defect_type,
+          distance_mm bigint not null check (distance_mm >= 0),
+          primary key (run_id, number))
+        """,
+    ),
   ]
 }

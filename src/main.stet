@@ -13,11 +13,13 @@ import ./accounts
 import ./database
 import ./pipes
 import ./scoring
+import ./surveys
 
 fn add_routes(edit router: http.Router<Text>) {
   accounts.add_routes(edit router)
   pipes.add_routes(edit router)
   scoring.add_routes(edit router)
+  surveys.add_routes(edit router)
   router.health("/healthz", () => true)
 }
 

@@ -3,8 +3,9 @@
 import json
 import keys { FakeKeys }
 import server/db { Schema }
-import server/scenarios { TestClient, as_user }
+import server/scenarios { Reply, TestClient, as_user }
 import server/test_db
+import ./axis { Manhole }
 import ./database
 import ./main
 
@@ -48,4 +49,29 @@ pub fn set_score(code: Str, score: Int) {
 
 pub fn set_tolerance(mm: Int) {
   expect admin().put("/tolerance", json.object().put("tolerance_mm", mm).finish()).status() == 204
+}
+
+// A crack scores 3, and roots score 5.
+pub fn with_city(scene: fn()) {
+  with_server(() => {
+    set_score("crack", 3)
+    set_score("roots", 5)
+    scene()
+  })
+}
+
+pub fn contractor(name: Str) -> TestClient { add_account(name, "contractor") }
+pub fn reviewer(name: Str) -> TestClient { add_account(name, "reviewer") }
+
+// Returns JSON, and not a Run, so that a test can send one that isn't valid.
+pub fn run(start: Manhole, length_mm: Int, defects: [(Str, Int)] = []) -> Text {
+  logged = defects.map(((defect_type, distance_mm)) => {
+    json.object().put("defect_type", defect_type).put("distance_mm", distance_mm).finish()
+  })
+
+  "\{\"start\":\"{start.name}\",\"length_mm\":{length_mm},\"defects\":[{logged.join(",")}]\}"
+}
+
+pub fn submit(client: TestClient, pipe_id: Int, runs: [Text]) -> Reply {
+  client.post("/surveys", "\{\"pipe_id\":{pipe_id},\"runs\":[{runs.join(",")}]\}")
 }

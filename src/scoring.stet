@@ -7,7 +7,7 @@ import server/owned
 import server/row
 import server/verbs { Verbs }
 import ./access { Admin, DefectType, Tolerance }
-import ./defects { Score }
+import ./defects { Score, Scoring }
 
 pub fn add_routes(edit router: http.Router<Text>) {
   router.read("GET /defect-types", list_types)
@@ -44,4 +44,14 @@ fn show_tolerance(_: SignedIn<Text>, edit tx: Tx) -> Tolerance {
 
 fn set_tolerance(admin: Admin, edit tx: Tx, new: Tolerance) {
   tx.must_change("update {access.editable_settings(admin)} set tolerance_mm = {new.tolerance_mm}")
+}
+
+pub fn load(edit tx: Tx) -> Scoring {
+  types = tx.all<DefectType>("select * from {access.defect_types()}")
+  Scoring {
+    tolerance_mm: row.required(
+      tx.one<Tolerance>("select * from {access.tolerance()}")
+    ).tolerance_mm,
+    scores: Map.of(types, each_type => (copy each_type.code, each_type.score)),
+  }
 }

@@ -1,0 +1,59 @@
+// Saves and loads a survey's camera runs, exactly as the crew logged them.
+import error
+import sql { Row }
+import server/db { Tx }
+import server/row
+import ./access { Contractor, Surveys }
+import ./axis { Length, Manhole, Millimetres, Run, Sighting }
+
+data SightingRow is Row { number: Int, defect_type: Text, distance_mm: Millimetres }
+
+pub fn save(edit tx: Tx, contractor: Contractor, survey_id: Int, runs: [Run]) {
+  check_defect_types(edit tx, runs)
+  for run in runs {
+    run_id = row.required(tx.execute_one<Int>("""
+      insert into {access.own_runs(contractor).under_parent(survey_id)} (start, length_mm)
+      values ({run.start}, {run.length_mm}) returning id
+      """))
+
+    var rows = List<SightingRow>()
+    for number, Sighting { defect_type, distance_mm } in run.defects {
+      rows.push(SightingRow { number, defect_type, distance_mm })
+    }
+
+    _ = tx.insert_all(access.own_sightings(contractor).under_parent(run_id), rows)
+  }
+}
+
+// A foreign key refuses these too, but can't tell the contractor which one is wrong.
+fn check_defect_types(edit tx: Tx, runs: [Run]) {
+  codes = Set.of(tx.all<Text>("select code from {access.defect_types()}"))
+  for run_at, run in runs {
+    if run.defects.find_where(sighting => not codes.has(sighting.defect_type)) is some(at) {
+      fail error.with_field(
+        error.bad_request("isn't one of the city's defect types", code: "unknown_defect_type"),
+        "runs[{run_at}].defects[{at}].defect_type",
+      )
+    }
+  }
+}
+
+data RunRow is Row { id: Int, start: Manhole, length_mm: Length }
+data SightingOfRun is Row { run_id: Int, defect_type: Text, distance_mm: Millimetres }
+
+// Returns the runs of all these surveys, in the order that they were saved.
+pub fn load(edit tx: Tx, surveys: sql.Parents<Surveys>) -> List<Run> {
+  var runs = Map<Int, Run>()
+  for found in tx.all<RunRow>("select * from {access.runs_of(surveys)} order by id") {
+    runs[found.id] = Run { start: found.start, length_mm: found.length_mm, defects: [] }
+  }
+
+  for found in tx.all<SightingOfRun>(
+    "select * from {access.sightings_of(surveys)} order by run_id, number"
+  ) {
+    edit run = runs.get(found.run_id) else panic("a sighting's run was read in the same snapshot")
+    run.defects.push(Sighting { defect_type: found.defect_type, distance_mm: found.distance_mm })
+  }
+
+  runs.values()
+}

@@ -1,0 +1,103 @@
+// Contractors submit surveys. They read their own, and the city reads everyone's.
+import error
+import format
+import json { Json }
+import sql { Row }
+import server/db { Page, Tx }
+import server/http { Created, MaybeStaff }
+import server/owned
+import server/row
+import server/verbs { Verbs }
+import ./access { Contractor, Pipe }
+import ./axis { Millimetres, Run }
+import ./defects { Defect }
+import ./runs
+import ./scoring
+
+pub fn add_routes(edit router: http.Router<Text>) {
+  router.read("GET /surveys", list_surveys)
+  router.query("GET /surveys/:id", show_survey)
+  router.with(http.Options { max_body: 2 << 20 }, large => {
+    large.change("POST /surveys", submit)
+  })
+}
+
+pub type Status = submitted | returned | accepted
+pub Status is Json
+pub Status is Row
+
+pub data Survey is Json, Row {
+  id: Int,
+  contractor_id: Int,
+  pipe_id: Int,
+  status: Status,
+  revision: Int,
+  submitted_at: Moment,
+}
+
+// ## Reading
+
+data Filter is http.Query {
+  status: Status? = none,
+  pipe_id: Int? = none,
+  contractor_id: Int? = none,
+}
+
+fn list_surveys(user: MaybeStaff<Text>, filter: Filter, paging: owned.Wanted<100>) -> Page<Survey> {
+  var rows = access.visible_surveys(user)
+  if filter.status is some(status) { rows = rows.where("status = {status}") }
+  if filter.pipe_id is some(id) { rows = rows.where("pipe_id = {id}") }
+  if filter.contractor_id is some(id) { rows = rows.where("contractor_id = {id}") }
+  db.page<Survey>(rows, "id", paging.page())
+}
+
+data Report is Json {
+  survey: format.Flat<Survey>,
+  runs: List<Run>,
+  seen_mm: Millimetres,
+  overshoot_mm: Millimetres,
+  defects: List<Defect>,
+  score: Int,
+}
+
+// Another contractor's survey gets 404, as if it didn't exist.
+fn show_survey(user: MaybeStaff<Text>, edit tx: Tx, id: Int) -> Report {
+  survey = error.found(tx.find<Survey>(access.visible_surveys(user), id))
+  pipe = row.required(tx.find<Pipe>(access.pipes(), survey.pipe_id))
+  logged = runs.load(edit tx, access.visible_survey(user, id))
+  merged = defects.merge(pipe.length_mm, logged, scoring.load(edit tx))
+
+  Report {
+    survey: format.Flat(survey),
+    seen_mm: pipe.length_mm - axis.unseen(pipe.length_mm, logged).length(),
+    overshoot_mm: axis.overshoot(pipe.length_mm, logged),
+    score: defects.total_score(merged),
+    runs: logged,
+    defects: merged,
+  }
+}
+
+// ## Submitting
+
+type Runs = List<Run>
+  where 1 <= it.size <= 10 and it.all(run => run.defects.size <= 1000),
+    "must be 1 to 10 runs, each with at most 1000 defects"
+
+data NewSurvey is Json { pipe_id: Int, runs: Runs }
+data Receipt is Json, Row { id: Int, status: Status, revision: Int }
+
+fn submit(contractor: Contractor, edit tx: Tx, new: NewSurvey) -> Created<Receipt> {
+  pipe = error.check_field(
+    "pipe_id",
+    tx.find<Pipe>(access.pipes(), new.pipe_id),
+    "isn't one of the city's pipes",
+  )
+  receipt = row.required(
+    tx.execute_one<Receipt>(
+      "insert into {access.own_surveys(contractor)} (pipe_id) values ({pipe.id}) returning *"
+    )
+  )
+
+  runs.save(edit tx, contractor, receipt.id, new.runs)
+  Created(receipt)
+}

@@ -1,0 +1,67 @@
+import keys
+import server/scenarios
+import ./scenes { add_pipe, admin, contractor, reviewer, run, server_keys, with_city }
+
+with scenarios, Keys, keys.KeyChecks = server_keys()
+
+test "a survey shows its runs as logged, and merged on one axis" {
+  with_city(() => {
+    ann = contractor("ann")
+    sent = [
+      run(:upstream, 60_000, [("roots", 59_800), ("crack", 12_000)]),
+      run(:downstream, 45_000, [("roots", 40_000)]),
+    ]
+    shown = ann.get("/surveys/{scenes.submit(ann, add_pipe("Elm"), sent).int_at("id")}")
+
+    expect shown.text_at("status") == "submitted" and shown.int_at("revision") == 1
+    expect shown.json_at("runs") == "[{sent.join(",")}]"
+    expect shown.int_at("seen_mm") == 100_000 and shown.int_at("overshoot_mm") == 0
+    expect shown.int_at("defects.size") == 2 and shown.int_at("score") == 8
+    expect shown.json_at("defects.1")
+      == `{"defect_type":"roots","position_mm":59800,"times_seen":2,"score":5}`
+  })
+}
+
+test "a run past the recorded length is taken, and flagged" {
+  with_city(() => {
+    ann = contractor("ann")
+    sent = [run(:downstream, 101_500, [("crack", 101_000)])]
+    shown = ann.get("/surveys/{scenes.submit(ann, add_pipe("Elm"), sent).int_at("id")}")
+    expect shown.int_at("seen_mm") == 100_000 and shown.int_at("overshoot_mm") == 1500
+    expect shown.int_at("defects.0.position_mm") == 0
+  })
+}
+
+test "a survey that makes no sense is refused, and nothing of it is saved" {
+  with_city(() => {
+    (ann, pipe, good) = (contractor("ann"), add_pipe("Elm"), run(:upstream, 100))
+    expect scenes.submit(ann, pipe + 1, [good]).text_at("field") == "pipe_id"
+    expect scenes.submit(ann, pipe, []).status() == 400
+    expect scenes.submit(ann, pipe, List.filled(11, good)).status() == 400
+    expect scenes.submit(ann, pipe, [run(:upstream, 0)]).status() == 400
+    expect scenes.submit(ann, pipe, [run(:upstream, 100, [("crack", 101)])]).status() == 400
+    expect scenes.submit(ann, pipe, [run(:upstream, 100, [("crack", -1)])]).status() == 400
+
+    unknown = scenes.submit(ann, pipe, [good, run(:upstream, 100, [("rats", 1)])])
+    expect unknown.status() == 400 and unknown.text_at("field") == "runs[1].defects[0].defect_type"
+    expect ann.get("/surveys").int_at("items.size") == 0
+  })
+}
+
+test "the city sees every survey but submits none, and a contractor sees only their own" {
+  with_city(() => {
+    (ann, bo, rita, pipe) = (contractor("ann"), contractor("bo"), reviewer("rita"), add_pipe("Elm"))
+    id = scenes.submit(ann, pipe, [run(:upstream, 100)]).int_at("id")
+    ann_id = rita.get("/surveys/{id}").int_at("contractor_id")
+
+    expect rita.get("/surveys?status=submitted&pipe_id={pipe}").int_at("items.0.id") == id
+    for filter in ["status=accepted", "pipe_id=99", "contractor_id=99"] {
+      expect rita.get("/surveys?{filter}").int_at("items.size") == 0
+    }
+
+    expect bo.get("/surveys/{id}").status() == 404
+    expect bo.get("/surveys?contractor_id={ann_id}").int_at("items.size") == 0
+    expect scenes.submit(rita, pipe, [run(:upstream, 100)]).status() == 403
+    expect scenes.submit(admin(), pipe, [run(:upstream, 100)]).status() == 403
+  })
+}
