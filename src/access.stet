@@ -63,6 +63,10 @@ pub Contractor is verbs.Caller<Text> {
   }
 }
 
+pub fn account_id(staff: Staff<Text>) -> Int {
+  staff.id.to_int() else panic("sign_in gives each caller their account's number")
+}
+
 // ## Accounts
 
 pub type Accounts {}
@@ -143,6 +147,7 @@ Surveys is tables.OfMember {
   name = "survey"
   member_column = "contractor_id"
   fixed = ["pipe_id"]
+  may_cross = ["reviewer_id"]
 }
 
 pub type Runs {}
@@ -161,17 +166,20 @@ Sightings is tables.OfParent {
   parent_column = "run_id"
 }
 
+pub fn all_surveys(staff: Staff<Text>) -> sql.Writable<Surveys, sql.Everyone> {
+  tables.any_owner_references<Surveys>()  // A reviewer puts their own id in a contractor's row.
+  Surveys.whole().for_staff(staff)
+}
+
 // The city sees everyone's surveys, and a contractor only their own.
 pub fn visible_surveys(user: MaybeStaff<Text>) -> sql.Rows<Surveys> {
-  if user.staff is some(staff) { return Surveys.whole().for_staff(staff).read_only() }
+  if user.staff is some(staff) { return all_surveys(staff).read_only() }
   Surveys.readable(user.caller.owner())
 }
 
 // One of `visible_surveys`, as the parent of its other rows.
 pub fn visible_survey(user: MaybeStaff<Text>, id: Int) -> sql.Parents<Surveys> {
-  if user.staff is some(staff) {
-    return Surveys.whole().for_staff(staff).where("id = {id}").as_parents()
-  }
+  if user.staff is some(staff) { return all_surveys(staff).where("id = {id}").as_parents() }
 
   Surveys.writable(user.caller.owner()).where("id = {id}").as_parents()
 }

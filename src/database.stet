@@ -71,5 +71,15 @@ pub Migrations is db.Schema {
           primary key (run_id, number))
         """,
     ),
+    db.step(
+      "add_review",
+      """
+        alter table survey
+          add column reviewer_id bigint references account,
+          add column reviewed_at timestamptz,
+          add column return_reason text,
+          add constraint decision_has_reviewer check ((status = 'submitted') = (reviewer_id is null))
+        """,
+    ),
   ]
 }

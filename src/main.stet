@@ -12,6 +12,7 @@ import ./access { Role }
 import ./accounts
 import ./database
 import ./pipes
+import ./reviews
 import ./scoring
 import ./surveys
 
@@ -20,6 +21,7 @@ fn add_routes(edit router: http.Router<Text>) {
   pipes.add_routes(edit router)
   scoring.add_routes(edit router)
   surveys.add_routes(edit router)
+  reviews.add_routes(edit router)
   router.health("/healthz", () => true)
 }
 

@@ -75,3 +75,12 @@ pub fn run(start: Manhole, length_mm: Int, defects: [(Str, Int)] = []) -> Text {
 pub fn submit(client: TestClient, pipe_id: Int, runs: [Text]) -> Reply {
   client.post("/surveys", "\{\"pipe_id\":{pipe_id},\"runs\":[{runs.join(",")}]\}")
 }
+
+pub fn resubmit(client: TestClient, id: Int, runs: [Text]) -> Reply {
+  client.put("/surveys/{id}", "\{\"runs\":[{runs.join(",")}]\}")
+}
+
+pub fn send_back(client: TestClient, id: Int, revision: Int = 1) -> Reply {
+  body = json.object().put("revision", revision).put("reason", "The lens is fogged.").finish()
+  client.post("/surveys/{id}/return", body)
+}

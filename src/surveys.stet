@@ -19,7 +19,10 @@ pub fn add_routes(edit router: http.Router<Text>) {
   router.query("GET /surveys/:id", show_survey)
   router.with(http.Options { max_body: 2 << 20 }, large => {
     large.change("POST /surveys", submit)
+    large.change("PUT /surveys/:id", resubmit)
   })
+
+  router.change("DELETE /surveys/:id", withdraw)
 }
 
 pub type Status = submitted | returned | accepted
@@ -33,6 +36,9 @@ pub data Survey is Json, Row {
   status: Status,
   revision: Int,
   submitted_at: Moment,
+  reviewer_id: Int?,
+  reviewed_at: Moment?,
+  return_reason: Text?,
 }
 
 // ## Reading
@@ -100,4 +106,36 @@ fn submit(contractor: Contractor, edit tx: Tx, new: NewSurvey) -> Created<Receip
 
   runs.save(edit tx, contractor, receipt.id, new.runs)
   Created(receipt)
+}
+
+fn changeable(edit tx: Tx, contractor: Contractor, id: Int) -> Survey {
+  claim if succeeds { result.status is not :accepted }
+
+  survey = error.found(tx.find<Survey>(access.own_surveys(contractor), id))
+  if survey.status is :accepted {
+    fail error.conflict("an accepted survey can't be changed", code: "already_accepted")
+  }
+
+  survey
+}
+
+data Revision is Json { runs: Runs }
+
+// The new runs replace the old. The last reason for a return stays, for the next reviewer to read.
+fn resubmit(contractor: Contractor, edit tx: Tx, id: Int, revision: Revision) -> Receipt {
+  survey = changeable(edit tx, contractor, id)
+  receipt = row.required(tx.execute_one<Receipt>("""
+    update {access.own_surveys(contractor)}
+    set status = 'submitted', revision = revision + 1, submitted_at = now(),
+      reviewer_id = null, reviewed_at = null
+    where id = {survey.id} returning *
+    """))
+
+  tx.execute("delete from {access.own_runs(contractor)} where survey_id = {survey.id}")
+  runs.save(edit tx, contractor, survey.id, revision.runs)
+  receipt
+}
+
+fn withdraw(contractor: Contractor, edit tx: Tx, id: Int) {
+  tx.delete(access.own_surveys(contractor), changeable(edit tx, contractor, id))
 }

@@ -65,3 +65,23 @@ test "the city sees every survey but submits none, and a contractor sees only th
     expect scenes.submit(admin(), pipe, [run(:upstream, 100)]).status() == 403
   })
 }
+
+test "only its contractor resubmits or withdraws a survey" {
+  with_city(() => {
+    (ann, bo, rita) = (contractor("ann"), contractor("bo"), reviewer("rita"))
+    sent = [run(:upstream, 100, [("crack", 1)])]
+    id = scenes.submit(ann, add_pipe("Elm"), sent).int_at("id")
+    expect scenes.resubmit(bo, id, sent).status() == 404
+      and bo.delete("/surveys/{id}").status() == 404
+    expect scenes.resubmit(rita, id, sent).status() == 403
+      and rita.delete("/surveys/{id}").status() == 403
+
+    // A resubmission that's refused leaves the survey as it was.
+    before = ann.get("/surveys/{id}").body
+    expect scenes.resubmit(ann, id, [run(:upstream, 100, [("rats", 1)])]).status() == 400
+    expect ann.get("/surveys/{id}").body == before
+
+    expect ann.delete("/surveys/{id}").status() == 204
+    expect rita.get("/surveys/{id}").status() == 404
+  })
+}

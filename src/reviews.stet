@@ -1,0 +1,44 @@
+// The city's decision on a survey.
+import error
+import json { Json }
+import server/db { Tx }
+import server/http { Staff }
+import server/verbs { Verbs }
+import ./access
+import ./surveys { Survey }
+
+pub fn add_routes(edit router: http.Router<Text>) {
+  router.change("POST /surveys/:id/return", return_survey)
+}
+
+// A decision names the revision that the reviewer read, since the contractor may have sent another
+// in the meantime.
+fn awaiting_review(edit tx: Tx, reviewer: Staff<Text>, id: Int, revision: Int) -> Survey {
+  claim if succeeds { result.status is :submitted and result.revision == revision }
+
+  survey = error.found(tx.find<Survey>(access.all_surveys(reviewer), id))
+  if survey.status is not :submitted {
+    fail error.conflict("the survey is already {survey.status}", code: "already_{survey.status}")
+  }
+
+  if survey.revision != revision {
+    fail error.conflict("the survey is now at revision {survey.revision}", code: "stale_revision")
+  }
+
+  survey
+}
+
+type Reason = Text
+  where not it.is_blank() and it.char_count() <= 2000, "must have 1 to 2000 characters"
+
+data Return is Json { revision: Int, reason: Reason }
+
+fn return_survey(reviewer: Staff<Text>, edit tx: Tx, id: Int, decision: Return) {
+  survey = awaiting_review(edit tx, reviewer, id, decision.revision)
+  tx.must_change("""
+    update {access.all_surveys(reviewer)}
+    set status = 'returned', return_reason = {decision.reason},
+      reviewer_id = {access.account_id(reviewer)}, reviewed_at = now()
+    where id = {survey.id}
+    """)
+}

@@ -1,0 +1,37 @@
+import keys
+import server/scenarios
+import ./scenes {
+  add_pipe, contractor, resubmit, reviewer, run, send_back, server_keys, submit, with_city,
+}
+
+with scenarios, Keys, keys.KeyChecks = server_keys()
+
+test "a returned survey says why, and its resubmission replaces its runs" {
+  with_city(() => {
+    (ann, rita) = (contractor("ann"), reviewer("rita"))
+    id = submit(ann, add_pipe("Elm"), [run(:upstream, 30_000, [("crack", 10)])]).int_at("id")
+    expect send_back(ann, id).status() == 403
+    expect rita.post("/surveys/{id}/return", `{"revision":1,"reason":" "}`).status() == 400
+    expect send_back(rita, id).status() == 204
+    expect send_back(rita, id).text_at("code") == "already_returned"
+
+    returned = ann.get("/surveys/{id}")
+    expect returned.text_at("status") == "returned" and returned.int_at("reviewer_id") == 3
+    expect returned.text_at("return_reason") == "The lens is fogged."
+
+    expect resubmit(ann, id, [run(:downstream, 20_000, [("roots", 10)])]).int_at("revision") == 2
+    again = rita.get("/surveys/{id}")
+    expect again.text_at("status") == "submitted"
+    expect again.int_at("seen_mm") == 20_000 and again.int_at("score") == 5
+  })
+}
+
+test "a decision on a revision that has been replaced is refused" {
+  with_city(() => {
+    (ann, rita) = (contractor("ann"), reviewer("rita"))
+    id = submit(ann, add_pipe("Elm"), [run(:upstream, 30_000)]).int_at("id")
+    expect resubmit(ann, id, [run(:upstream, 100_000)]).status() == 200
+    expect send_back(rita, id, revision: 1).text_at("code") == "stale_revision"
+    expect send_back(rita, id, revision: 2).status() == 204
+  })
+}
