@@ -10,7 +10,7 @@ import server/http { MaybeStaff, SignedIn, Staff }
 import server/row_ids { Id }
 import server/tables
 import server/verbs { NoDatabase }
-import ./axis { Length, Millimetres }
+import ./axis { Length, Millimetres, Stretch }
 import ./defects { Score }
 import ./pay { CentsPerMetre }
 
@@ -200,4 +200,52 @@ pub fn own_runs(contractor: Contractor) -> sql.Writable<Runs, sql.Children> {
 
 pub fn own_sightings(contractor: Contractor) -> sql.Writable<Sightings, sql.Children> {
   Sightings.under(own_runs(contractor).as_parents()).writable()
+}
+
+// ## What an acceptance records
+// A contractor can read these with their survey, but only the city's staff can write them.
+
+pub type Payments {}
+
+Payments is tables.OfParent {
+  Parent = Surveys
+  name = "payment"
+  parent_column = "survey_id"
+}
+
+pub type PaidStretches {}
+
+PaidStretches is tables.OfParent {
+  Parent = Surveys
+  name = "paid_stretch"
+  parent_column = "survey_id"
+}
+
+pub fn payments_of(surveys: sql.Parents<Surveys>) -> sql.Rows<Payments> {
+  Payments.under(surveys).readable()
+}
+
+pub fn paid_stretches_of(surveys: sql.Parents<Surveys>) -> sql.Rows<PaidStretches> {
+  PaidStretches.under(surveys).readable()
+}
+
+pub fn all_payments(staff: Staff<Text>) -> sql.Writable<Payments, sql.Children> {
+  Payments.under(all_surveys(staff).as_parents()).writable()
+}
+
+pub fn all_paid_stretches(staff: Staff<Text>) -> sql.Writable<PaidStretches, sql.Children> {
+  PaidStretches.under(all_surveys(staff).as_parents()).writable()
+}
+
+// What's unpaid isn't part of a `Pipe`, since it shows what other contractors have surveyed.
+pub fn pipes_with_unpaid(staff: Staff<Text>) -> sql.Rows<Pipes> {
+  Pipes.whole().for_staff(staff).read_only()
+}
+
+// This is the only change that a reviewer may make to a pipe.
+pub fn set_unpaid(staff: Staff<Text>, pipe_id: Int, unpaid: Stretch) -> sql.Statement {
+  """
+    update {Pipes.whole().for_staff(staff)}
+    set unpaid_from_mm = {unpaid.from_mm}, unpaid_to_mm = {unpaid.to_mm} where id = {pipe_id}
+    """
 }

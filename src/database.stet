@@ -1,5 +1,6 @@
 // The tables, and the rules that the database keeps whichever route writes to it.
 import server/db
+import server/db_rules
 import server/idempotency_sql
 
 pub type Migrations {}
@@ -80,6 +81,64 @@ pub Migrations is db.Schema {
           add column return_reason text,
           add constraint decision_has_reviewer check ((status = 'submitted') = (reviewer_id is null))
         """,
+    ),
+    // The exclusion compares pipes as ranges, since `=` there would need an extension.
+    db.step(
+      "create_payment",
+      """
+        alter table pipe
+          add column unpaid_from_mm bigint not null default 0,
+          add column unpaid_to_mm bigint;
+        update pipe set unpaid_to_mm = length_mm;
+        alter table pipe
+          alter column unpaid_to_mm set not null,
+          add constraint unpaid_is_in_pipe
+            check (0 <= unpaid_from_mm and unpaid_from_mm <= unpaid_to_mm and unpaid_to_mm <= length_mm);
+        create table payment (
+          survey_id bigint primary key references survey,
+          paid_mm bigint not null,
+          rate_cents_per_m bigint not null,
+          amount_cents bigint not null,
+          constraint amount_is_at_rate check (amount_cents = paid_mm * rate_cents_per_m / 1000));
+        alter table survey add unique (id, pipe_id);
+        create table paid_stretch (
+          id bigserial primary key,
+          survey_id bigint not null,
+          pipe_id bigint not null,
+          from_mm bigint not null,
+          to_mm bigint not null,
+          foreign key (survey_id, pipe_id) references survey (id, pipe_id),
+          check (0 <= from_mm and from_mm < to_mm),
+          constraint paid_once exclude using gist (
+            int8range(pipe_id, pipe_id, '[]') with &&, int8range(from_mm, to_mm) with &&));
+        create index paid_stretch_by_survey on paid_stretch (survey_id)
+        """,
+    ),
+    db_rules.always(
+      "payment_is_for_stretches",
+      "payment",
+      """
+        paid_mm = (select coalesce(sum(to_mm - from_mm), 0) from paid_stretch
+          where survey_id = payment.survey_id)
+        """,
+    ),
+    db_rules.on_update(
+      "length_is_final_once_paid",
+      "pipe",
+      """
+        new.length_mm = old.length_mm
+          or not exists (select 1 from survey where pipe_id = new.id and status = 'accepted')
+        """,
+      message: "a pipe's length can't change once one of its surveys is accepted",
+    ),
+    db_rules.on_update(
+      "manholes_are_final_once_surveyed",
+      "pipe",
+      """
+        (new.upstream_manhole = old.upstream_manhole and new.downstream_manhole = old.downstream_manhole)
+          or not exists (select 1 from survey where pipe_id = new.id)
+        """,
+      message: "a pipe's manholes can't change while it has a survey",
     ),
   ]
 }

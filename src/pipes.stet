@@ -41,19 +41,25 @@ data NewPipe is Json {
 fn add_pipe(admin: Admin, edit tx: Tx, new: NewPipe) -> Created<Pipe> {
   Created(row.required(tx.execute_one<Pipe>("""
     insert into {access.editable_pipes(admin)}
-      (name, upstream_manhole, downstream_manhole, length_mm, rate_cents_per_m)
+      (name, upstream_manhole, downstream_manhole, length_mm, rate_cents_per_m, unpaid_to_mm)
     values ({new.name}, {new.upstream_manhole}, {new.downstream_manhole}, {new.length_mm},
-      {new.rate_cents_per_m})
+      {new.rate_cents_per_m}, {new.length_mm})
     returning *
     """)))
 }
 
+// The database's rules refuse, with 409, a correction that would move the axis under a survey.
 fn correct_pipe(admin: Admin, edit tx: Tx, id: Int, new: NewPipe) -> Pipe {
+  tx.execute("""
+    update {access.editable_pipes(admin)}
+    set length_mm = {new.length_mm}, unpaid_from_mm = 0, unpaid_to_mm = {new.length_mm}
+    where id = {id} and length_mm <> {new.length_mm}
+    """)
+
   error.found(tx.execute_one<Pipe>("""
     update {access.editable_pipes(admin)}
     set name = {new.name}, upstream_manhole = {new.upstream_manhole},
-      downstream_manhole = {new.downstream_manhole}, length_mm = {new.length_mm},
-      rate_cents_per_m = {new.rate_cents_per_m}
+      downstream_manhole = {new.downstream_manhole}, rate_cents_per_m = {new.rate_cents_per_m}
     where id = {id} returning *
     """))
 }

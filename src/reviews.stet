@@ -5,9 +5,12 @@ import server/db { Tx }
 import server/http { Staff }
 import server/verbs { Verbs }
 import ./access
+import ./payments { Payment }
+import ./runs
 import ./surveys { Survey }
 
 pub fn add_routes(edit router: http.Router<Text>) {
+  router.change("POST /surveys/:id/accept", accept_survey)
   router.change("POST /surveys/:id/return", return_survey)
 }
 
@@ -41,4 +44,20 @@ fn return_survey(reviewer: Staff<Text>, edit tx: Tx, id: Int, decision: Return) 
       reviewer_id = {access.account_id(reviewer)}, reviewed_at = now()
     where id = {survey.id}
     """)
+}
+
+data Acceptance is Json { revision: Int }
+
+fn accept_survey(reviewer: Staff<Text>, edit tx: Tx, id: Int, decision: Acceptance) -> Payment {
+  survey = awaiting_review(edit tx, reviewer, id, decision.revision)
+  logged = runs.load(edit tx, access.all_surveys(reviewer).where("id = {survey.id}").as_parents())
+  payment = payments.record(edit tx, reviewer, survey.id, survey.pipe_id, logged)
+  tx.must_change("""
+    update {access.all_surveys(reviewer)}
+    set status = 'accepted', return_reason = null,
+      reviewer_id = {access.account_id(reviewer)}, reviewed_at = now()
+    where id = {survey.id}
+    """)
+
+  payment
 }

@@ -1,7 +1,7 @@
 import keys
 import server/scenarios
 import ./scenes {
-  add_pipe, contractor, resubmit, reviewer, run, send_back, server_keys, submit, with_city,
+  accept, add_pipe, contractor, resubmit, reviewer, run, send_back, server_keys, submit, with_city,
 }
 
 with scenarios, Keys, keys.KeyChecks = server_keys()
@@ -32,6 +32,24 @@ test "a decision on a revision that has been replaced is refused" {
     id = submit(ann, add_pipe("Elm"), [run(:upstream, 30_000)]).int_at("id")
     expect resubmit(ann, id, [run(:upstream, 100_000)]).status() == 200
     expect send_back(rita, id, revision: 1).text_at("code") == "stale_revision"
+    expect accept(rita, id, revision: 1).text_at("code") == "stale_revision"
     expect send_back(rita, id, revision: 2).status() == 204
+  })
+}
+
+test "only the city accepts a survey, and only while it's awaiting review" {
+  with_city(() => {
+    (ann, rita, sent) = (contractor("ann"), reviewer("rita"), [run(:upstream, 30_000)])
+    id = submit(ann, add_pipe("Elm"), sent).int_at("id")
+    expect accept(ann, id).status() == 403 and accept(rita, id + 1).status() == 404
+    expect send_back(rita, id).status() == 204
+    expect accept(rita, id).text_at("code") == "already_returned"
+
+    _ = resubmit(ann, id, sent)
+    expect accept(rita, id, revision: 2).status() == 200
+    expect accept(rita, id, revision: 2).text_at("code") == "already_accepted"
+    expect send_back(rita, id, revision: 2).text_at("code") == "already_accepted"
+    expect resubmit(ann, id, sent).text_at("code") == "already_accepted"
+    expect ann.delete("/surveys/{id}").text_at("code") == "already_accepted"
   })
 }

@@ -84,3 +84,12 @@ pub fn send_back(client: TestClient, id: Int, revision: Int = 1) -> Reply {
   body = json.object().put("revision", revision).put("reason", "The lens is fogged.").finish()
   client.post("/surveys/{id}/return", body)
 }
+
+pub fn accept(client: TestClient, id: Int, revision: Int = 1) -> Reply {
+  client.post("/surveys/{id}/accept", json.object().put("revision", revision).finish())
+}
+
+// Submits a survey, has the admin accept it, and returns the reply with its payment.
+pub fn get_accepted(client: TestClient, pipe_id: Int, runs: [Text]) -> Reply {
+  accept(admin(), submit(client, pipe_id, runs).int_at("id"))
+}

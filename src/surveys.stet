@@ -11,6 +11,7 @@ import server/verbs { Verbs }
 import ./access { Contractor, Pipe }
 import ./axis { Millimetres, Run }
 import ./defects { Defect }
+import ./payments { Payment }
 import ./runs
 import ./scoring
 
@@ -64,13 +65,15 @@ data Report is Json {
   overshoot_mm: Millimetres,
   defects: List<Defect>,
   score: Int,
+  payment: Payment?,
 }
 
 // Another contractor's survey gets 404, as if it didn't exist.
 fn show_survey(user: MaybeStaff<Text>, edit tx: Tx, id: Int) -> Report {
   survey = error.found(tx.find<Survey>(access.visible_surveys(user), id))
   pipe = row.required(tx.find<Pipe>(access.pipes(), survey.pipe_id))
-  logged = runs.load(edit tx, access.visible_survey(user, id))
+  parent = access.visible_survey(user, id)
+  logged = runs.load(edit tx, parent)
   merged = defects.merge(pipe.length_mm, logged, scoring.load(edit tx))
 
   Report {
@@ -80,6 +83,7 @@ fn show_survey(user: MaybeStaff<Text>, edit tx: Tx, id: Int) -> Report {
     score: defects.total_score(merged),
     runs: logged,
     defects: merged,
+    payment: payments.load(edit tx, parent),
   }
 }
 

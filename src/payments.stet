@@ -1,0 +1,73 @@
+// Records what the city owes for an accepted survey, and for which stretches.
+import format
+import json { Json }
+import sql { Row }
+import server/db { Tx }
+import server/http { Staff }
+import server/row
+import ./access { Surveys }
+import ./axis { Length, Millimetres, Run, Stretch }
+import ./pay { CentsPerMetre, Offer }
+
+pub data Amount is Json, Row {
+  paid_mm: Millimetres,
+  rate_cents_per_m: CentsPerMetre,
+  amount_cents: Int,
+}
+
+pub data Payment is Json { amount: format.Flat<Amount>, stretches: List<Stretch> }
+
+data OfferRow is Row {
+  id: Int,
+  length_mm: Length,
+  rate_cents_per_m: CentsPerMetre,
+  unpaid_from_mm: Millimetres,
+  unpaid_to_mm: Millimetres,
+}
+
+pub fn offer_for(edit tx: Tx, staff: Staff<Text>, pipe_id: Int) -> Offer? {
+  pipe = try tx.find<OfferRow>(access.pipes_with_unpaid(staff), pipe_id)
+  Offer {
+    pipe_length: pipe.length_mm,
+    rate: pipe.rate_cents_per_m,
+    unpaid: Stretch { from_mm: pipe.unpaid_from_mm, to_mm: pipe.unpaid_to_mm },
+  }
+}
+
+data PaidStretch is Row { pipe_id: Int, stretch: Stretch }
+
+pub fn record(
+  edit tx: Tx,
+  reviewer: Staff<Text>,
+  survey_id: Int,
+  pipe_id: Int,
+  runs: [Run],
+) -> Payment {
+  offer = row.required(offer_for(edit tx, reviewer, pipe_id))
+  settled = pay.settle(offer, runs)
+
+  // This write comes first. If two of a pipe's surveys are accepted at once, it makes one of them
+  // run again, and that one then sees what the other was paid for.
+  tx.must_change(access.set_unpaid(reviewer, pipe_id, settled.still_unpaid))
+
+  amount = Amount {
+    paid_mm: settled.paid_mm,
+    rate_cents_per_m: offer.rate,
+    amount_cents: settled.amount_cents,
+  }
+
+  tx.insert(access.all_payments(reviewer).under_parent(survey_id), amount)
+  _ = tx.insert_all(
+    access.all_paid_stretches(reviewer).under_parent(survey_id),
+    settled.stretches.map(stretch => PaidStretch { pipe_id, stretch }),
+  )
+
+  Payment { amount: format.Flat(amount), stretches: settled.stretches }
+}
+
+// Returns none unless the survey has been accepted.
+pub fn load(edit tx: Tx, survey: sql.Parents<Surveys>) -> Payment? {
+  amount = try tx.one<Amount>("select * from {access.payments_of(survey)}")
+  stretches = tx.all<Stretch>("select * from {access.paid_stretches_of(survey)} order by from_mm")
+  Payment { amount: format.Flat(amount), stretches }
+}
