@@ -221,6 +221,14 @@ PaidStretches is tables.OfParent {
   parent_column = "survey_id"
 }
 
+pub type AcceptedDefects {}
+
+AcceptedDefects is tables.OfParent {
+  Parent = Surveys
+  name = "accepted_defect"
+  parent_column = "survey_id"
+}
+
 pub fn payments_of(surveys: sql.Parents<Surveys>) -> sql.Rows<Payments> {
   Payments.under(surveys).readable()
 }
@@ -229,12 +237,20 @@ pub fn paid_stretches_of(surveys: sql.Parents<Surveys>) -> sql.Rows<PaidStretche
   PaidStretches.under(surveys).readable()
 }
 
+pub fn accepted_defects_of(surveys: sql.Parents<Surveys>) -> sql.Rows<AcceptedDefects> {
+  AcceptedDefects.under(surveys).readable()
+}
+
 pub fn all_payments(staff: Staff<Text>) -> sql.Writable<Payments, sql.Children> {
   Payments.under(all_surveys(staff).as_parents()).writable()
 }
 
 pub fn all_paid_stretches(staff: Staff<Text>) -> sql.Writable<PaidStretches, sql.Children> {
   PaidStretches.under(all_surveys(staff).as_parents()).writable()
+}
+
+pub fn all_accepted_defects(staff: Staff<Text>) -> sql.Writable<AcceptedDefects, sql.Children> {
+  AcceptedDefects.under(all_surveys(staff).as_parents()).writable()
 }
 
 // What's unpaid isn't part of a `Pipe`, since it shows what other contractors have surveyed.

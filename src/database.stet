@@ -140,5 +140,18 @@ pub Migrations is db.Schema {
         """,
       message: "a pipe's manholes can't change while it has a survey",
     ),
+    db.step(
+      "create_accepted_defect",
+      """
+        create table accepted_defect (
+          survey_id bigint not null references survey,
+          number bigint not null,
+          defect_type text not null references defect_type,
+          position_mm bigint not null,
+          times_seen bigint not null,
+          score bigint not null,
+          primary key (survey_id, number))
+        """,
+    ),
   ]
 }

@@ -3,10 +3,13 @@ import error
 import json { Json }
 import server/db { Tx }
 import server/http { Staff }
+import server/row
 import server/verbs { Verbs }
-import ./access
+import ./access { Pipe }
+import ./defects
 import ./payments { Payment }
 import ./runs
+import ./scoring
 import ./surveys { Survey }
 
 pub fn add_routes(edit router: http.Router<Text>) {
@@ -52,6 +55,11 @@ fn accept_survey(reviewer: Staff<Text>, edit tx: Tx, id: Int, decision: Acceptan
   survey = awaiting_review(edit tx, reviewer, id, decision.revision)
   logged = runs.load(edit tx, access.all_surveys(reviewer).where("id = {survey.id}").as_parents())
   payment = payments.record(edit tx, reviewer, survey.id, survey.pipe_id, logged)
+
+  pipe = row.required(tx.find<Pipe>(access.pipes(), survey.pipe_id))
+  merged = defects.merge(pipe.length_mm, logged, scoring.load(edit tx))
+  scoring.record_accepted(edit tx, reviewer, survey.id, merged)
+
   tx.must_change("""
     update {access.all_surveys(reviewer)}
     set status = 'accepted', return_reason = null,

@@ -53,3 +53,23 @@ test "only the city accepts a survey, and only while it's awaiting review" {
     expect ann.delete("/surveys/{id}").text_at("code") == "already_accepted"
   })
 }
+
+test "the city's later settings rescore a waiting survey, and not an accepted one" {
+  with_city(() => {
+    (ann, pipe) = (contractor("ann"), add_pipe("Elm"))
+    sent = [
+      run(:upstream, 60_000, [("crack", 1000), ("roots", 59_800)]),
+      run(:downstream, 45_000, [("roots", 40_000)]),
+    ]
+    (accepted, waiting) =
+      (submit(ann, pipe, sent).int_at("id"), submit(ann, pipe, sent).int_at("id"))
+    reviewed = ann.get("/surveys/{accepted}").json_at("defects")
+    expect accept(reviewer("rita"), accepted).status() == 200
+
+    scenes.set_tolerance(100)
+    scenes.set_score("roots", 7)
+    expect ann.get("/surveys/{waiting}").int_at("score") == 17
+    expect ann.get("/surveys/{accepted}").int_at("score") == 8
+    expect ann.get("/surveys/{accepted}").json_at("defects") == reviewed
+  })
+}

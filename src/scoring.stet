@@ -1,13 +1,15 @@
-// The city's defect types with their scores, and its tolerance for matching two sightings.
+// The city's defect types with their scores, and its tolerance for matching two sightings. Also
+// the scored defects that each accepted survey keeps.
 import error
 import json { Json }
+import sql { Row }
 import server/db { Page, Tx }
-import server/http { SignedIn }
+import server/http { SignedIn, Staff }
 import server/owned
 import server/row
 import server/verbs { Verbs }
-import ./access { Admin, DefectType, Tolerance }
-import ./defects { Score, Scoring }
+import ./access { Admin, DefectType, Surveys, Tolerance }
+import ./defects { Defect, Score, Scoring }
 
 pub fn add_routes(edit router: http.Router<Text>) {
   router.read("GET /defect-types", list_types)
@@ -54,4 +56,17 @@ pub fn load(edit tx: Tx) -> Scoring {
     ).tolerance_mm,
     scores: Map.of(types, each_type => (copy each_type.code, each_type.score)),
   }
+}
+
+data NumberedDefect is Row { number: Int, defect: Defect }
+
+// Keeps a survey's defects as they were accepted, whatever the city sets later.
+pub fn record_accepted(edit tx: Tx, reviewer: Staff<Text>, survey_id: Int, merged: [Defect]) {
+  var rows = List<NumberedDefect>()
+  for number, defect in merged { rows.push(NumberedDefect { number, defect }) }
+  _ = tx.insert_all(access.all_accepted_defects(reviewer).under_parent(survey_id), rows)
+}
+
+pub fn load_accepted(edit tx: Tx, survey: sql.Parents<Surveys>) -> List<Defect> {
+  tx.all<Defect>("select * from {access.accepted_defects_of(survey)} order by number")
 }

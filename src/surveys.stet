@@ -74,7 +74,10 @@ fn show_survey(user: MaybeStaff<Text>, edit tx: Tx, id: Int) -> Report {
   pipe = row.required(tx.find<Pipe>(access.pipes(), survey.pipe_id))
   parent = access.visible_survey(user, id)
   logged = runs.load(edit tx, parent)
-  merged = defects.merge(pipe.length_mm, logged, scoring.load(edit tx))
+  merged = match survey.status {
+    :accepted => scoring.load_accepted(edit tx, parent)
+    :submitted | :returned => defects.merge(pipe.length_mm, logged, scoring.load(edit tx))
+  }
 
   Report {
     survey: format.Flat(survey),
