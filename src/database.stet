@@ -153,5 +153,47 @@ pub Migrations is db.Schema {
           primary key (survey_id, number))
         """,
     ),
+
+    // An accepted survey never changes, and nor does anything under it.
+    db_rules.always(
+      "accepted_has_payment",
+      "survey",
+      "(status = 'accepted') = exists (select 1 from payment where survey_id = survey.id)",
+    ),
+    db_rules.on_update("accepted_survey_is_final", "survey", "old.status <> 'accepted'"),
+    db_rules.on_update("payment_is_final", "payment", "false"),
+    db_rules.on_delete("payment_stays", "payment", "false"),
+    db_rules.on_update("paid_stretch_is_final", "paid_stretch", "false"),
+    db_rules.on_delete("paid_stretch_stays", "paid_stretch", "false"),
+    db_rules.on_update("accepted_defect_is_final", "accepted_defect", "false"),
+    db_rules.on_delete("accepted_defect_stays", "accepted_defect", "false"),
+    db_rules.on_update("run_is_final", "camera_run", "false"),
+    db_rules.on_insert(
+      "no_run_added_once_accepted",
+      "camera_run",
+      "not exists (select 1 from survey where id = new.survey_id and status = 'accepted')",
+    ),
+    db_rules.on_delete(
+      "no_run_removed_once_accepted",
+      "camera_run",
+      "not exists (select 1 from survey where id = old.survey_id and status = 'accepted')",
+    ),
+    db_rules.on_update("sighting_is_final", "sighting", "false"),
+    db_rules.on_insert(
+      "no_sighting_added_once_accepted",
+      "sighting",
+      """
+        not exists (select 1 from camera_run join survey on survey.id = camera_run.survey_id
+          where camera_run.id = new.run_id and survey.status = 'accepted')
+        """,
+    ),
+    db_rules.on_delete(
+      "no_sighting_removed_once_accepted",
+      "sighting",
+      """
+        not exists (select 1 from camera_run join survey on survey.id = camera_run.survey_id
+          where camera_run.id = old.run_id and survey.status = 'accepted')
+        """,
+    ),
   ]
 }

@@ -1,4 +1,5 @@
 import keys
+import tasks
 import server/scenarios
 import ./scenes {
   accept, add_pipe, contractor, resubmit, reviewer, run, send_back, server_keys, submit, with_city,
@@ -71,5 +72,28 @@ test "the city's later settings rescore a waiting survey, and not an accepted on
     expect ann.get("/surveys/{waiting}").int_at("score") == 17
     expect ann.get("/surveys/{accepted}").int_at("score") == 8
     expect ann.get("/surveys/{accepted}").json_at("defects") == reviewed
+  })
+}
+
+test "when an acceptance races a resubmission, only what was reviewed is paid for" {
+  with_city(() => {
+    (ann, rita) = (contractor("ann"), reviewer("rita"))
+    id = submit(ann, add_pipe("Elm"), [run(:upstream, 30_000)]).int_at("id")
+    statuses = simulate(only: [], () => tasks.map_index(2, turn => {
+      if turn == 0 {
+        accept(rita, id).status()
+      } else {
+        resubmit(ann, id, [run(:upstream, 90_000)]).status()
+      }
+    }))
+
+    shown = ann.get("/surveys/{id}")
+    if statuses[0] == 200 {
+      expect statuses[1] == 409
+      expect shown.int_at("seen_mm") == 30_000 and shown.int_at("payment.paid_mm") == 30_000
+    } else {
+      expect statuses == [409, 200]
+      expect shown.int_at("seen_mm") == 90_000 and not shown.contains("payment")
+    }
   })
 }

@@ -1,0 +1,73 @@
+// No route should be able to break these rules, so the tests write to the database themselves.
+import keys
+import sql
+import server/scenarios
+import server/test_db
+import ./scenes { add_pipe, contractor, run, server_keys, with_city }
+
+with scenarios, Keys, keys.KeyChecks = server_keys()
+
+// Survey 1 is accepted for the first 30 m of pipe 1, and survey 2 is waiting.
+fn with_accepted_survey(scene: fn()) {
+  with_city(() => {
+    (ann, pipe, sent) =
+      (contractor("ann"), add_pipe("Elm"), [run(:upstream, 30_000, [("crack", 5)])])
+    expect scenes.get_accepted(ann, pipe, sent).status() == 200
+    expect scenes.submit(ann, pipe, sent).status() == 201
+    scene()
+  })
+}
+
+fn is_refused_by(rule: Str, statement: Sql) -> Bool {
+  with db.Pool = db.new_pool(), db.Db = test_db.of_scene() {
+    _ = db.execute(db.unchecked(statement)) catch e { return e.operator_message().contains(rule) }
+  }
+
+  false
+}
+
+test "the database refuses to pay twice, or for more than the stretches" {
+  with_accepted_survey(() => {
+    expect is_refused_by(
+      "paid_once",
+      "insert into paid_stretch values (default, 2, 1, 29999, 40000)",
+    )
+    expect is_refused_by(
+      "payment_is_for_stretches",
+      "insert into paid_stretch values (default, 1, 1, 30000, 40000)",
+    )
+    expect is_refused_by("amount_is_at_rate", "insert into payment values (2, 0, 250, 1)")
+    expect is_refused_by("accepted_has_payment", "insert into payment values (2, 0, 250, 0)")
+  })
+}
+
+test "the database refuses any change to an accepted survey" {
+  with_accepted_survey(() => {
+    expect is_refused_by("accepted_survey_is_final", "update survey set revision = 2 where id = 1")
+    expect is_refused_by("survey_id", "delete from survey where id = 1")
+    expect is_refused_by(
+      "payment_is_final",
+      "update payment set rate_cents_per_m = 0, amount_cents = 0",
+    )
+    expect is_refused_by("payment", "delete from payment")
+    expect is_refused_by(
+      "paid_stretch_is_final",
+      "update paid_stretch set from_mm = 1, to_mm = 30001",
+    )
+    expect is_refused_by("stretch", "delete from paid_stretch")
+    expect is_refused_by("accepted_defect_is_final", "update accepted_defect set score = 0")
+    expect is_refused_by("accepted_defect_stays", "delete from accepted_defect")
+    expect is_refused_by("run_is_final", "update camera_run set length_mm = 9 where id = 1")
+    expect is_refused_by(
+      "no_run_added",
+      "insert into camera_run values (default, 1, 'upstream', 9)",
+    )
+    expect is_refused_by("no_run_removed", "delete from camera_run where id = 1")
+    expect is_refused_by(
+      "sighting_is_final",
+      "update sighting set distance_mm = 9 where run_id = 1",
+    )
+    expect is_refused_by("no_sighting_added", "insert into sighting values (1, 1, 'crack', 9)")
+    expect is_refused_by("no_sighting_removed", "delete from sighting where run_id = 1")
+  })
+}
