@@ -77,6 +77,11 @@ Accounts is tables.OfMember {
   fixed = ["role"]
 }
 
+pub fn visible_accounts(user: MaybeStaff<Text>) -> sql.Rows<Accounts> {
+  if user.staff is some(staff) { return Accounts.whole().for_staff(staff).read_only() }
+  Accounts.readable(user.caller.owner())
+}
+
 pub fn editable_accounts(admin: Admin) -> sql.Writable<Accounts, sql.Everyone> {
   Accounts.whole().for_staff(admin.staff)
 }
@@ -177,11 +182,13 @@ pub fn visible_surveys(user: MaybeStaff<Text>) -> sql.Rows<Surveys> {
   Surveys.readable(user.caller.owner())
 }
 
-// One of `visible_surveys`, as the parent of its other rows.
-pub fn visible_survey(user: MaybeStaff<Text>, id: Int) -> sql.Parents<Surveys> {
-  if user.staff is some(staff) { return all_surveys(staff).where("id = {id}").as_parents() }
-
-  Surveys.writable(user.caller.owner()).where("id = {id}").as_parents()
+// Those of `visible_surveys` that meet the condition, as the parents of other tables' rows.
+pub fn visible_parents(
+  user: MaybeStaff<Text>,
+  condition: sql.Where<Surveys> = "true",
+) -> sql.Parents<Surveys> {
+  if user.staff is some(staff) { return all_surveys(staff).where(condition).as_parents() }
+  Surveys.writable(user.caller.owner()).where(condition).as_parents()
 }
 
 pub fn runs_of(surveys: sql.Parents<Surveys>) -> sql.Rows<Runs> { Runs.under(surveys).readable() }

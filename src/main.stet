@@ -12,6 +12,7 @@ import ./access { Role }
 import ./accounts
 import ./database
 import ./pipes
+import ./reports
 import ./reviews
 import ./scoring
 import ./surveys
@@ -22,6 +23,7 @@ fn add_routes(edit router: http.Router<Text>) {
   scoring.add_routes(edit router)
   surveys.add_routes(edit router)
   reviews.add_routes(edit router)
+  reports.add_routes(edit router)
   router.health("/healthz", () => true)
 }
 

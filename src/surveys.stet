@@ -72,7 +72,7 @@ data Report is Json {
 fn show_survey(user: MaybeStaff<Text>, edit tx: Tx, id: Int) -> Report {
   survey = error.found(tx.find<Survey>(access.visible_surveys(user), id))
   pipe = row.required(tx.find<Pipe>(access.pipes(), survey.pipe_id))
-  parent = access.visible_survey(user, id)
+  parent = access.visible_parents(user, "id = {id}")
   logged = runs.load(edit tx, parent)
   merged = match survey.status {
     :accepted => scoring.load_accepted(edit tx, parent)

@@ -1,0 +1,64 @@
+// Queries across the accepted surveys: what each contractor is owed, and the state of each pipe.
+import error
+import json { Json }
+import sql { Row }
+import server/db { Page, Tx }
+import server/http { MaybeStaff, Staff }
+import server/owned
+import server/verbs { Verbs }
+import ./access
+import ./axis { Millimetres, Stretch }
+import ./defects { Defect }
+import ./payments
+import ./runs
+import ./scoring
+
+pub fn add_routes(edit router: http.Router<Text>) {
+  router.read("GET /earnings", list_earnings)
+  router.query("GET /pipes/:id/condition", show_condition)
+}
+
+// `accepted_mm` leaves out any stretch that an earlier survey was paid for.
+data Earnings is Json, Row {
+  contractor_id: Int,
+  name: Text,
+  accepted_surveys: Int,
+  accepted_mm: Int,
+  owed_cents: Int,
+}
+
+fn list_earnings(user: MaybeStaff<Text>, paging: owned.Wanted<100>) -> Page<Earnings> {
+  rows: sql.Rows<Earnings> = """
+    select account.id as contractor_id, account.name,
+      count(payment.survey_id) as accepted_surveys,
+      coalesce(sum(payment.paid_mm), 0)::bigint as accepted_mm,
+      coalesce(sum(payment.amount_cents), 0)::bigint as owed_cents
+    from {access.visible_accounts(user)}
+      left join {access.visible_surveys(user)} on survey.contractor_id = account.id
+      left join {access.payments_of(access.visible_parents(user))} on payment.survey_id = survey.id
+    where account.role = 'contractor'
+    group by account.id, account.name
+    """
+  db.page<Earnings>(rows, "contractor_id", paging.page())
+}
+
+data Condition is Json { seen_mm: Millimetres, unseen: Stretch?, defects: List<Defect>, score: Int }
+
+// This merges the runs afresh, since adding up the surveys' scores would count a defect once for
+// each survey that saw it. It's for the city alone, as it draws on every contractor's work.
+fn show_condition(staff: Staff<Text>, edit tx: Tx, id: Int) -> Condition {
+  offer = error.found(payments.offer_for(edit tx, staff, id))
+  accepted = access.all_surveys(staff).where("pipe_id = {id} and status = 'accepted'")
+  merged = defects.merge(
+    offer.pipe_length,
+    runs.load(edit tx, accepted.as_parents()),
+    scoring.load(edit tx),
+  )
+
+  Condition {
+    seen_mm: offer.pipe_length - offer.unpaid.length(),
+    unseen: if offer.unpaid.length() > 0 { offer.unpaid } else { none },
+    score: defects.total_score(merged),
+    defects: merged,
+  }
+}
