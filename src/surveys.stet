@@ -100,6 +100,7 @@ data NewSurvey is Json { pipe_id: Int, runs: Runs }
 data Receipt is Json, Row { id: Int, status: Status, revision: Int }
 
 fn submit(contractor: Contractor, edit tx: Tx, new: NewSurvey) -> Created<Receipt> {
+  check_quota(edit tx, contractor)
   pipe = error.check_field(
     "pipe_id",
     tx.find<Pipe>(access.pipes(), new.pipe_id),
@@ -113,6 +114,24 @@ fn submit(contractor: Contractor, edit tx: Tx, new: NewSurvey) -> Created<Receip
 
   runs.save(edit tx, contractor, receipt.id, new.runs)
   Created(receipt)
+}
+
+// This bounds what a contractor can store without the city's agreement.
+const max_unaccepted = 10_000
+
+fn check_quota(edit tx: Tx, contractor: Contractor) {
+  unaccepted = row.required(
+    tx.one<Int>(
+      "select count(*) from {access.own_surveys(contractor)} where status in ('submitted', 'returned')"
+    )
+  )
+
+  if unaccepted >= max_unaccepted {
+    fail error.conflict(
+      "you already have {max_unaccepted} surveys that aren't accepted",
+      code: "too_many_surveys",
+    )
+  }
 }
 
 fn changeable(edit tx: Tx, contractor: Contractor, id: Int) -> Survey {

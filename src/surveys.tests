@@ -1,5 +1,6 @@
 import keys
 import server/scenarios
+import server/test_db
 import ./scenes { add_pipe, admin, contractor, reviewer, run, server_keys, with_city }
 
 with scenarios, Keys, keys.KeyChecks = server_keys()
@@ -83,5 +84,26 @@ test "only its contractor resubmits or withdraws a survey" {
 
     expect ann.delete("/surveys/{id}").status() == 204
     expect rita.get("/surveys/{id}").status() == 404
+  })
+}
+
+test "a contractor at the quota can submit again once a survey is accepted" {
+  set_time_limit(120s)
+  with_city(() => {
+    (ann, bo, pipe, sent) =
+      (contractor("ann"), contractor("bo"), add_pipe("Elm"), [run(:upstream, 100)])
+    with db.Pool = db.new_pool(), db.Db = test_db.of_scene() {
+      _ = db.execute(
+        db.unchecked(
+          "insert into survey (contractor_id, pipe_id) select 2, 1 from generate_series(2, {max_unaccepted})"
+        )
+      )
+    }
+
+    last = scenes.submit(ann, pipe, sent).int_at("id")
+    expect scenes.submit(ann, pipe, sent).text_at("code") == "too_many_surveys"
+    expect scenes.submit(bo, pipe, sent).status() == 201
+    expect scenes.accept(admin(), last).status() == 200
+    expect scenes.submit(ann, pipe, sent).status() == 201
   })
 }
