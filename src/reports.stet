@@ -2,7 +2,7 @@
 import error
 import json { Json }
 import sql { Row }
-import server/db { Page, Tx }
+import server/db { Page }
 import server/http { MaybeStaff, Staff }
 import server/owned
 import server/verbs { Verbs }
@@ -15,7 +15,7 @@ import ./scoring
 
 pub fn add_routes(edit router: http.Router<Text>) {
   router.read("GET /earnings", list_earnings)
-  router.query("GET /pipes/:id/condition", show_condition)
+  router.read("GET /pipes/:id/condition", show_condition)
 }
 
 // `accepted_mm` leaves out any stretch that an earlier survey was paid for.
@@ -46,14 +46,18 @@ data Condition is Json { seen_mm: Millimetres, unseen: Stretch?, defects: List<D
 
 // This merges the runs afresh, since adding up the surveys' scores would count a defect once for
 // each survey that saw it. It's for the city alone, as it draws on every contractor's work.
-fn show_condition(staff: Staff<Text>, edit tx: Tx, id: Int) -> Condition {
-  offer = error.found(payments.offer_for(edit tx, staff, id))
-  accepted = access.all_surveys(staff).where("pipe_id = {id} and status = 'accepted'")
-  merged = defects.merge(
-    offer.pipe_length,
-    runs.load(edit tx, accepted.as_parents()),
-    scoring.load(edit tx),
+fn show_condition(staff: Staff<Text>, request: http.Request, id: Int) -> Condition {
+  accepted = access.all_surveys(staff).where("pipe_id = {id} and status = 'accepted'").as_parents()
+  (offer, logged, settings) = db.snapshot(
+    tx => (
+      error.found(payments.offer_for(edit tx, staff, id)),
+      runs.load(edit tx, accepted),
+      scoring.load(edit tx),
+    )
   )
+
+  // Nothing limits how many surveys a pipe has, so this mustn't hold up other requests.
+  merged = request.compute(() => defects.merge(offer.pipe_length, logged, settings))
 
   Condition {
     seen_mm: offer.pipe_length - offer.unpaid.length(),
