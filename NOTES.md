@@ -8,7 +8,23 @@
 ## Rules that must always hold
 1. No stretch of a pipe is paid for twice, whoever surveys it, from whichever end, and however often.
 2. A contractor is owed the city's rate for each stretch that their accepted survey was the first to see, and nothing for anything else, such as a run past the end of the pipe.
-3. A defect that's seen from both directions is scored once, and two different defects are never scored as one.
+3. A defect that's seen from both directions is scored once, and two defects that one run saw are never scored as one.
 4. A contractor sees only their own surveys and earnings.
 5. An accepted survey never changes.
 6. Only the city accepts or returns work, and only the version that its reviewer was looking at.
+
+## Other rules
+- A run begins at its manhole, and covers everything up to its length. It can't log a defect beyond that length.
+- A contractor's accepted length is the length that they were paid for. A survey that adds nothing can still be accepted, for nothing, and its defects count toward the pipe's condition.
+- A payment shows a contractor which stretches had already been paid for, but not to whom.
+- The amount owed is everything earned so far. The service doesn't record money being paid out.
+- Runs are merged in the order that they were submitted. A defect stays where the first run to see it put it, and later sightings are compared with that position, even if they're from the same direction.
+- Two sightings that are exactly the tolerance apart match. Each run is paired so as to match as many defects as possible.
+- A survey's score covers that survey alone, so the scores of one pipe's surveys shouldn't be added up. The pipe's condition has the total.
+- A survey can be resubmitted while it's waiting, as well as after a return. Its earlier runs aren't kept, and it can't move to another pipe. A returned survey has to be resubmitted before it can be accepted.
+- The last reason for a return stays on the survey until it's accepted.
+- A pipe's length can be corrected until one of its surveys is accepted, and its manholes while it has no surveys. Its name and rate can always change, and its name is unique.
+- Pipes, defect types and accounts are never deleted, and an account's role never changes. The city's staff can't submit surveys.
+- ADMIN_TOKEN signs in as account 1. Only changing that setting revokes it.
+- A defect type's code is 1 to 40 of a-z, 0-9, `-` and `_`.
+- The limits are 10 km for a length, 1,000,000 for a score or a rate in cents per metre, 10 runs in a survey, 1000 defects in a run, 100 characters in a name and 2000 in a reason. A contractor can have 10,000 surveys that aren't accepted.
