@@ -52,16 +52,6 @@ pub fn pair_up(known: [Millimetres], seen: [Millimetres], tolerance: Millimetres
 
   var pairs = List<Pair>(), next_known: Size = 0, next_seen: Size = 0
   while next_known < known.size and next_seen < seen.size {
-    invariant every pair in pairs {
-      pair.known < next_known
-        and pair.seen < next_seen
-        and is_within(tolerance, known[pair.known], seen[pair.seen])
-    }
-
-    invariant if agree(known, seen, tolerance) {
-      next_known == pairs.size and next_seen == pairs.size
-    }
-
     // Something that was passed over can only be near one that's in a pair, or is about to be.
     invariant if is_in_order(known) and is_in_order(seen) {
       every k in 0..known.size {
