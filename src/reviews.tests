@@ -79,8 +79,12 @@ test "when an acceptance races a resubmission, only what was reviewed is paid fo
   with_city(() => {
     (ann, rita) = (contractor("ann"), reviewer("rita"))
     id = submit(ann, add_pipe("Elm"), [run(:upstream, 30_000)]).int_at("id")
+
+    // An acceptance usually wins if they start together, so some runs hold it back.
+    delay = each(0ms, 1ms, 2ms, 4ms, 20ms)
     statuses = simulate(only: [], () => tasks.map_index(2, turn => {
       if turn == 0 {
+        scenarios.wait(delay)
         accept(rita, id).status()
       } else {
         resubmit(ann, id, [run(:upstream, 90_000)]).status()
