@@ -56,6 +56,12 @@ pub fn position(pipe_length: Length, start: Manhole, distance: Millimetres) -> M
 
 // How far the longest run went past the pipe's recorded length.
 pub fn overshoot(pipe_length: Length, runs: [Run]) -> Millimetres {
+  // No run went further past the end than the reviewer is told.
+  claim every run in runs { run.length_mm <= pipe_length + result }
+
+  // An overshoot is only reported if a run really went that far.
+  claim result == 0 or any run in runs { run.length_mm == pipe_length + result }
+
   longest = runs.max_by(run => run.length_mm) else return 0
   max(longest.length_mm - pipe_length, 0)
 }

@@ -22,3 +22,9 @@ test "a run past the far manhole sees the whole pipe, and no more" {
   expect unseen(100, runs).length() == 0
   expect overshoot(100, runs) == 7
 }
+
+test "a run that stops at the far manhole is no overshoot, and one millimetre more is" {
+  expect overshoot(100, []) == 0
+  expect overshoot(100, [run(:upstream, 100), run(:downstream, 100)]) == 0
+  expect overshoot(100, [run(:downstream, 101), run(:upstream, 101), run(:upstream, 5)]) == 1
+}
