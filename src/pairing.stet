@@ -1,17 +1,36 @@
 // Decides which of a run's sightings are of defects that are already known. Both lists hold the
 // positions of one type of defect, in order along the pipe.
+part proofs/pairing
+
 import ./axis { Millimetres }
 
 // An index in each list.
 pub data Pair { known: Size, seen: Size }
 
-spec fn is_in_order(positions: [Millimetres]) -> Bool {
+pub spec fn is_in_order(positions: [Millimetres]) -> Bool {
   every a in 0..positions.size {
     every b in a..positions.size { positions[a] <= positions[b] }
   }
 }
 
-spec fn is_within(tolerance: Int, a: Int, b: Int) -> Bool { -tolerance <= a - b <= tolerance }
+pub spec fn is_within(tolerance: Int, a: Int, b: Int) -> Bool { -tolerance <= a - b <= tolerance }
+
+// Whether this is a way to pair the lists: the two of each pair are within the tolerance, and
+// nothing is in two pairs. The pairs may be in any order, and may cross.
+pub spec fn is_pairing(
+  pairs: [Pair],
+  known: [Millimetres],
+  seen: [Millimetres],
+  tolerance: Int,
+) -> Bool {
+  pairs.all_distinct(pair => pair.known)
+    and pairs.all_distinct(pair => pair.seen)
+    and every pair in pairs {
+      pair.known < known.size
+        and pair.seen < seen.size
+        and is_within(tolerance, known[pair.known], seen[pair.seen])
+    }
+}
 
 // Whether the lists have the same defects one for one, give or take the tolerance.
 spec fn agree(known: [Millimetres], seen: [Millimetres], tolerance: Int) -> Bool {
@@ -47,6 +66,13 @@ pub fn pair_up(known: [Millimetres], seen: [Millimetres], tolerance: Millimetres
     }
   }
 
+  // No other way to pair them has more pairs.
+  claim if is_in_order(known) and is_in_order(seen) {
+    every other: List<Pair> {
+      if is_pairing(other, known, seen, tolerance) { other.size <= result.size }
+    }
+  }
+
   // A run that saw just the known defects adds none, however close together they are.
   claim if agree(known, seen, tolerance) { result.size == seen.size }
 
@@ -65,6 +91,13 @@ pub fn pair_up(known: [Millimetres], seen: [Millimetres], tolerance: Millimetres
       }
     }
 
+    // No choice so far has cost a pair.
+    invariant if is_in_order(known) and is_in_order(seen) {
+      pairs.size + most_from(known, next_known, seen, next_seen, tolerance)
+        == most_from(known, 0, seen, 0, tolerance)
+    }
+
+    proof waiting_costs_nothing(known, next_known, seen, next_seen, tolerance)
     if is_near(known, next_known, seen, next_seen, tolerance)
         and not has_better_match(known, next_known, seen, next_seen, tolerance)
         and not has_better_match(seen, next_seen, known, next_known, tolerance) {
@@ -76,6 +109,14 @@ pub fn pair_up(known: [Millimetres], seen: [Millimetres], tolerance: Millimetres
     } else {
       next_seen += 1
     }
+  }
+
+  prove every other: List<Pair> {
+    if is_in_order(known) and is_in_order(seen) and is_pairing(other, known, seen, tolerance) {
+      other.size <= pairs.size
+    }
+  } by {
+    none_has_more(other, known, 0, seen, 0, tolerance)
   }
 
   pairs

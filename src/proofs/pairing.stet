@@ -1,0 +1,94 @@
+// Why no pairing has more pairs than `pair_up`'s.
+part of pairing
+
+// How many pairs come from `known[k..]` and `seen[s..]`, if the first two are paired whenever they
+// can be.
+spec fn most_from(
+  known: [Millimetres],
+  k: Int,
+  seen: [Millimetres],
+  s: Int,
+  tolerance: Int,
+) -> Int {
+  claim result >= 0
+  decreases known.size - k + seen.size - s
+
+  if not (0 <= k < known.size and 0 <= s < seen.size) { return 0 }
+  if is_within(tolerance, known[k], seen[s]) {
+    1 + most_from(known, k + 1, seen, s + 1, tolerance)
+  } else if known[k] < seen[s] {
+    most_from(known, k + 1, seen, s, tolerance)
+  } else {
+    most_from(known, k, seen, s + 1, tolerance)
+  }
+}
+
+// Passing over one of two that could be a pair, for a better match, leaves as many pairs.
+proof fn waiting_costs_nothing(
+  known: [Millimetres],
+  k: Size,
+  seen: [Millimetres],
+  s: Size,
+  tolerance: Millimetres,
+) {
+  claim if is_in_order(known)
+      and is_in_order(seen)
+      and is_near(known, k, seen, s, tolerance)
+      and has_better_match(known, k, seen, s, tolerance) {
+    most_from(known, k, seen, s + 1, tolerance) == most_from(known, k, seen, s, tolerance)
+  }
+
+  claim if is_in_order(known)
+      and is_in_order(seen)
+      and is_near(known, k, seen, s, tolerance)
+      and has_better_match(seen, s, known, k, tolerance) {
+    most_from(known, k + 1, seen, s, tolerance) == most_from(known, k, seen, s, tolerance)
+  }
+}
+
+// If the first two are within the tolerance, any pairing can be made to pair them: should each have
+// another partner, those partners are within the tolerance too, and can be paired instead.
+proof fn none_has_more(
+  pairs: [Pair],
+  known: [Millimetres],
+  k: Int,
+  seen: [Millimetres],
+  s: Int,
+  tolerance: Int,
+) {
+  require is_in_order(known), is_in_order(seen), is_pairing(pairs, known, seen, tolerance)
+  require 0 <= k, 0 <= s, every pair in pairs { pair.known >= k and pair.seen >= s }
+  claim pairs.size <= most_from(known, k, seen, s, tolerance)
+  decreases known.size - k + seen.size - s
+
+  if pairs.size == 0 { return }
+  prove k <= pairs[0].known < known.size and s <= pairs[0].seen < seen.size
+  if is_within(tolerance, known[k], seen[s]) {
+    of_known = pairs.find_where(pair => pair.known == k)
+    of_seen = pairs.find_where(pair => pair.seen == s)
+    if of_known is some(a) and of_seen is some(b) and a != b {
+      partners = Pair { known: pairs[b].known, seen: pairs[a].seen }
+      none_has_more(
+        pairs.with_item_at(a, partners).without(b),
+        known,
+        k + 1,
+        seen,
+        s + 1,
+        tolerance,
+      )
+    } else {
+      none_has_more(
+        pairs.without(of_known else of_seen else 0),
+        known,
+        k + 1,
+        seen,
+        s + 1,
+        tolerance,
+      )
+    }
+  } else if known[k] < seen[s] {
+    none_has_more(pairs, known, k + 1, seen, s, tolerance)
+  } else {
+    none_has_more(pairs, known, k, seen, s + 1, tolerance)
+  }
+}
