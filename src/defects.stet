@@ -1,8 +1,10 @@
 // Merges the sightings of several runs into a pipe's defects, and scores them.
+part proofs/defects
+
 import json { Json }
 import sql { Row }
 import ./axis { Length, Millimetres, Run }
-import ./pairing
+import ./pairing { Pair, is_in_order }
 
 pub type Score = Int where 0 <= it <= 1_000_000
 
@@ -17,51 +19,158 @@ pub data Defect is Json, Row {
   score: Score,
 }
 
+// ## What a merge has to do
+// Each rule is about the defects of one type, and each run's log of that type.
+
+// Where the run put its sightings of this type, in order along the pipe.
+spec fn log_of(run: Run, pipe_length: Length, defect_type: Text) -> List<Millimetres> {
+  run.defects
+    .filter(sighting => sighting.defect_type == defect_type)
+    .map(sighting => axis.position(pipe_length, run.start, sighting.distance_mm))
+    .sorted()
+}
+
+spec fn logs_of(runs: [Run], pipe_length: Length, defect_type: Text) -> [List<Millimetres>] {
+  runs.map(run => log_of(run, pipe_length, defect_type))
+}
+
+spec fn of_type(defects: [Defect], defect_type: Text) -> [Defect] {
+  defects.filter(defect => defect.defect_type == defect_type)
+}
+
+spec fn positions_of(defects: [Defect]) -> [Millimetres] {
+  defects.map(defect => defect.position_mm)
+}
+
+spec fn sightings_in(defects: [Defect]) -> Int { defects.sum(defect => defect.times_seen) }
+
+// No sighting is lost or counted twice, and no defect is made up.
+spec fn accounts_for(defects: [Defect], logs: [List<Millimetres>]) -> Bool {
+  sightings_in(defects) == logs.sum(log => log.size) and every defect in defects {
+    1 <= defect.times_seen <= logs.size and any log in logs { log.has(defect.position_mm) }
+  }
+}
+
+// ## Merging
+
 // Returns the defects in order along the pipe. Each run in turn is matched against what the earlier
 // ones found, so its own sightings always stay separate defects.
 pub fn merge(pipe_length: Length, runs: [Run], scoring: Scoring) -> List<Defect> {
-  var by_type = Map<Text, List<Defect>>()
-  for run in runs {
-    for defect_type, seen in positions_by_type(pipe_length, run) {
-      score = scoring.scores.get(defect_type) else panic("a sighting's type is one of the city's")
-      edit known = by_type.get_or_insert(defect_type, [])
-
-      var is_new = List.filled(seen.size, true)
-      for pair in pairing.pair_up(
-        known.map(defect => defect.position_mm),
-        seen,
-        scoring.tolerance_mm,
-      ) {
-        known[pair.known].times_seen += 1
-        is_new[pair.seen] = false
-      }
-
-      for at, position_mm in seen {
-        if is_new[at] {
-          known.push(Defect { defect_type, position_mm, times_seen: 1, score })
-        }
-      }
-
-      known.sort_by_int(defect => defect.position_mm)
-    }
+  claim is_in_order(positions_of(result))
+  claim every defect in result { scoring.scores.get(defect.defect_type) == some(defect.score) }
+  claim every defect_type: Text {
+    accounts_for(of_type(result, defect_type), logs_of(runs, pipe_length, defect_type))
   }
 
+  by_type = merge_by_type(pipe_length, runs, scoring)
   var merged = List<Defect>()
   for _, found in by_type { merged.extend(found) }
   merged.sort_by(defect => (defect.position_mm, defect.defect_type[..]))
   merged
 }
 
-// Each list is in order along the pipe.
+fn merge_by_type(pipe_length: Length, runs: [Run], scoring: Scoring) -> Map<Text, List<Defect>> {
+  claim every code: Text { has_merged(result, code, runs, pipe_length, scoring) }
+
+  var by_type = Map<Text, List<Defect>>()
+  for at, run in runs {
+    invariant every code: Text { has_merged(by_type, code, runs[..at], pipe_length, scoring) }
+
+    prove every code: Text {
+      if log_of(run, pipe_length, code).is_empty() {
+        has_merged(by_type, code, runs[..at + 1], pipe_length, scoring)
+      }
+    } by {
+      run_saw_none(by_type.get(code) else [], code, runs, at, pipe_length, scoring)
+    }
+
+    logged = positions_by_type(pipe_length, run)
+    for defect_type, seen in logged {
+      invariant every code: Text {
+        if _rest.has(code) {
+          has_merged(by_type, code, runs[..at], pipe_length, scoring)
+        } else {
+          has_merged(by_type, code, runs[..at + 1], pipe_length, scoring)
+        }
+      }
+
+      edit known = by_type.get_or_insert(defect_type, [])
+      spec before = known
+      add_run(edit known, defect_type, seen, scoring)
+      proof one_more_run(before, known, defect_type, runs, at, pipe_length, scoring)
+    }
+  }
+
+  by_type
+}
+
+// Adds what one run saw of a type to the known defects of that type.
+fn add_run(edit known: List<Defect>, defect_type: Text, seen: [Millimetres], scoring: Scoring) {
+  // The pairing only finds every pair if both lists are in order.
+  proved require is_in_order(positions_of(known)), is_in_order(seen)
+  claim is_added(old known, known, defect_type, seen, scoring)
+
+  score = scoring.scores.get(defect_type) else panic("a sighting's type is one of the city's")
+  pairs = pairing.pair_up(known.map(defect => defect.position_mm), seen, scoring.tolerance_mm)
+  count_seen_again(edit known, pairs)
+
+  fresh = pairing.unpaired(seen, pairs)
+  known.extend(fresh.map(position_mm => Defect { defect_type, position_mm, times_seen: 1, score }))
+  known.sort_by_int(defect => defect.position_mm)
+}
+
+fn count_seen_again(edit known: List<Defect>, pairs: [Pair]) {
+  proved require pairs.all_distinct(pair => pair.known)
+  claim are_same_defects(old known, known)
+  claim sightings_in(known) == sightings_in(old known) + pairs.size
+
+  for done, pair in pairs {
+    invariant are_same_defects(old known, known)
+    invariant sightings_in(known) == sightings_in(old known) + done
+    invariant every later in pairs[done..] {
+      if later.known < known.size { known[later.known] == (old known)[later.known] }
+    }
+
+    known[pair.known].times_seen += 1
+  }
+}
+
 fn positions_by_type(pipe_length: Length, run: Run) -> Map<Text, List<Millimetres>> {
+  claim every code: Text { (result.get(code) else []) == log_of(run, pipe_length, code) }
+
   var by_type = Map<Text, List<Millimetres>>()
-  for sighting in run.defects {
+  for at, sighting in run.defects {
+    invariant every code: Text {
+      (by_type.get(code) else []) == run.defects[..at]
+        .filter(done => done.defect_type == code)
+        .map(done => axis.position(pipe_length, run.start, done.distance_mm))
+    }
+
     position = axis.position(pipe_length, run.start, sighting.distance_mm)
     by_type.get_or_insert(sighting.defect_type, []).push(position)
   }
 
-  for _, edit positions in by_type { positions.sort() }
+  spec as_logged = by_type
+  for _, edit positions in by_type {
+    invariant every code: Text {
+      if not _rest.has(code) {
+        (by_type.get(code) else []) == (as_logged.get(code) else []).sorted()
+      }
+    }
+
+    positions.sort()
+  }
+
   by_type
 }
 
+// ## Scoring
+
 pub fn total_score(defects: [Defect]) -> Int { defects.sum(defect => defect.score) }
+
+// The total has the city's score once for each defect, however many runs saw it.
+pub proof fn each_defect_scores_once(pipe_length: Length, runs: [Run], scoring: Scoring) {
+  claim if merge(pipe_length, runs, scoring) returns merged {
+    total_score(merged) == merged.sum(defect => scoring.scores.get(defect.defect_type) else 0)
+  }
+}

@@ -122,6 +122,36 @@ pub fn pair_up(known: [Millimetres], seen: [Millimetres], tolerance: Millimetres
   pairs
 }
 
+// Returns the sightings that are in no pair.
+pub fn unpaired(seen: [Millimetres], pairs: [Pair]) -> List<Millimetres> {
+  proved require pairs.all_distinct(pair => pair.seen),
+    every pair in pairs { pair.seen < seen.size }
+  claim result == left_out(seen, pairs.map(pair => pair.seen), seen.size)
+  claim result.size == seen.size - pairs.size
+  claim every position in result { seen.has(position) }
+
+  spec paired = pairs.map(pair => pair.seen)
+  var is_paired = List.filled(seen.size, false)
+  for pair in pairs { is_paired[pair.seen] = true }
+  prove every at in 0..seen.size { is_paired[at] == paired.has(at) }
+
+  var left = List<Millimetres>()
+  for at, position in seen {
+    invariant left == left_out(seen, paired, at)
+
+    if not is_paired[at] { left.push(position) }
+  }
+
+  proof picked_or_left_out(seen, paired, _ => true)
+  left
+}
+
+// The positions before `end` whose indexes aren't picked.
+spec fn left_out(positions: [Millimetres], picked: [Size], end: Int) -> [Millimetres] {
+  if not (0 < end <= positions.size) { return [] }
+  left_out(positions, picked, end - 1) + if picked.has(end - 1) { [] } else { [positions[end - 1]] }
+}
+
 // Whether both `ours[at]` and `theirs[other]` exist, and are within the tolerance.
 fn is_near(
   ours: [Millimetres],

@@ -53,3 +53,9 @@ test "no other pairing has more pairs" {
     }
   }
 }
+
+test "what's unpaired is the sightings that are in no pair" {
+  seen: List<Millimetres> = [5, 92, 99, 99, 300]
+  expect unpaired(seen, pair_up([100, 300], seen, 10)) == [5, 92, 99]
+  expect unpaired(seen, []) == seen
+}

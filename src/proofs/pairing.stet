@@ -92,3 +92,42 @@ proof fn none_has_more(
     none_has_more(pairs, known, k, seen, s + 1, tolerance)
   }
 }
+
+proof fn picked_or_left_out(positions: [Millimetres], picked: [Size], counts: fn(Int) -> Bool) {
+  require picked.all_distinct(at => at), every at in picked { at < positions.size }
+  claim picked.count(at => counts(positions[at]))
+      + left_out(positions, picked, positions.size).count(counts)
+    == positions.count(counts)
+
+  prove every end in 0..=positions.size {
+    picked.count(at => at < end and counts(positions[at]))
+        + left_out(positions, picked, end).count(counts)
+      == positions[..end].count(counts)
+  } by {
+    picked_or_left_out_before(positions, picked, end, counts)
+  }
+}
+
+proof fn picked_or_left_out_before(
+  positions: [Millimetres],
+  picked: [Size],
+  end: Int,
+  counts: fn(Int) -> Bool,
+) {
+  require picked.all_distinct(at => at), every at in picked { at < positions.size }
+  require 0 <= end <= positions.size
+  claim picked.count(at => at < end and counts(positions[at]))
+      + left_out(positions, picked, end).count(counts)
+    == positions[..end].count(counts)
+
+  if end == 0 { return }
+  picked_or_left_out_before(positions, picked, end - 1, counts)
+  if picked.find_where(at => at == end - 1) is some(found) {
+    count_differs_at(
+      picked,
+      found,
+      at => at < end and counts(positions[at]),
+      at => at < end - 1 and counts(positions[at]),
+    )
+  }
+}
