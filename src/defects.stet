@@ -4,7 +4,7 @@ part proofs/defects
 import json { Json }
 import sql { Row }
 import ./axis { Length, Millimetres, Run }
-import ./pairing { Pair, is_in_order }
+import ./pairing { Pair, count_between, is_in_order, is_pairing }
 
 pub type Score = Int where 0 <= it <= 1_000_000
 
@@ -51,6 +51,36 @@ spec fn accounts_for(defects: [Defect], logs: [List<Millimetres>]) -> Bool {
   }
 }
 
+// Two defects that one run saw are never taken for one. However many sightings a run has in any
+// stretch, there are as many defects within the tolerance of it.
+spec fn keeps_apart(defects: [Millimetres], log: [Millimetres], tolerance: Int) -> Bool {
+  every from: Int {
+    every to: Int {
+      count_between(log, from, to) <= count_between(defects, from - tolerance, to + tolerance)
+    }
+  }
+}
+
+// A defect is never repeated just because another run saw it too. If several are within the
+// tolerance of each other, then a single run logged as many around there.
+spec fn repeats_none(defects: [Millimetres], logs: [List<Millimetres>], tolerance: Int) -> Bool {
+  every from: Int {
+    together = count_between(defects, from, from + tolerance)
+    together == 0 or any log in logs {
+      together <= count_between(log, from - tolerance, from + 2 * tolerance)
+    }
+  }
+}
+
+// Whether no way of pairing the two lists would leave fewer defects than this.
+spec fn is_fewest(count: Int, first: [Millimetres], second: [Millimetres], tolerance: Int) -> Bool {
+  every pairs: List<Pair> {
+    if is_pairing(pairs, first, second, tolerance) {
+      count <= first.size + second.size - pairs.size
+    }
+  }
+}
+
 // ## Merging
 
 // Returns the defects in order along the pipe. Each run in turn is matched against what the earlier
@@ -58,14 +88,62 @@ spec fn accounts_for(defects: [Defect], logs: [List<Millimetres>]) -> Bool {
 pub fn merge(pipe_length: Length, runs: [Run], scoring: Scoring) -> List<Defect> {
   claim is_in_order(positions_of(result))
   claim every defect in result { scoring.scores.get(defect.defect_type) == some(defect.score) }
-  claim every defect_type: Text {
-    accounts_for(of_type(result, defect_type), logs_of(runs, pipe_length, defect_type))
+  claim every code: Text {
+    accounts_for(of_type(result, code), logs_of(runs, pipe_length, code))
+  }
+
+  claim every code: Text {
+    every log in logs_of(runs, pipe_length, code) {
+      keeps_apart(positions_of(of_type(result, code)), log, scoring.tolerance_mm)
+    }
+  }
+
+  claim every code: Text {
+    repeats_none(
+      positions_of(of_type(result, code)),
+      logs_of(runs, pipe_length, code),
+      scoring.tolerance_mm,
+    )
+  }
+
+  // The first run's defects stay exactly where it put them.
+  claim every code: Text {
+    if logs_of(runs, pipe_length, code).first() is some(log) {
+      keeps_apart(positions_of(of_type(result, code)), log, tolerance: 0)
+    }
+  }
+
+  // With one run from each end, or any other two, all that can be matched is.
+  claim every code: Text {
+    if logs_of(runs, pipe_length, code) is [first, second] {
+      is_fewest(of_type(result, code).size, first, second, scoring.tolerance_mm)
+    }
   }
 
   by_type = merge_by_type(pipe_length, runs, scoring)
   var merged = List<Defect>()
-  for _, found in by_type { merged.extend(found) }
+  for _, found in by_type {
+    invariant every code: Text {
+      of_type(merged, code) == if _rest.has(code) { [] } else { by_type.get(code) else [] }
+    }
+
+    merged.extend(found)
+  }
+
+  spec grouped = merged
   merged.sort_by(defect => (defect.position_mm, defect.defect_type[..]))
+  prove every code: Text {
+    meets_rules(of_type(merged, code), logs_of(runs, pipe_length, code), scoring.tolerance_mm)
+  } by {
+    prove is_permutation(of_type(merged, code), of_type(grouped, code))
+    order_is_ignored(
+      of_type(merged, code),
+      of_type(grouped, code),
+      logs_of(runs, pipe_length, code),
+      scoring.tolerance_mm,
+    )
+  }
+
   merged
 }
 
@@ -108,7 +186,9 @@ fn merge_by_type(pipe_length: Length, runs: [Run], scoring: Scoring) -> Map<Text
 fn add_run(edit known: List<Defect>, defect_type: Text, seen: [Millimetres], scoring: Scoring) {
   // The pairing only finds every pair if both lists are in order.
   proved require is_in_order(positions_of(known)), is_in_order(seen)
+  claim is_fewest(known.size, positions_of(old known), seen, scoring.tolerance_mm)
   claim is_added(old known, known, defect_type, seen, scoring)
+  claim is_placed(positions_of(old known), positions_of(known), seen, scoring.tolerance_mm)
 
   score = scoring.scores.get(defect_type) else panic("a sighting's type is one of the city's")
   pairs = pairing.pair_up(known.map(defect => defect.position_mm), seen, scoring.tolerance_mm)
@@ -116,7 +196,15 @@ fn add_run(edit known: List<Defect>, defect_type: Text, seen: [Millimetres], sco
 
   fresh = pairing.unpaired(seen, pairs)
   known.extend(fresh.map(position_mm => Defect { defect_type, position_mm, times_seen: 1, score }))
+  prove positions_of(known) == positions_of(old known) + fresh
   known.sort_by_int(defect => defect.position_mm)
+  proof fresh_are_placed(
+    pairs,
+    positions_of(old known),
+    positions_of(known),
+    seen,
+    scoring.tolerance_mm,
+  )
 }
 
 fn count_seen_again(edit known: List<Defect>, pairs: [Pair]) {

@@ -48,6 +48,11 @@ test "a defect that's logged past the end is at the far manhole" {
   expect described(runs) == "crack at 1000 x2"
 }
 
+test "a defect doesn't creep along the pipe with each run that sees it" {
+  expect described([100, 108, 116].map(at => run(:upstream, [("crack", at)])))
+    == "crack at 100 x2, crack at 116 x1"
+}
+
 type Kind = crack | roots
 type Near = Int where 0 <= it <= 24
 type Tolerance = Int where 0 <= it <= 6

@@ -32,6 +32,25 @@ pub spec fn is_pairing(
     }
 }
 
+pub spec fn leaves_no_pair(
+  pairs: [Pair],
+  known: [Millimetres],
+  seen: [Millimetres],
+  tolerance: Int,
+) -> Bool {
+  every k in 0..known.size {
+    every s in 0..seen.size {
+      if is_within(tolerance, known[k], seen[s]) {
+        any pair in pairs { pair.known == k or pair.seen == s }
+      }
+    }
+  }
+}
+
+pub spec fn count_between(positions: [Millimetres], from: Int, to: Int) -> Int {
+  positions.count(position => from <= position <= to)
+}
+
 // Whether the lists have the same defects one for one, give or take the tolerance.
 spec fn agree(known: [Millimetres], seen: [Millimetres], tolerance: Int) -> Bool {
   known.size == seen.size
@@ -57,13 +76,7 @@ pub fn pair_up(known: [Millimetres], seen: [Millimetres], tolerance: Millimetres
 
   // No two that could be a pair are both left out.
   claim if is_in_order(known) and is_in_order(seen) {
-    every k in 0..known.size {
-      every s in 0..seen.size {
-        if is_within(tolerance, known[k], seen[s]) {
-          any pair in result { pair.known == k or pair.seen == s }
-        }
-      }
-    }
+    leaves_no_pair(result, known, seen, tolerance)
   }
 
   // No other way to pair them has more pairs.
@@ -147,7 +160,7 @@ pub fn unpaired(seen: [Millimetres], pairs: [Pair]) -> List<Millimetres> {
 }
 
 // The positions before `end` whose indexes aren't picked.
-spec fn left_out(positions: [Millimetres], picked: [Size], end: Int) -> [Millimetres] {
+pub spec fn left_out(positions: [Millimetres], picked: [Size], end: Int) -> [Millimetres] {
   if not (0 < end <= positions.size) { return [] }
   left_out(positions, picked, end - 1) + if picked.has(end - 1) { [] } else { [positions[end - 1]] }
 }

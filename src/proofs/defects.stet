@@ -1,6 +1,9 @@
 // Why the rules of a merge hold after each run.
 part of defects
 
+// Its ends have no limit, so it can be any stretch that's been widened by the tolerance.
+spec data Span { from: Int, to: Int }
+
 spec fn has_merged(
   by_type: Map<Text, List<Defect>>,
   code: Text,
@@ -20,8 +23,100 @@ spec fn is_merged(
 ) -> Bool {
   opaque
   is_in_order(positions_of(known))
-    and accounts_for(known, logs)
+    and meets_rules(known, logs, scoring.tolerance_mm)
+    and (logs.size != 1 or positions_of(known) == logs[0])
     and every defect in known { is_scored_as(defect, code, scoring) }
+}
+
+spec fn meets_rules(defects: [Defect], logs: [List<Millimetres>], tolerance: Int) -> Bool {
+  opaque
+  accounts_for(defects, logs)
+    and (every log in logs { keeps_apart(positions_of(defects), log, tolerance) })
+    and repeats_none(positions_of(defects), logs, tolerance)
+    and (logs.size == 0 or keeps_apart(positions_of(defects), logs[0], tolerance: 0))
+    and (logs.size != 2 or is_fewest(defects.size, logs[0], logs[1], tolerance))
+}
+
+proof fn order_is_ignored(a: [Defect], b: [Defect], logs: [List<Millimetres>], tolerance: Int) {
+  require is_permutation(a, b), meets_rules(b, logs, tolerance)
+  claim meets_rules(a, logs, tolerance)
+
+  prove is_permutation(positions_of(a), positions_of(b))
+
+  same_counts(positions_of(a), positions_of(b))
+}
+
+proof fn same_counts(a: [Millimetres], b: [Millimetres]) {
+  require is_permutation(a, b)
+  claim every span: Span {
+    count_between(a, span.from, span.to) == count_between(b, span.from, span.to)
+  }
+}
+
+// Where the defects are after a run, given where they were before it.
+spec fn is_placed(
+  before: [Millimetres],
+  after: [Millimetres],
+  seen: [Millimetres],
+  tolerance: Int,
+) -> Bool {
+  opaque
+  keeps_apart(after, seen, tolerance)
+    and (before.size > 0 or after == seen)
+    and (every span: Span {
+      count_between(before, span.from, span.to) <= count_between(after, span.from, span.to)
+    })
+    and every from: Int {
+      together = count_between(after, from, from + tolerance)
+      together == count_between(before, from, from + tolerance)
+        or together <= count_between(seen, from - tolerance, from + 2 * tolerance)
+    }
+}
+
+proof fn fresh_are_placed(
+  pairs: [Pair],
+  before: [Millimetres],
+  after: [Millimetres],
+  seen: [Millimetres],
+  tolerance: Millimetres,
+) {
+  spec fresh = pairing.left_out(seen, pairs.map(pair => pair.seen), seen.size)
+
+  require is_pairing(pairs, before, seen, tolerance),
+    pairing.leaves_no_pair(pairs, before, seen, tolerance)
+  require is_permutation(after, before + fresh), is_in_order(after), is_in_order(seen)
+
+  claim is_placed(before, after, seen, tolerance)
+
+  prove every from: Int {
+    every to: Int {
+      count_between(after, from - tolerance, to + tolerance)
+        == count_between(before, from - tolerance, to + tolerance)
+          + count_between(fresh, from - tolerance, to + tolerance)
+    }
+  }
+
+  prove every from: Int {
+    every to: Int {
+      count_between(seen, from, to) <= count_between(after, from - tolerance, to + tolerance)
+    }
+  } by {
+    pairing.each_has_its_own(pairs, before, seen, tolerance, from, to)
+  }
+
+  prove every from: Int {
+    together = count_between(after, from, from + tolerance)
+    together == count_between(before, from, from + tolerance)
+      or together <= count_between(seen, from - tolerance, from + 2 * tolerance)
+  } by {
+    pairing.neighbours_were_seen(pairs, before, seen, tolerance, from)
+  }
+
+  if before.size == 0 {
+    prove pairs.size == 0
+    prove every end in 0..=seen.size { pairing.left_out(seen, [], end) == seen[..end] }
+    permutation_sorted(after, seen, (a, b) => a < b)
+  }
 }
 
 spec fn is_scored_as(defect: Defect, code: Text, scoring: Scoring) -> Bool {
@@ -87,6 +182,18 @@ proof fn one_more_run(
 ) {
   require at < runs.size, is_merged(before, code, logs_of(runs[..at], pipe_length, code), scoring)
   require is_added(before, after, code, log_of(runs[at], pipe_length, code), scoring)
+  require is_placed(
+    positions_of(before),
+    positions_of(after),
+    log_of(runs[at], pipe_length, code),
+    scoring.tolerance_mm,
+  )
+  require is_fewest(
+    after.size,
+    positions_of(before),
+    log_of(runs[at], pipe_length, code),
+    scoring.tolerance_mm,
+  )
   claim is_merged(after, code, logs_of(runs[..at + 1], pipe_length, code), scoring)
 
   logs = logs_of(runs[..at], pipe_length, code)
@@ -104,5 +211,39 @@ proof fn one_more_log(
   scoring: Scoring,
 ) {
   require is_merged(before, code, logs, scoring), is_added(before, after, code, seen, scoring)
+  require is_placed(positions_of(before), positions_of(after), seen, scoring.tolerance_mm)
+  require is_fewest(after.size, positions_of(before), seen, scoring.tolerance_mm)
   claim is_merged(after, code, logs + [seen], scoring)
+
+  prove accounts_for(after, logs + [seen])
+  prove every log in logs { keeps_apart(positions_of(after), log, scoring.tolerance_mm) } by {
+    stays_apart(positions_of(before), positions_of(after), log, scoring.tolerance_mm)
+  }
+
+  if logs.size > 0 {
+    stays_apart(positions_of(before), positions_of(after), logs[0], 0)
+  }
+
+  prove repeats_none(positions_of(after), logs + [seen], scoring.tolerance_mm)
+}
+
+proof fn stays_apart(
+  before: [Millimetres],
+  after: [Millimetres],
+  log: [Millimetres],
+  tolerance: Int,
+) {
+  require keeps_apart(before, log, tolerance)
+  require every span: Span {
+    count_between(before, span.from, span.to) <= count_between(after, span.from, span.to)
+  }
+
+  claim keeps_apart(after, log, tolerance)
+
+  prove every from: Int {
+    every to: Int {
+      span = Span { from: from - tolerance, to: to + tolerance }
+      count_between(before, span.from, span.to) <= count_between(after, span.from, span.to)
+    }
+  }
 }

@@ -131,3 +131,71 @@ proof fn picked_or_left_out_before(
     )
   }
 }
+
+// Each sighting in a stretch is either unpaired, or has a known defect of its own nearby.
+pub proof fn each_has_its_own(
+  pairs: [Pair],
+  known: [Millimetres],
+  seen: [Millimetres],
+  tolerance: Millimetres,
+  from: Int,
+  to: Int,
+) {
+  require is_pairing(pairs, known, seen, tolerance)
+  claim count_between(seen, from, to)
+    <= count_between(known, from - tolerance, to + tolerance) + count_between(
+      left_out(seen, pairs.map(pair => pair.seen), seen.size),
+      from - tolerance,
+      to + tolerance,
+    )
+
+  picked_or_left_out(seen, pairs.map(pair => pair.seen), at => from <= at <= to)
+  picked_or_left_out(
+    known,
+    pairs.map(pair => pair.known),
+    at => from - tolerance <= at <= to + tolerance,
+  )
+  prove pairs.count(pair => from <= seen[pair.seen] <= to)
+    <= pairs.count(pair => from - tolerance <= known[pair.known] <= to + tolerance)
+}
+
+proof fn left_out_has(positions: [Millimetres], picked: [Size], end: Int) {
+  require 0 <= end <= positions.size
+  claim every position in left_out(positions, picked, end) {
+    any at in 0..end { positions[at] == position and not picked.has(at) }
+  }
+}
+
+// If a sighting is unpaired, then the run also saw each known defect that's near it.
+pub proof fn neighbours_were_seen(
+  pairs: [Pair],
+  known: [Millimetres],
+  seen: [Millimetres],
+  tolerance: Millimetres,
+  from: Int,
+) {
+  require is_pairing(pairs, known, seen, tolerance)
+  require leaves_no_pair(pairs, known, seen, tolerance)
+
+  spec fresh =
+    count_between(left_out(seen, pairs.map(pair => pair.seen), seen.size), from, from + tolerance)
+  claim fresh == 0
+    or count_between(known, from, from + tolerance) + fresh
+      <= count_between(seen, from - tolerance, from + 2 * tolerance)
+
+  if fresh == 0 { return }
+  to = from + tolerance
+  (paired_known, paired_seen) = (pairs.map(pair => pair.known), pairs.map(pair => pair.seen))
+  left_out_has(seen, paired_seen, seen.size)
+  left_out_has(known, paired_known, known.size)
+  prove any s in 0..seen.size { from <= seen[s] <= to and not paired_seen.has(s) }
+  prove every k in 0..known.size {
+    if from <= known[k] <= to { paired_known.has(k) }
+  }
+
+  prove count_between(left_out(known, paired_known, known.size), from, to) == 0
+  picked_or_left_out(known, paired_known, at => from <= at <= to)
+  picked_or_left_out(seen, paired_seen, at => from - tolerance <= at <= to + tolerance)
+  prove pairs.count(pair => from <= known[pair.known] <= to)
+    <= pairs.count(pair => from - tolerance <= seen[pair.seen] <= to + tolerance)
+}
