@@ -195,5 +195,28 @@ pub Migrations is db.Schema {
           where camera_run.id = old.run_id and survey.status = 'accepted')
         """,
     ),
+
+    // Each millimetre of a pipe is either in one paid stretch or in the unpaid one.
+    db.step(
+      "index_paid_stretch_by_pipe",
+      "create index concurrently if not exists paid_stretch_by_pipe on paid_stretch (pipe_id)",
+    ),
+    db_rules.always(
+      "paid_and_unpaid_fill_pipe",
+      "pipe",
+      """
+        length_mm = unpaid_to_mm - unpaid_from_mm
+          + (select coalesce(sum(to_mm - from_mm), 0) from paid_stretch where pipe_id = pipe.id)
+        """,
+    ),
+    db_rules.always(
+      "paid_is_in_pipe_and_not_unpaid",
+      "pipe",
+      """
+        not exists (select 1 from paid_stretch where pipe_id = pipe.id
+          and (to_mm > pipe.length_mm
+            or greatest(from_mm, pipe.unpaid_from_mm) < least(to_mm, pipe.unpaid_to_mm)))
+        """,
+    ),
   ]
 }

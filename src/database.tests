@@ -18,13 +18,24 @@ fn with_accepted_survey(scene: fn()) {
   })
 }
 
-fn is_refused_by(rule: Str, statement: Sql) -> Bool {
+// Returns why the database wouldn't commit these statements together, or none if it did.
+fn refusal_of(statements: [Sql]) -> Text? {
   with db.Pool = db.new_pool(), db.Db = test_db.of_scene() {
-    _ = db.execute(db.unchecked(statement)) catch e { return e.operator_message().contains(rule) }
+    db.transaction(tx => {
+      for statement in statements { tx.execute(db.unchecked(statement)) }
+    }) catch e {
+      return e.operator_message()
+    }
   }
 
-  false
+  none
 }
+
+fn are_refused_by(rule: Str, statements: [Sql]) -> Bool {
+  refusal_of(statements) is some(reason) and reason.contains(rule)
+}
+
+fn is_refused_by(rule: Str, statement: Sql) -> Bool { are_refused_by(rule, [statement]) }
 
 test "the database refuses to pay twice, or for more than the stretches" {
   with_accepted_survey(() => {
@@ -69,5 +80,22 @@ test "the database refuses any change to an accepted survey" {
     )
     expect is_refused_by("no_sighting_added", "insert into sighting values (1, 1, 'crack', 9)")
     expect is_refused_by("no_sighting_removed", "delete from sighting where run_id = 1")
+  })
+}
+
+test "the database refuses an unpaid stretch that isn't what the payments left" {
+  with_accepted_survey(() => {
+    expect is_refused_by("paid_and_unpaid_fill_pipe", "update pipe set unpaid_from_mm = 30001")
+    expect is_refused_by("paid_and_unpaid_fill_pipe", "update pipe set unpaid_to_mm = 99999")
+
+    // This has the right length, in the wrong place.
+    expect is_refused_by(
+      "paid_is_in_pipe_and_not_unpaid",
+      "update pipe set unpaid_from_mm = 29999, unpaid_to_mm = 99999",
+    )
+    expect is_refused_by(
+      "paid_and_unpaid_fill_pipe",
+      "insert into pipe values (default, 'Oak', 'MH-1', 'MH-2', 100, 250, 1, 100)",
+    )
   })
 }
