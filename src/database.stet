@@ -218,5 +218,47 @@ pub Migrations is db.Schema {
             or greatest(from_mm, pipe.unpaid_from_mm) < least(to_mm, pipe.unpaid_to_mm)))
         """,
     ),
+
+    // A survey is paid at the pipe's rate, for nothing that its runs didn't see and for everything
+    // unpaid that they did. Its runs and its pipe's length are final, so that stays true.
+    db.step(
+      "paid_stretch_has_payment",
+      "alter table paid_stretch add constraint stretch_has_payment foreign key (survey_id) references payment not valid",
+    ),
+    db.step(
+      "validate_stretch_has_payment",
+      "alter table paid_stretch validate constraint stretch_has_payment",
+    ),
+    db_rules.on_insert(
+      "payment_is_at_pipe_rate",
+      "payment",
+      """
+        exists (select 1 from survey join pipe on pipe.id = survey.pipe_id
+          where survey.id = new.survey_id and pipe.rate_cents_per_m = new.rate_cents_per_m)
+        """,
+    ),
+    db_rules.on_insert(
+      "paid_stretch_was_seen",
+      "paid_stretch",
+      """
+        greatest(new.from_mm, (select coalesce(max(length_mm), 0) from camera_run
+            where survey_id = new.survey_id and start = 'upstream'))
+          >= least(new.to_mm, (select length_mm from pipe where id = new.pipe_id)
+            - (select coalesce(max(length_mm), 0) from camera_run
+              where survey_id = new.survey_id and start = 'downstream'))
+        """,
+    ),
+    db_rules.on_insert(
+      "nothing_seen_stays_unpaid",
+      "payment",
+      """
+        not exists (select 1 from survey
+            join pipe on pipe.id = survey.pipe_id
+            join camera_run on camera_run.survey_id = survey.id
+          where survey.id = new.survey_id and pipe.unpaid_from_mm < pipe.unpaid_to_mm
+            and camera_run.length_mm > case camera_run.start
+              when 'upstream' then pipe.unpaid_from_mm else pipe.length_mm - pipe.unpaid_to_mm end)
+        """,
+    ),
   ]
 }

@@ -99,3 +99,58 @@ test "the database refuses an unpaid stretch that isn't what the payments left" 
     )
   })
 }
+
+// The statements of an acceptance whose stretches, total and amount all agree.
+fn acceptance(id: Int, paid: [(Int, Int)], unpaid: (Int, Int), rate: Int = 250) -> List<Sql> {
+  paid_mm = paid.sum(((from_mm, to_mm)) => to_mm - from_mm)
+  var statements: List<Sql> = [
+    "update pipe set unpaid_from_mm = {unpaid.0}, unpaid_to_mm = {unpaid.1}",
+    "insert into payment values ({id}, {paid_mm}, {rate}, {paid_mm * rate / 1000})",
+    "update survey set status = 'accepted', reviewer_id = 1 where id = {id}",
+  ]
+
+  for (from_mm, to_mm) in paid {
+    statements.push("insert into paid_stretch values (default, {id}, 1, {from_mm}, {to_mm})")
+  }
+
+  statements
+}
+
+test "the database refuses to pay a survey for more or less than it was first to see" {
+  with_accepted_survey(() => {
+    sent = [run(:upstream, 50_000), run(:downstream, 20_000), run(:upstream, 10)]
+    id = scenes.submit(contractor("bo"), 1, sent).int_at("id")
+
+    // Pays from each end of the unpaid stretch, and leaves what's between the two positions.
+    for (rule, from_mm, to_mm) in [
+      ("paid_stretch_was_seen", 50_001, 80_000),
+      ("paid_stretch_was_seen", 50_000, 79_999),
+      ("nothing_seen_stays_unpaid", 49_999, 80_000),
+      ("nothing_seen_stays_unpaid", 50_000, 80_001),
+    ] {
+      paid = [(30_000, from_mm), (to_mm, 100_000)]
+      expect are_refused_by(rule, acceptance(id, paid, unpaid: (from_mm, to_mm)))
+    }
+
+    paid = [(30_000, 50_000), (80_000, 100_000)]
+    unpaid = (50_000, 80_000)
+    expect are_refused_by("payment_is_at_pipe_rate", acceptance(id, paid, unpaid, rate: 251))
+    expect is_refused_by(
+      "stretch_has_payment",
+      "insert into paid_stretch values (default, {id}, 1, 30000, 50000)",
+    )
+
+    expect refusal_of(acceptance(id, paid, unpaid)) is none
+  })
+}
+
+test "the database refuses to pay past the end of the pipe" {
+  with_accepted_survey(() => {
+    id = scenes.submit(contractor("bo"), 1, [run(:upstream, 110_000)]).int_at("id")
+
+    // The lengths add up, since this leaves out as much as it adds.
+    past_end = acceptance(id, [(30_001, 100_001)], unpaid: (30_000, 30_000))
+    expect are_refused_by("paid_is_in_pipe_and_not_unpaid", past_end)
+    expect refusal_of(acceptance(id, [(30_000, 100_000)], unpaid: (100_000, 100_000))) is none
+  })
+}
