@@ -260,5 +260,26 @@ pub Migrations is db.Schema {
               when 'upstream' then pipe.unpaid_from_mm else pipe.length_mm - pipe.unpaid_to_mm end)
         """,
     ),
+
+    // Scored defects are saved between a survey's payment and its change of status, a state that
+    // only the transaction which accepts it can see. A rule is checked at the commit, and so
+    // couldn't tell that from a later insert.
+    db.step(
+      "no_defect_added_once_accepted",
+      """
+        create function refuse_late_defects() returns trigger language plpgsql as $$
+        begin
+          if exists (select 1 from (select distinct survey_id from added) batch
+            where (select status from survey where id = batch.survey_id) = 'accepted'
+              or (select survey_id from payment where survey_id = batch.survey_id) is null)
+          then
+            raise integrity_constraint_violation using constraint = 'no_defect_added_once_accepted';
+          end if;
+          return null;
+        end $$;
+        create trigger no_defect_added_once_accepted after insert on accepted_defect
+          referencing new table as added for each statement execute function refuse_late_defects()
+        """,
+    ),
   ]
 }

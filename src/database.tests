@@ -154,3 +154,19 @@ test "the database refuses to pay past the end of the pipe" {
     expect refusal_of(acceptance(id, [(30_000, 100_000)], unpaid: (100_000, 100_000))) is none
   })
 }
+
+test "the database takes a survey's scored defects only as it's being accepted" {
+  with_accepted_survey(() => {
+    rule = "no_defect_added_once_accepted"
+    for id in [1, 2] {
+      expect is_refused_by(rule, "insert into accepted_defect values ({id}, 1, 'crack', 900, 1, 3)")
+    }
+
+    // One late row spoils a statement, even inside another survey's acceptance.
+    payment: Sql = "insert into payment values (2, 0, 250, 0)"
+    own: Sql = "insert into accepted_defect values (2, 0, 'crack', 5, 1, 3)"
+    status: Sql = "update survey set status = 'accepted', reviewer_id = 1 where id = 2"
+    expect are_refused_by(rule, [payment, "{own}, (1, 1, 'crack', 900, 1, 3)", status])
+    expect refusal_of([payment, own, status]) is none
+  })
+}

@@ -60,6 +60,7 @@ fn accept_survey(reviewer: Staff<Text>, edit tx: Tx, id: Int, decision: Acceptan
   merged = defects.merge(pipe.length_mm, logged, scoring.load(edit tx))
   scoring.record_accepted(edit tx, reviewer, survey.id, merged)
 
+  // This comes last, since the database takes no more scored defects after it.
   tx.must_change("""
     update {access.all_surveys(reviewer)}
     set status = 'accepted', return_reason = null,
