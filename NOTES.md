@@ -4,6 +4,7 @@
 - **Is a pipe ever paid for again?** The spec says that no stretch is paid for twice, and has no inspection cycles. So a stretch is paid for once, ever, to whichever contractor's survey is accepted first. Paying for a fresh inspection years later would need a cycle or a contract to count within.
 - **What does a pay rate belong to?** Here each pipe has its own rate per metre, the same for every contractor, and the rate on the day of acceptance applies.
 - **Should a score follow the city's later changes?** Here an accepted survey keeps the defects and scores that it was accepted with, while a pipe's condition always uses today's tolerance and scores.
+- **Is the number of other contractors' surveys a secret?** Surveys are numbered in one series, so the id of a new one shows a contractor roughly how many have been submitted in all, though not whose or for which pipe. Hiding that would need random ids, and so a change to the API.
 
 ## Rules that must always hold
 1. No stretch of a pipe is paid for twice, whoever surveys it, from whichever end, and however often.
