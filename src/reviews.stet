@@ -1,7 +1,7 @@
 // The city's decision on a survey.
 import error
 import json { Json }
-import server/db { Tx }
+import server/db { Db, Tx }
 import server/http { Staff }
 import server/row
 import server/verbs { Verbs }
@@ -40,6 +40,8 @@ type Reason = Text
 data Return is Json { revision: Int, reason: Reason }
 
 fn return_survey(reviewer: Staff<Text>, edit tx: Tx, id: Int, decision: Return) {
+  claim before Db.write { awaiting_review(_, _, id, decision.revision) returned _ }
+
   survey = awaiting_review(edit tx, reviewer, id, decision.revision)
   tx.must_change("""
     update {access.all_surveys(reviewer)}
@@ -52,6 +54,8 @@ fn return_survey(reviewer: Staff<Text>, edit tx: Tx, id: Int, decision: Return) 
 data Acceptance is Json { revision: Int }
 
 fn accept_survey(reviewer: Staff<Text>, edit tx: Tx, id: Int, decision: Acceptance) -> Payment {
+  claim before Db.write { awaiting_review(_, _, id, decision.revision) returned _ }
+
   survey = awaiting_review(edit tx, reviewer, id, decision.revision)
   logged = runs.load(edit tx, access.all_surveys(reviewer).where("id = {survey.id}").as_parents())
   payment = payments.record(edit tx, reviewer, survey.id, survey.pipe_id, logged)

@@ -3,7 +3,7 @@ import error
 import format
 import json { Json }
 import sql { Row }
-import server/db { Page, Tx }
+import server/db { Db, Page, Tx }
 import server/http { Created, MaybeStaff }
 import server/owned
 import server/row
@@ -149,6 +149,8 @@ data Revision is Json { runs: Runs }
 
 // The new runs replace the old. The last reason for a return stays, for the next reviewer to read.
 fn resubmit(contractor: Contractor, edit tx: Tx, id: Int, revision: Revision) -> Receipt {
+  claim before Db.write { changeable(_, _, id) returned _ }
+
   survey = changeable(edit tx, contractor, id)
   receipt = row.required(tx.execute_one<Receipt>("""
     update {access.own_surveys(contractor)}
@@ -163,5 +165,7 @@ fn resubmit(contractor: Contractor, edit tx: Tx, id: Int, revision: Revision) ->
 }
 
 fn withdraw(contractor: Contractor, edit tx: Tx, id: Int) {
+  claim before Db.write { changeable(_, _, id) returned _ }
+
   tx.delete(access.own_surveys(contractor), changeable(edit tx, contractor, id))
 }
