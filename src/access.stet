@@ -67,6 +67,21 @@ pub fn account_id(staff: Staff<Text>) -> Int {
   staff.id.to_int() else panic("sign_in gives each caller their account's number")
 }
 
+// The city may see anyone's surveys and earnings, and a contractor only their own.
+pub spec fn may_see(user: MaybeStaff<Text>, contractor_id: Int) -> Bool {
+  user.staff is not none or user.caller.id.to_int() == some(contractor_id)
+}
+
+// A proof can't see which rows a statement returns, so a handler checks each before it's shown. A
+// mistake in a join or a filter then fails the request, and leaks nothing.
+pub fn check_visible(user: MaybeStaff<Text>, contractor_id: Int) {
+  claim succeeds == may_see(user, contractor_id)
+
+  if user.staff is none and user.caller.id.to_int() != some(contractor_id) {
+    fail error.new(500, "a statement returned another contractor's row")
+  }
+}
+
 // ## Accounts
 
 pub type Accounts {}

@@ -28,6 +28,10 @@ data Earnings is Json, Row {
 }
 
 fn list_earnings(user: MaybeStaff<Text>, paging: owned.Wanted<100>) -> Page<Earnings> {
+  claim if succeeds {
+    every line in result.items { access.may_see(user, line.contractor_id) }
+  }
+
   rows: sql.Rows<Earnings> = """
     select account.id as contractor_id, account.name,
       count(payment.survey_id) as accepted_surveys,
@@ -39,7 +43,10 @@ fn list_earnings(user: MaybeStaff<Text>, paging: owned.Wanted<100>) -> Page<Earn
     where account.role = 'contractor'
     group by account.id, account.name
     """
-  db.page<Earnings>(rows, "contractor_id", paging.page())
+
+  page = db.page<Earnings>(rows, "contractor_id", paging.page())
+  for line in page.items { access.check_visible(user, line.contractor_id) }
+  page
 }
 
 data Condition is Json { seen_mm: Millimetres, unseen: Stretch?, defects: List<Defect>, score: Int }

@@ -51,11 +51,18 @@ data Filter is http.Query {
 }
 
 fn list_surveys(user: MaybeStaff<Text>, filter: Filter, paging: owned.Wanted<100>) -> Page<Survey> {
+  claim if succeeds {
+    every survey in result.items { access.may_see(user, survey.contractor_id) }
+  }
+
   var rows = access.visible_surveys(user)
   if filter.status is some(status) { rows = rows.where("status = {status}") }
   if filter.pipe_id is some(id) { rows = rows.where("pipe_id = {id}") }
   if filter.contractor_id is some(id) { rows = rows.where("contractor_id = {id}") }
-  db.page<Survey>(rows, "id", paging.page())
+
+  page = db.page<Survey>(rows, "id", paging.page())
+  for survey in page.items { access.check_visible(user, survey.contractor_id) }
+  page
 }
 
 data Report is Json {
@@ -70,7 +77,11 @@ data Report is Json {
 
 // Another contractor's survey gets 404, as if it didn't exist.
 fn show_survey(user: MaybeStaff<Text>, edit tx: Tx, id: Int) -> Report {
+  claim if succeeds { access.may_see(user, result.survey.value.contractor_id) }
+
   survey = error.found(tx.find<Survey>(access.visible_surveys(user), id))
+  access.check_visible(user, survey.contractor_id)
+
   pipe = row.required(tx.find<Pipe>(access.pipes(), survey.pipe_id))
   parent = access.visible_parents(user, "id = {id}")
   logged = runs.load(edit tx, parent)
