@@ -1,5 +1,6 @@
 import keys
-import server/scenarios
+import server/scenarios { Reply, TestClient }
+import ./axis { Manhole }
 import ./scenes {
   add_pipe, admin, contractor, get_accepted, reviewer, run, server_keys, submit, with_city,
 }
@@ -52,5 +53,173 @@ test "a pipe's condition scores a defect once, however many surveys saw it" {
     scenes.set_score("roots", 10)
     expect admin().get(path).int_at("score") == 16
     expect ann.get(path).status() == 403 and admin().get("/pipes/99/condition").status() == 404
+  })
+}
+
+// ## The server against a model
+// The model ticks off each millimetre of two tiny pipes, and shares no code with the server.
+
+type Which = Int where 0 <= it <= 1  // A contractor or a pipe.
+type Short = Int where 1 <= it <= 8
+type Rate = Int where 0 <= it <= 3000
+type Drive = (Manhole, Short)
+data Drives { first: Drive, second: Drive?, third: Drive? }
+
+fn Drives.list(self) -> List<Drive> { [some(@first), @second, @third].filter_map(drive => drive) }
+
+// It counts back from the latest survey.
+type Recent = Int where 0 <= it <= 2
+
+type Action =
+  | submit(Which, Which, Drives)
+  | submit_and_accept(Which, Which, Drives)
+  | resubmit(Which, Recent, Drives)
+  | withdraw(Which, Recent)
+  | accept(Recent)
+  | send_back(Recent)
+  | correct_pipe(Which, Short, Rate)
+
+type Actions = List<Action> where it.size <= 12
+type Stage = waiting | returned | accepted | withdrawn
+
+data ModelPipe { length: Int = 6, rate: Int = 1700, paid: Set<Int> = Set() }
+
+data ModelSurvey {
+  id: Int,
+  crew: Int,
+  pipe: Int,
+  drives: Drives,
+  stage: Stage = :waiting,
+  revision: Int = 1,
+  paid_mm: Int = 0,
+  cents: Int = 0,
+}
+
+data World { crews: List<TestClient>, pipes: List<ModelPipe>, surveys: List<ModelSurvey> = [] }
+
+fn as_runs(drives: Drives) -> List<Text> {
+  drives.list().map(((start, length)) => run(start, length))
+}
+
+fn World.find(self, recent: Recent) -> Size? { Size.of(@surveys.size - 1 - recent) }
+
+fn World.submit(edit self, crew: Which, pipe: Which, drives: Drives) {
+  id = submit(@crews[crew], pipe + 1, as_runs(drives)).int_at("id")
+  @surveys.push(ModelSurvey { id, crew, pipe, drives })
+}
+
+// Each of these checks the reply, and returns whether the request should have worked.
+fn ModelSurvey.may_change(self, crew: Int, reply: Reply, success: Int) -> Bool {
+  is_hidden = @crew != crew or @stage is :withdrawn
+  expect reply.status() == if is_hidden { 404 } else if @stage is :accepted { 409 } else { success }
+  reply.status() == success
+}
+
+fn ModelSurvey.may_decide(self, reply: Reply, success: Int) -> Bool {
+  expect reply.status() == match @stage {
+    :waiting => success
+    :returned | :accepted => 409
+    :withdrawn => 404
+  }
+
+  reply.status() == success
+}
+
+fn World.accept(edit self, recent: Recent) {
+  edit survey = @surveys[@find(recent) else return]
+  if not survey.may_decide(scenes.accept(admin(), survey.id, survey.revision), 200) { return }
+
+  edit pipe = @pipes[survey.pipe]
+  paid_before = pipe.paid.size
+  for (start, length) in survey.drives.list() {
+    for step in 0..min(length, pipe.length) {
+      pipe.paid.add(if start is :upstream { step } else { pipe.length - 1 - step })
+    }
+  }
+
+  survey.stage = :accepted
+  survey.paid_mm = pipe.paid.size - paid_before
+  survey.cents = survey.paid_mm * pipe.rate / 1000
+}
+
+fn World.act(edit self, action: Action) {
+  match action {
+    :submit(crew, pipe, drives) => @submit(crew, pipe, drives)
+    :submit_and_accept(crew, pipe, drives) => {
+      @submit(crew, pipe, drives)
+      @accept(0)
+    }
+    :resubmit(crew, recent, drives) => {
+      edit survey = @surveys[@find(recent) else return]
+      if survey.may_change(crew, scenes.resubmit(@crews[crew], survey.id, as_runs(drives)), 200) {
+        survey = ModelSurvey { ..survey, drives, stage: :waiting, revision: survey.revision + 1 }
+      }
+    }
+    :withdraw(crew, recent) => {
+      edit survey = @surveys[@find(recent) else return]
+      if survey.may_change(crew, @crews[crew].delete("/surveys/{survey.id}"), 204) {
+        survey.stage = :withdrawn
+      }
+    }
+    :accept(recent) => @accept(recent)
+    :send_back(recent) => {
+      edit survey = @surveys[@find(recent) else return]
+      if survey.may_decide(scenes.send_back(admin(), survey.id, survey.revision), 204) {
+        survey.stage = :returned
+      }
+    }
+    :correct_pipe(at, length, rate) => {
+      is_fixed = @surveys.any(survey => survey.pipe == at and survey.stage is :accepted)
+      is_refused = is_fixed and length != @pipes[at].length
+      reply = admin().put("/pipes/{at + 1}", scenes.pipe_json("Pipe {at}", length, rate))
+      expect reply.status() == if is_refused { 409 } else { 200 }
+      if not is_refused { @pipes[at] = ModelPipe { ..@pipes[at], length, rate } }
+    }
+  }
+}
+
+fn World.check(self) {
+  for crew, client in @crews {
+    own = @surveys.filter(survey => survey.crew == crew and survey.stage is not :withdrawn)
+    earned = client.get("/earnings")
+    expect earned.int_at("items.size") == 1
+    expect earned.json_at("items.0") == admin().get("/earnings").json_at("items.{crew}")
+    expect earned.int_at("items.0.accepted_surveys") == own.count(one => one.stage is :accepted)
+    expect earned.int_at("items.0.accepted_mm") == own.sum(one => one.paid_mm)
+    expect earned.int_at("items.0.owed_cents") == own.sum(one => one.cents)
+
+    listed = client.get("/surveys")
+    expect List.filled_by(listed.int_at("items.size"), at => listed.int_at("items.{at}.id"))
+      == own.map(one => one.id)
+
+    for survey in own {
+      longest = survey.drives.list().map(((_, length)) => Int(length)).max() else 0
+      expect client.get("/surveys/{survey.id}").int_at("overshoot_mm")
+        == max(longest - @pipes[survey.pipe].length, 0)
+    }
+  }
+
+  for at, pipe in @pipes {
+    expect admin().get("/pipes/{at + 1}/condition").int_at("seen_mm") == pipe.paid.size
+  }
+}
+
+test "after any series of steps, each contractor is owed for what they saw first" (
+  actions: Actions,
+) {
+  set_time_limit(120s)
+  with_city(() => {
+    var world = World {
+      crews: [contractor("ann"), contractor("bo")],
+      pipes: [ModelPipe {}, ModelPipe {}],
+    }
+
+    for at, pipe in world.pipes {
+      expect admin().post("/pipes", scenes.pipe_json("Pipe {at}", pipe.length, pipe.rate)).status()
+        == 201
+    }
+
+    for action in actions { world.act(action) }
+    world.check()
   })
 }
