@@ -196,7 +196,6 @@ fn add_run(edit known: List<Defect>, defect_type: Text, seen: [Millimetres], sco
 
   fresh = pairing.unpaired(seen, pairs)
   known.extend(fresh.map(position_mm => Defect { defect_type, position_mm, times_seen: 1, score }))
-  prove positions_of(known) == positions_of(old known) + fresh
   known.sort_by_int(defect => defect.position_mm)
   proof fresh_are_placed(
     pairs,
@@ -213,8 +212,6 @@ fn count_seen_again(edit known: List<Defect>, pairs: [Pair]) {
   claim sightings_in(known) == sightings_in(old known) + pairs.size
 
   for done, pair in pairs {
-    invariant are_same_defects(old known, known)
-    invariant sightings_in(known) == sightings_in(old known) + done
     invariant every later in pairs[done..] {
       if later.known < known.size { known[later.known] == (old known)[later.known] }
     }

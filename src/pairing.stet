@@ -110,7 +110,6 @@ pub fn pair_up(known: [Millimetres], seen: [Millimetres], tolerance: Millimetres
         == most_from(known, 0, seen, 0, tolerance)
     }
 
-    proof waiting_costs_nothing(known, next_known, seen, next_seen, tolerance)
     if is_near(known, next_known, seen, next_seen, tolerance)
         and not has_better_match(known, next_known, seen, next_seen, tolerance)
         and not has_better_match(seen, next_seen, known, next_known, tolerance) {

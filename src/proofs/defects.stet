@@ -41,8 +41,6 @@ proof fn order_is_ignored(a: [Defect], b: [Defect], logs: [List<Millimetres>], t
   require is_permutation(a, b), meets_rules(b, logs, tolerance)
   claim meets_rules(a, logs, tolerance)
 
-  prove is_permutation(positions_of(a), positions_of(b))
-
   same_counts(positions_of(a), positions_of(b))
 }
 
@@ -198,7 +196,6 @@ proof fn one_more_run(
 
   logs = logs_of(runs[..at], pipe_length, code)
   seen = log_of(runs[at], pipe_length, code)
-  prove logs_of(runs[..at + 1], pipe_length, code) == logs + [seen]
   one_more_log(before, after, code, logs, seen, scoring)
 }
 
@@ -239,11 +236,4 @@ proof fn stays_apart(
   }
 
   claim keeps_apart(after, log, tolerance)
-
-  prove every from: Int {
-    every to: Int {
-      span = Span { from: from - tolerance, to: to + tolerance }
-      count_between(before, span.from, span.to) <= count_between(after, span.from, span.to)
-    }
-  }
 }

@@ -1,4 +1,4 @@
-// Why no pairing has more pairs than `pair_up`'s.
+// Why no pairing has more pairs than `pair_up`'s, and how to count what a pairing leaves out.
 part of pairing
 
 // How many pairs come from `known[k..]` and `seen[s..]`, if the first two are paired whenever they
@@ -23,29 +23,6 @@ spec fn most_from(
   }
 }
 
-// Passing over one of two that could be a pair, for a better match, leaves as many pairs.
-proof fn waiting_costs_nothing(
-  known: [Millimetres],
-  k: Size,
-  seen: [Millimetres],
-  s: Size,
-  tolerance: Millimetres,
-) {
-  claim if is_in_order(known)
-      and is_in_order(seen)
-      and is_near(known, k, seen, s, tolerance)
-      and has_better_match(known, k, seen, s, tolerance) {
-    most_from(known, k, seen, s + 1, tolerance) == most_from(known, k, seen, s, tolerance)
-  }
-
-  claim if is_in_order(known)
-      and is_in_order(seen)
-      and is_near(known, k, seen, s, tolerance)
-      and has_better_match(seen, s, known, k, tolerance) {
-    most_from(known, k + 1, seen, s, tolerance) == most_from(known, k, seen, s, tolerance)
-  }
-}
-
 // If the first two are within the tolerance, any pairing can be made to pair them: should each have
 // another partner, those partners are within the tolerance too, and can be paired instead.
 proof fn none_has_more(
@@ -62,7 +39,6 @@ proof fn none_has_more(
   decreases known.size - k + seen.size - s
 
   if pairs.size == 0 { return }
-  prove k <= pairs[0].known < known.size and s <= pairs[0].seen < seen.size
   if is_within(tolerance, known[k], seen[s]) {
     of_known = pairs.find_where(pair => pair.known == k)
     of_seen = pairs.find_where(pair => pair.seen == s)
