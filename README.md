@@ -53,12 +53,27 @@ A `distance_mm` is from the manhole where its run began, and every other positio
 **A run that overshoots** the recorded length is taken, and the reviewer sees by how much. Pay stops at the far manhole, and a defect that's logged beyond it is placed there. NOTES.md has the finer rules.
 
 ## What's proved, and what's only tested
-**Proved,** for every input:
-- Given a pipe's unpaid stretch and a survey's runs, each millimetre that's unpaid and that a run saw is paid for once, and nothing else is. What's paid for leaves the unpaid stretch, so the same runs then earn nothing. The amount is that length at the rate, rounded down to a cent (src/pay.stet).
-- A distance from either manhole is put at the right position on the pipe (src/axis.stet).
-- When a run's sightings of one type are paired with the known defects, each pair is within the tolerance, and nothing is in two pairs. If both lists are in order, no two that could be a pair are both left out. If the lists agree one for one, every sighting is paired (src/pairing.stet).
-- The check before a decision passes only a submitted survey at the named revision, and the check before a resubmission or a withdrawal never passes an accepted one. That the routes make those checks is only tested.
+**Proved,** for every input. Each of these is about the calls that return, and not about what's loaded for them or saved afterwards.
+- **Pay** (src/pay.stet). Given a pipe's unpaid stretch and a survey's runs, each millimetre that's unpaid and that a run saw is paid for once, and nothing else is. What's paid for leaves the unpaid stretch, so the same runs then earn nothing. The amount is that length at the rate, rounded down to a cent.
+- **The axis** (src/axis.stet). A distance from either manhole is put at the right position on the pipe. The overshoot is exactly how far the longest run went past the end, or 0 if none did.
+- **Pairing** a run's sightings of one type with the known defects (src/pairing.stet). Each pair is within the tolerance, and nothing is in two pairs. No other way of pairing them has more pairs. That needs both lists to be in order, and the merge is proved to pass them in order.
+- **Merging** any number of runs (src/defects.stet). The defects are in order along the pipe, each has its type's score, and the total has that score once for each. For each type by itself:
+  - The defects' `times_seen` add up to the number of sightings. Each defect is at a position that a run logged, and the first run's stay where it put them.
+  - Two defects that one run saw are never scored as one. However many sightings a run has in a stretch, there are at least as many defects within the tolerance of that stretch.
+  - A defect isn't repeated because another run saw it too. If several are within the tolerance of each other, a single run logged at least as many within the tolerance of that stretch. With two runs, no way of pairing them would leave fewer defects.
+- **The checks before a write** (src/reviews.stet and src/surveys.stet). Accepting and returning write nothing until they have found the survey submitted, at the revision that the reviewer named. Resubmitting and withdrawing write nothing until they have found it not accepted. A proof can't see into SQL, so that they read and write the right row is only tested.
 
-**Checked by the database** on every write: a pipe's paid stretches never overlap, and each payment is for its own stretches at its rate. An accepted survey's row, runs, sightings and payment can't change, and its scored defects can't be altered or removed.
+**Checked by the database** on every write, whichever route or program makes it (src/database.stet):
+- Each millimetre of a pipe is in exactly one paid stretch or else in its unpaid stretch, and no paid stretch goes past its end.
+- A new payment is at its pipe's rate, and for its own stretches. Its survey's runs saw all of those, and saw nothing that's left unpaid.
+- An accepted survey's row, runs, sightings, payment and scored defects can't be altered, removed or added to.
 
-**Only tested:** grouping sightings by type, sorting them, merging run after run and adding up scores; that pairing finds the most pairs possible; saving and loading, including the unpaid stretch; the earnings query; who may see and do what; and races, retries and crashes.
+**Checked on every call:** a survey or a line of earnings is only shown to its own contractor or to the city. The three routes that show them test each row's contractor, and fail with 500 rather than show another's. It's proved that they do.
+
+**Only tested:**
+- That a contractor's earnings are the sum of their own payments. The server is compared with a model over generated series of submissions, decisions and corrections.
+- That the runs, defects and payment shown with a survey are its own, and who may call each route.
+- That a contractor can't infer another's work from a reply or a refusal. Two things do show, as NOTES.md says: a new survey's id, and the stretches that a payment leaves out.
+- That a decision changes nothing but its own survey, its payment and defects, and its pipe's unpaid stretch.
+- Which of several nearby defects a sighting counts toward, where a later run's defects are put, and that sending a run again adds no defect.
+- Saving and loading runs, scores and defects; that valid requests succeed; and races, retries and crashes.
