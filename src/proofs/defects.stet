@@ -86,13 +86,42 @@ proof fn fresh_are_placed(
 
   claim is_placed(before, after, seen, tolerance)
 
+  fresh_keep_apart(pairs, before, after, seen, tolerance)
   prove every from: Int {
-    every to: Int {
-      count_between(after, from - tolerance, to + tolerance)
-        == count_between(before, from - tolerance, to + tolerance)
-          + count_between(fresh, from - tolerance, to + tolerance)
-    }
+    together = count_between(after, from, from + tolerance)
+    together == count_between(before, from, from + tolerance)
+      or together <= count_between(seen, from - tolerance, from + 2 * tolerance)
+  } by {
+    counts_add_up(after, before, fresh, from, from + tolerance)
+    pairing.neighbours_were_seen(pairs, before, seen, tolerance, from)
   }
+
+  if before.size == 0 {
+    prove pairs.size == 0
+    prove pairs.map(pair => pair.seen) == []
+    all_left_out(seen, seen.size)
+    prove before + fresh == seen
+    only_one_order(after, seen)
+  }
+}
+
+proof fn all_left_out(seen: [Millimetres], end: Int) {
+  require 0 <= end <= seen.size
+  claim pairing.left_out(seen, [], end) == seen[..end]
+}
+
+proof fn only_one_order(a: [Millimetres], b: [Millimetres]) {
+  require is_permutation(a, b), is_in_order(a), is_in_order(b)
+  claim a == b
+
+  permutation_sorted(a, b, (x, y) => x < y)
+}
+
+proof fn fresh_keep_apart(pairs: [Pair], before: [Millimetres], after: [Millimetres], seen: [Millimetres], tolerance: Millimetres) {
+  spec fresh = pairing.left_out(seen, pairs.map(pair => pair.seen), seen.size)
+
+  require is_pairing(pairs, before, seen, tolerance), is_permutation(after, before + fresh)
+  claim keeps_apart(after, seen, tolerance)
 
   prove every from: Int {
     every to: Int {
@@ -100,21 +129,13 @@ proof fn fresh_are_placed(
     }
   } by {
     pairing.each_has_its_own(pairs, before, seen, tolerance, from, to)
+    counts_add_up(after, before, fresh, from - tolerance, to + tolerance)
   }
+}
 
-  prove every from: Int {
-    together = count_between(after, from, from + tolerance)
-    together == count_between(before, from, from + tolerance)
-      or together <= count_between(seen, from - tolerance, from + 2 * tolerance)
-  } by {
-    pairing.neighbours_were_seen(pairs, before, seen, tolerance, from)
-  }
-
-  if before.size == 0 {
-    prove pairs.size == 0
-    prove every end in 0..=seen.size { pairing.left_out(seen, [], end) == seen[..end] }
-    permutation_sorted(after, seen, (a, b) => a < b)
-  }
+proof fn counts_add_up(whole: [Millimetres], a: [Millimetres], b: [Millimetres], from: Int, to: Int) {
+  require is_permutation(whole, a + b)
+  claim count_between(whole, from, to) == count_between(a, from, to) + count_between(b, from, to)
 }
 
 spec fn is_scored_as(defect: Defect, code: Text, scoring: Scoring) -> Bool {
