@@ -92,12 +92,15 @@ proof fn fresh_are_placed(
     together == count_between(before, from, from + tolerance)
       or together <= count_between(seen, from - tolerance, from + 2 * tolerance)
   } by {
+    // What's there now is what was known, and the fresh sightings.
     counts_add_up(after, before, fresh, from, from + tolerance)
     pairing.neighbours_were_seen(pairs, before, seen, tolerance, from)
   }
 
   if before.size == 0 {
     prove pairs.size == 0
+
+    // With nothing known, no sighting is paired.
     prove pairs.map(pair => pair.seen) == []
     all_left_out(seen, seen.size)
     prove before + fresh == seen
@@ -117,10 +120,17 @@ proof fn only_one_order(a: [Millimetres], b: [Millimetres]) {
   permutation_sorted(a, b, (x, y) => x < y)
 }
 
-proof fn fresh_keep_apart(pairs: [Pair], before: [Millimetres], after: [Millimetres], seen: [Millimetres], tolerance: Millimetres) {
+proof fn fresh_keep_apart(
+  pairs: [Pair],
+  before: [Millimetres],
+  after: [Millimetres],
+  seen: [Millimetres],
+  tolerance: Millimetres,
+) {
   spec fresh = pairing.left_out(seen, pairs.map(pair => pair.seen), seen.size)
 
   require is_pairing(pairs, before, seen, tolerance), is_permutation(after, before + fresh)
+
   claim keeps_apart(after, seen, tolerance)
 
   prove every from: Int {
@@ -129,11 +139,19 @@ proof fn fresh_keep_apart(pairs: [Pair], before: [Millimetres], after: [Millimet
     }
   } by {
     pairing.each_has_its_own(pairs, before, seen, tolerance, from, to)
+
+    // The known defects and the fresh sightings are all there now.
     counts_add_up(after, before, fresh, from - tolerance, to + tolerance)
   }
 }
 
-proof fn counts_add_up(whole: [Millimetres], a: [Millimetres], b: [Millimetres], from: Int, to: Int) {
+proof fn counts_add_up(
+  whole: [Millimetres],
+  a: [Millimetres],
+  b: [Millimetres],
+  from: Int,
+  to: Int,
+) {
   require is_permutation(whole, a + b)
   claim count_between(whole, from, to) == count_between(a, from, to) + count_between(b, from, to)
 }
