@@ -1,5 +1,7 @@
 import keys
-import server/scenarios { anonymous }
+import tasks
+import server/scenarios { Reply, TestClient, anonymous }
+import server/test_db
 import ./scenes { admin, server_keys, with_server, with_token }
 
 with scenarios, Keys, keys.KeyChecks = server_keys()
@@ -29,6 +31,37 @@ test "a token stops working once it's replaced or revoked" {
     expect admin().delete("/accounts/2/token").status() == 204
     expect second.get("/accounts").status() == 401
     expect admin().post("/accounts/3/token", "").status() == 404
+  })
+}
+
+// Lets a request sign in, and runs `meanwhile` before its body has arrived.
+fn send_around(
+  client: TestClient,
+  method: Str,
+  path: Str,
+  body: Str,
+  meanwhile: concurrent fn(),
+) -> Reply {
+  (reply, _) = tasks.all(
+    () => client.with_slow_body(1s).call(method, path, body),
+    () => {
+      scenarios.wait(100ms)
+      meanwhile()
+    },
+  )
+
+  reply
+}
+
+test "an admin can't undo their own revocation with a request that's under way" {
+  with_server(() => {
+    eve = scenes.add_account("eve", "admin")
+    reply = send_around(eve, "POST", "/accounts/2/token", "\{      \}", () => {
+      expect admin().delete("/accounts/2/token").status() == 204
+    })
+
+    expect reply.status() == 401
+    expect test_db.rows("select id from account where token_hash is not null").is_empty()
   })
 }
 
