@@ -65,6 +65,54 @@ test "an admin can't undo their own revocation with a request that's under way" 
   })
 }
 
+// Returns who may use the route, and a body that it takes. A new route has to be added here.
+fn valid_write(route: Str) -> (Role, Text) {
+  runs = "\"runs\":[{scenes.run(:upstream, 100)}]"
+  match route {
+    "POST /accounts" => (:admin, `{"name":"al","role":"admin"}`)
+    "POST /accounts/:id/token" | "DELETE /accounts/:id/token" => (:admin, "\{      \}")
+    "POST /pipes" | "PUT /pipes/:id" => (:admin, scenes.pipe_json(route))
+    "PUT /defect-types/:code" => (:admin, `{"score":1}`)
+    "PUT /tolerance" => (:admin, `{"tolerance_mm":1}`)
+    "POST /surveys" => (:contractor, "\{\"pipe_id\":1,{runs}\}")
+    "PUT /surveys/:id" => (:contractor, "\{{runs}\}")
+    "DELETE /surveys/:id" => (:contractor, "\{      \}")
+    "POST /surveys/:id/accept" => (:reviewer, `{"revision":1}`)
+    "POST /surveys/:id/return" => (:reviewer, `{"revision":1,"reason":"Too dark."}`)
+    else => panic("valid_write has no request for {route}")
+  }
+}
+
+test "no route saves a write whose token was revoked or replaced after it signed in" {
+  ending = each("DELETE", "POST")
+  with_server(() => {
+    (ann, pipe) = (scenes.contractor("ann"), scenes.add_pipe("Elm"))
+    for (method, pattern) in scenarios.served_routes() {
+      if method == "GET" { continue }
+      (role, body) = valid_write("{method} {pattern}")
+      added = admin().post("/accounts", json.object().put("name", "eve").put("role", role).finish())
+      (account, eve) = (added.int_at("id"), with_token("eve", added.text_at("token")))
+      crew = if role is :contractor { eve } else { ann }
+      survey = scenes.submit(crew, pipe, [scenes.run(:upstream, 100)]).int_at("id")
+      path = pattern
+        .replace("/accounts/:id", "/accounts/{account}")
+        .replace("/pipes/:id", "/pipes/{pipe}")
+        .replace("/surveys/:id", "/surveys/{survey}")
+        .replace(":code", "crack")
+
+      reply = send_around(eve, method, path, body, () => {
+        expect admin().call(ending, "/accounts/{account}/token", "").status() < 300
+      })
+
+      expect (pattern, reply.status()) == (pattern, 401)
+
+      // The token was all that was wrong with it.
+      renewed = with_token("eve", admin().post("/accounts/{account}/token", "").text_at("token"))
+      expect send_around(renewed, method, path, body, () => {}).status() < 300
+    }
+  })
+}
+
 test "a reviewer can't list accounts or take over a token" {
   with_server(() => {
     rita = scenes.add_account("rita", "reviewer")
