@@ -13,6 +13,7 @@
 4. A contractor sees only their own surveys and earnings.
 5. An accepted survey never changes.
 6. Only the city accepts or returns work, and only the version that its reviewer was looking at.
+7. A write is only saved if its token is still valid when its transaction begins, so a revocation can't be undone by the token that it revoked.
 
 ## Other rules
 - A run begins at its manhole, and covers everything up to its length. It can't log a defect beyond that length.

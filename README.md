@@ -73,6 +73,7 @@ A `distance_mm` is from the manhole where its run began, and every other positio
 **Only tested:**
 - That a contractor's earnings are the sum of their own payments. The server is compared with a model over generated series of submissions, decisions and corrections.
 - That the runs, defects and payment shown with a survey are its own, and who may call each route.
+- That every route that writes refuses a token that was revoked or replaced while its request was under way.
 - That a contractor can't infer another's work from a reply or a refusal. Two things do show, as NOTES.md says: a new survey's id, and the stretches that a payment leaves out.
 - That a decision changes nothing but its own survey, its payment and defects, and its pipe's unpaid stretch.
 - Which of several nearby defects a sighting counts toward, where a later run's defects are put, and that sending a run again adds no defect.

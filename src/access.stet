@@ -6,10 +6,11 @@ import json { Json }
 import keys
 import sql { Row }
 import server/auth
+import server/db { Tx }
 import server/http { MaybeStaff, SignedIn, Staff }
 import server/row_ids { Id }
 import server/tables
-import server/verbs { NoDatabase }
+import server/verbs
 import ./axis { Length, Millimetres, Stretch }
 import ./defects { Score }
 import ./pay { CentsPerMetre }
@@ -23,61 +24,95 @@ pub Role is Json
 pub Role is Row
 
 // The first migration adds this account, which is an admin.
-const first_admin_id: Str = "1"
+const first_admin_id = 1
+
+// Whose token a request has. The hash is none for ADMIN_TOKEN, which isn't stored.
+pub type User { pub readonly account_id: Int, token_hash: [u8; 32]? }
+
+fn User.id_text(self) -> Text { "{@account_id}" }
 
 data TokenOwner is Row { id: Int, role: Role }
 
 // The first admin's token is a setting. Every other is stored, as its hash.
-pub fn sign_in(request: http.SignInRequest, admin_token: keys.Key) -> auth.SignIn<Text> {
+pub fn sign_in(request: http.SignInRequest, admin_token: keys.Key) -> auth.SignIn<User> {
   proof = auth.verify_key("ADMIN_TOKEN", request.bearer(), admin_token) catch e {
     return auth.key_unavailable(e)
   }
 
   if proof is not none {
-    return auth.by_proof_lookup(proof, _ => :found(copy first_admin_id, Int(Role.admin)))
+    return auth.by_proof_lookup_with_id(
+      proof,
+      _ => :found(User { account_id: first_admin_id, token_hash: none }, Int(Role.admin)),
+      user => user.id_text(),
+    )
   }
 
-  auth.by_hash(request.bearer(), hash => {
-    owner = Accounts.whole().find_by_token<TokenOwner>("token_hash", hash) else return :unknown
-    :found("{owner.id}", Int(owner.role))
-  })
+  auth.by_hash_with_id(request.bearer(), find_by_token, user => user.id_text())
+}
+
+fn find_by_token(take hash: [u8; 32]) -> auth.LookupResult<User> {
+  owner = Accounts.whole().find_by_token<TokenOwner>("token_hash", hash) else return :unknown
+  :found(User { account_id: owner.id, token_hash: hash }, Int(owner.role))
+}
+
+// A token can be revoked after its request has signed in, so each caller that may write looks it up
+// again, in the write's own transaction.
+fn check_token(edit tx: Tx, caller: SignedIn<User>) {
+  hash = caller.id.token_hash else return
+  own = Accounts.readable(caller.owner())
+  if tx.one<Int>("select id from {own} where token_hash = {hash}") is none {
+    fail error.new(401, code: "token_revoked")
+  }
 }
 
 // Someone who keeps the accounts and the city's records.
-pub check Admin { staff: Staff<Text> }
+pub check Admin { staff: Staff<User> }
 
-pub Admin is verbs.Caller<Text> {
+pub Admin is verbs.Caller<User> {
   checks = ["admin"]
   role = Int(Role.admin)
-  fn admit(take by: Staff<Text>, _given: (), edit _tx: NoDatabase) -> Admin { Admin { staff: by } }
+  fn admit(take by: Staff<User>, _given: (), edit tx: Tx) -> Admin {
+    check_token(edit tx, http.caller_of_staff(by))
+    Admin { staff: by }
+  }
 }
 
-// The city's staff don't count, so nobody can review their own work.
-pub check Contractor { caller: SignedIn<Text> }
+// Any of the city's staff, deciding on a survey.
+pub check Reviewer { pub readonly staff: Staff<User> }
 
-pub Contractor is verbs.Caller<Text> {
+pub Reviewer is verbs.Caller<User> {
+  checks = ["reviewer"]
+  fn admit(take by: Staff<User>, _given: (), edit tx: Tx) -> Reviewer {
+    check_token(edit tx, http.caller_of_staff(by))
+    Reviewer { staff: by }
+  }
+}
+
+pub fn Reviewer.account_id(self) -> Int { @staff.id.account_id }
+
+// The city's staff don't count, so nobody can review their own work.
+pub check Contractor { caller: SignedIn<User> }
+
+pub Contractor is verbs.Caller<User> {
   checks = ["contractor"]
-  fn admit(take by: SignedIn<Text>, _given: (), edit _tx: NoDatabase) -> Contractor {
+  fn admit(take by: SignedIn<User>, _given: (), edit tx: Tx) -> Contractor {
     if by.role != Int(Role.contractor) { fail error.forbidden("only a contractor may do that") }
+    check_token(edit tx, by)
     Contractor { caller: by }
   }
 }
 
-pub fn account_id(staff: Staff<Text>) -> Int {
-  staff.id.to_int() else panic("sign_in gives each caller their account's number")
-}
-
 // The city may see anyone's surveys and earnings, and a contractor only their own.
-pub spec fn may_see(user: MaybeStaff<Text>, contractor_id: Int) -> Bool {
-  user.staff is not none or user.caller.id.to_int() == some(contractor_id)
+pub spec fn may_see(user: MaybeStaff<User>, contractor_id: Int) -> Bool {
+  user.staff is not none or user.caller.id.account_id == contractor_id
 }
 
 // A proof can't see which rows a statement returns, so a handler checks each before it's shown. A
 // mistake in a join or a filter then fails the request, and leaks nothing.
-pub fn check_visible(user: MaybeStaff<Text>, contractor_id: Int) {
+pub fn check_visible(user: MaybeStaff<User>, contractor_id: Int) {
   claim succeeds == may_see(user, contractor_id)
 
-  if user.staff is none and user.caller.id.to_int() != some(contractor_id) {
+  if user.staff is none and user.caller.id.account_id != contractor_id {
     fail error.new(500, "a statement returned another contractor's row")
   }
 }
@@ -92,7 +127,7 @@ Accounts is tables.OfMember {
   fixed = ["role"]
 }
 
-pub fn visible_accounts(user: MaybeStaff<Text>) -> sql.Rows<Accounts> {
+pub fn visible_accounts(user: MaybeStaff<User>) -> sql.Rows<Accounts> {
   if user.staff is some(staff) { return Accounts.whole().for_staff(staff).read_only() }
   Accounts.readable(user.caller.owner())
 }
@@ -186,23 +221,32 @@ Sightings is tables.OfParent {
   parent_column = "run_id"
 }
 
-pub fn all_surveys(staff: Staff<Text>) -> sql.Writable<Surveys, sql.Everyone> {
+fn all_surveys(staff: Staff<User>) -> sql.Writable<Surveys, sql.Everyone> {
   tables.any_owner_references<Surveys>()  // A reviewer puts their own id in a contractor's row.
   Surveys.whole().for_staff(staff)
 }
 
+pub fn reviewable_surveys(reviewer: Reviewer) -> sql.Writable<Surveys, sql.Everyone> {
+  all_surveys(reviewer.staff)
+}
+
+// Every contractor's surveys that meet the condition, as the parents of other tables' rows.
+pub fn all_parents(staff: Staff<User>, condition: sql.Where<Surveys>) -> sql.Parents<Surveys> {
+  all_surveys(staff).where(condition).as_parents()
+}
+
 // The city sees everyone's surveys, and a contractor only their own.
-pub fn visible_surveys(user: MaybeStaff<Text>) -> sql.Rows<Surveys> {
+pub fn visible_surveys(user: MaybeStaff<User>) -> sql.Rows<Surveys> {
   if user.staff is some(staff) { return all_surveys(staff).read_only() }
   Surveys.readable(user.caller.owner())
 }
 
 // Those of `visible_surveys` that meet the condition, as the parents of other tables' rows.
 pub fn visible_parents(
-  user: MaybeStaff<Text>,
+  user: MaybeStaff<User>,
   condition: sql.Where<Surveys> = "true",
 ) -> sql.Parents<Surveys> {
-  if user.staff is some(staff) { return all_surveys(staff).where(condition).as_parents() }
+  if user.staff is some(staff) { return all_parents(staff, condition) }
   Surveys.writable(user.caller.owner()).where(condition).as_parents()
 }
 
@@ -263,27 +307,27 @@ pub fn accepted_defects_of(surveys: sql.Parents<Surveys>) -> sql.Rows<AcceptedDe
   AcceptedDefects.under(surveys).readable()
 }
 
-pub fn all_payments(staff: Staff<Text>) -> sql.Writable<Payments, sql.Children> {
-  Payments.under(all_surveys(staff).as_parents()).writable()
+pub fn all_payments(reviewer: Reviewer) -> sql.Writable<Payments, sql.Children> {
+  Payments.under(reviewable_surveys(reviewer).as_parents()).writable()
 }
 
-pub fn all_paid_stretches(staff: Staff<Text>) -> sql.Writable<PaidStretches, sql.Children> {
-  PaidStretches.under(all_surveys(staff).as_parents()).writable()
+pub fn all_paid_stretches(reviewer: Reviewer) -> sql.Writable<PaidStretches, sql.Children> {
+  PaidStretches.under(reviewable_surveys(reviewer).as_parents()).writable()
 }
 
-pub fn all_accepted_defects(staff: Staff<Text>) -> sql.Writable<AcceptedDefects, sql.Children> {
-  AcceptedDefects.under(all_surveys(staff).as_parents()).writable()
+pub fn all_accepted_defects(reviewer: Reviewer) -> sql.Writable<AcceptedDefects, sql.Children> {
+  AcceptedDefects.under(reviewable_surveys(reviewer).as_parents()).writable()
 }
 
 // What's unpaid isn't part of a `Pipe`, since it shows what other contractors have surveyed.
-pub fn pipes_with_unpaid(staff: Staff<Text>) -> sql.Rows<Pipes> {
+pub fn pipes_with_unpaid(staff: Staff<User>) -> sql.Rows<Pipes> {
   Pipes.whole().for_staff(staff).read_only()
 }
 
 // This is the only change that a reviewer may make to a pipe.
-pub fn set_unpaid(staff: Staff<Text>, pipe_id: Int, unpaid: Stretch) -> sql.Statement {
+pub fn set_unpaid(reviewer: Reviewer, pipe_id: Int, unpaid: Stretch) -> sql.Statement {
   """
-    update {Pipes.whole().for_staff(staff)}
+    update {Pipes.whole().for_staff(reviewer.staff)}
     set unpaid_from_mm = {unpaid.from_mm}, unpaid_to_mm = {unpaid.to_mm} where id = {pipe_id}
     """
 }

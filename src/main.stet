@@ -8,7 +8,7 @@ import system
 import server/config
 import server/db { Db }
 import server/http
-import ./access { Role }
+import ./access { Role, User }
 import ./accounts
 import ./database
 import ./pipes
@@ -17,7 +17,7 @@ import ./reviews
 import ./scoring
 import ./surveys
 
-fn add_routes(edit router: http.Router<Text>) {
+fn add_routes(edit router: http.Router<User>) {
   accounts.add_routes(edit router)
   pipes.add_routes(edit router)
   scoring.add_routes(edit router)

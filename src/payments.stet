@@ -5,7 +5,7 @@ import sql { Row }
 import server/db { Tx }
 import server/http { Staff }
 import server/row
-import ./access { Surveys }
+import ./access { Reviewer, Surveys, User }
 import ./axis { Length, Millimetres, Run, Stretch }
 import ./pay { CentsPerMetre, Offer }
 
@@ -25,7 +25,7 @@ data OfferRow is Row {
   unpaid_to_mm: Millimetres,
 }
 
-pub fn offer_for(edit tx: Tx, staff: Staff<Text>, pipe_id: Int) -> Offer? {
+pub fn offer_for(edit tx: Tx, staff: Staff<User>, pipe_id: Int) -> Offer? {
   pipe = try tx.find<OfferRow>(access.pipes_with_unpaid(staff), pipe_id)
   Offer {
     pipe_length: pipe.length_mm,
@@ -38,12 +38,12 @@ data PaidStretch is Row { pipe_id: Int, stretch: Stretch }
 
 pub fn record(
   edit tx: Tx,
-  reviewer: Staff<Text>,
+  reviewer: Reviewer,
   survey_id: Int,
   pipe_id: Int,
   runs: [Run],
 ) -> Payment {
-  offer = row.required(offer_for(edit tx, reviewer, pipe_id))
+  offer = row.required(offer_for(edit tx, reviewer.staff, pipe_id))
   settled = pay.settle(offer, runs)
 
   // This write comes first. If two of a pipe's surveys are accepted at once, it makes one of them

@@ -6,11 +6,11 @@ import server/http { Created, SignedIn }
 import server/owned
 import server/row
 import server/verbs { Verbs }
-import ./access { Admin, Pipe }
+import ./access { Admin, Pipe, User }
 import ./axis { Length }
 import ./pay { CentsPerMetre }
 
-pub fn add_routes(edit router: http.Router<Text>) {
+pub fn add_routes(edit router: http.Router<User>) {
   router.read("GET /pipes", list_pipes)
   router.read("GET /pipes/:id", show_pipe)
   router.change("POST /pipes", add_pipe)
@@ -21,13 +21,13 @@ type Label = Text where 1 <= it.char_count() <= 100
 
 data Filter is http.Query { name: Label? = none }
 
-fn list_pipes(_: SignedIn<Text>, filter: Filter, paging: owned.Wanted<100>) -> Page<Pipe> {
+fn list_pipes(_: SignedIn<User>, filter: Filter, paging: owned.Wanted<100>) -> Page<Pipe> {
   var rows = access.pipes()
   if filter.name is some(name) { rows = rows.where("name = {name}") }
   db.page<Pipe>(rows, "id", paging.page())
 }
 
-fn show_pipe(_: SignedIn<Text>, id: Int) -> Pipe { error.found(db.find<Pipe>(access.pipes(), id)) }
+fn show_pipe(_: SignedIn<User>, id: Int) -> Pipe { error.found(db.find<Pipe>(access.pipes(), id)) }
 
 data NewPipe is Json {
   name: Label,

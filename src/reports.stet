@@ -6,14 +6,14 @@ import server/db { Page }
 import server/http { MaybeStaff, Staff }
 import server/owned
 import server/verbs { Verbs }
-import ./access
+import ./access { User }
 import ./axis { Millimetres, Stretch }
 import ./defects { Defect }
 import ./payments
 import ./runs
 import ./scoring
 
-pub fn add_routes(edit router: http.Router<Text>) {
+pub fn add_routes(edit router: http.Router<User>) {
   router.read("GET /earnings", list_earnings)
   router.read("GET /pipes/:id/condition", show_condition)
 }
@@ -27,7 +27,7 @@ data Earnings is Json, Row {
   owed_cents: Int,
 }
 
-fn list_earnings(user: MaybeStaff<Text>, paging: owned.Wanted<100>) -> Page<Earnings> {
+fn list_earnings(user: MaybeStaff<User>, paging: owned.Wanted<100>) -> Page<Earnings> {
   claim if succeeds {
     every line in result.items { access.may_see(user, line.contractor_id) }
   }
@@ -53,8 +53,8 @@ data Condition is Json { seen_mm: Millimetres, unseen: Stretch?, defects: List<D
 
 // This merges the runs afresh, since adding up the surveys' scores would count a defect once for
 // each survey that saw it. It's for the city alone, as it draws on every contractor's work.
-fn show_condition(staff: Staff<Text>, request: http.Request, id: Int) -> Condition {
-  accepted = access.all_surveys(staff).where("pipe_id = {id} and status = 'accepted'").as_parents()
+fn show_condition(staff: Staff<User>, request: http.Request, id: Int) -> Condition {
+  accepted = access.all_parents(staff, "pipe_id = {id} and status = 'accepted'")
   (offer, logged, settings) = db.snapshot(
     tx => (
       error.found(payments.offer_for(edit tx, staff, id)),

@@ -2,27 +2,27 @@
 import error
 import json { Json }
 import server/db { Db, Tx }
-import server/http { Staff }
+import server/http
 import server/row
 import server/verbs { Verbs }
-import ./access { Pipe }
+import ./access { Pipe, Reviewer, User }
 import ./defects
 import ./payments { Payment }
 import ./runs
 import ./scoring
 import ./surveys { Survey }
 
-pub fn add_routes(edit router: http.Router<Text>) {
+pub fn add_routes(edit router: http.Router<User>) {
   router.change("POST /surveys/:id/accept", accept_survey)
   router.change("POST /surveys/:id/return", return_survey)
 }
 
 // A decision names the revision that the reviewer read, since the contractor may have sent another
 // in the meantime.
-fn awaiting_review(edit tx: Tx, reviewer: Staff<Text>, id: Int, revision: Int) -> Survey {
+fn awaiting_review(edit tx: Tx, reviewer: Reviewer, id: Int, revision: Int) -> Survey {
   claim if succeeds { result.status is :submitted and result.revision == revision }
 
-  survey = error.found(tx.find<Survey>(access.all_surveys(reviewer), id))
+  survey = error.found(tx.find<Survey>(access.reviewable_surveys(reviewer), id))
   if survey.status is not :submitted {
     fail error.conflict("the survey is already {survey.status}", code: "already_{survey.status}")
   }
@@ -39,25 +39,25 @@ type Reason = Text
 
 data Return is Json { revision: Int, reason: Reason }
 
-fn return_survey(reviewer: Staff<Text>, edit tx: Tx, id: Int, decision: Return) {
+fn return_survey(reviewer: Reviewer, edit tx: Tx, id: Int, decision: Return) {
   claim before Db.write { awaiting_review(_, _, id, decision.revision) returned _ }
 
   survey = awaiting_review(edit tx, reviewer, id, decision.revision)
   tx.must_change("""
-    update {access.all_surveys(reviewer)}
+    update {access.reviewable_surveys(reviewer)}
     set status = 'returned', return_reason = {decision.reason},
-      reviewer_id = {access.account_id(reviewer)}, reviewed_at = now()
+      reviewer_id = {reviewer.account_id()}, reviewed_at = now()
     where id = {survey.id}
     """)
 }
 
 data Acceptance is Json { revision: Int }
 
-fn accept_survey(reviewer: Staff<Text>, edit tx: Tx, id: Int, decision: Acceptance) -> Payment {
+fn accept_survey(reviewer: Reviewer, edit tx: Tx, id: Int, decision: Acceptance) -> Payment {
   claim before Db.write { awaiting_review(_, _, id, decision.revision) returned _ }
 
   survey = awaiting_review(edit tx, reviewer, id, decision.revision)
-  logged = runs.load(edit tx, access.all_surveys(reviewer).where("id = {survey.id}").as_parents())
+  logged = runs.load(edit tx, access.all_parents(reviewer.staff, "id = {survey.id}"))
   payment = payments.record(edit tx, reviewer, survey.id, survey.pipe_id, logged)
 
   pipe = row.required(tx.find<Pipe>(access.pipes(), survey.pipe_id))
@@ -66,9 +66,9 @@ fn accept_survey(reviewer: Staff<Text>, edit tx: Tx, id: Int, decision: Acceptan
 
   // This comes last, since the database takes no more scored defects after it.
   tx.must_change("""
-    update {access.all_surveys(reviewer)}
+    update {access.reviewable_surveys(reviewer)}
     set status = 'accepted', return_reason = null,
-      reviewer_id = {access.account_id(reviewer)}, reviewed_at = now()
+      reviewer_id = {reviewer.account_id()}, reviewed_at = now()
     where id = {survey.id}
     """)
 

@@ -4,14 +4,14 @@ import error
 import json { Json }
 import sql { Row }
 import server/db { Page, Tx }
-import server/http { SignedIn, Staff }
+import server/http { SignedIn }
 import server/owned
 import server/row
 import server/verbs { Verbs }
-import ./access { Admin, DefectType, Surveys, Tolerance }
+import ./access { Admin, DefectType, Reviewer, Surveys, Tolerance, User }
 import ./defects { Defect, Score, Scoring }
 
-pub fn add_routes(edit router: http.Router<Text>) {
+pub fn add_routes(edit router: http.Router<User>) {
   router.read("GET /defect-types", list_types)
   router.change("PUT /defect-types/:code", set_score)
   router.query("GET /tolerance", show_tolerance)
@@ -25,7 +25,7 @@ fn is_code(text: Str) -> Bool {
   1 <= text.size <= 40 and text.bytes.all(byte => byte is 'a'..='z' | '0'..='9' | '-' | '_')
 }
 
-fn list_types(_: SignedIn<Text>, paging: owned.Wanted<100>) -> Page<DefectType> {
+fn list_types(_: SignedIn<User>, paging: owned.Wanted<100>) -> Page<DefectType> {
   db.page<DefectType>(access.defect_types(), "code", paging.page())
 }
 
@@ -40,7 +40,7 @@ fn set_score(admin: Admin, edit tx: Tx, code: Text, new: NewScore) {
     """)
 }
 
-fn show_tolerance(_: SignedIn<Text>, edit tx: Tx) -> Tolerance {
+fn show_tolerance(_: SignedIn<User>, edit tx: Tx) -> Tolerance {
   row.required(tx.one<Tolerance>("select * from {access.tolerance()}"))
 }
 
@@ -61,7 +61,7 @@ pub fn load(edit tx: Tx) -> Scoring {
 data NumberedDefect is Row { number: Int, defect: Defect }
 
 // Keeps a survey's defects as they were accepted, whatever the city sets later.
-pub fn record_accepted(edit tx: Tx, reviewer: Staff<Text>, survey_id: Int, merged: [Defect]) {
+pub fn record_accepted(edit tx: Tx, reviewer: Reviewer, survey_id: Int, merged: [Defect]) {
   var rows = List<NumberedDefect>()
   for number, defect in merged { rows.push(NumberedDefect { number, defect }) }
   _ = tx.insert_all(access.all_accepted_defects(reviewer).under_parent(survey_id), rows)

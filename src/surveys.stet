@@ -8,14 +8,14 @@ import server/http { Created, MaybeStaff }
 import server/owned
 import server/row
 import server/verbs { Verbs }
-import ./access { Contractor, Pipe }
+import ./access { Contractor, Pipe, User }
 import ./axis { Millimetres, Run }
 import ./defects { Defect }
 import ./payments { Payment }
 import ./runs
 import ./scoring
 
-pub fn add_routes(edit router: http.Router<Text>) {
+pub fn add_routes(edit router: http.Router<User>) {
   router.read("GET /surveys", list_surveys)
   router.query("GET /surveys/:id", show_survey)
   router.with(http.Options { max_body: 2 << 20 }, large => {
@@ -50,7 +50,7 @@ data Filter is http.Query {
   contractor_id: Int? = none,
 }
 
-fn list_surveys(user: MaybeStaff<Text>, filter: Filter, paging: owned.Wanted<100>) -> Page<Survey> {
+fn list_surveys(user: MaybeStaff<User>, filter: Filter, paging: owned.Wanted<100>) -> Page<Survey> {
   claim if succeeds {
     every survey in result.items { access.may_see(user, survey.contractor_id) }
   }
@@ -76,7 +76,7 @@ data Report is Json {
 }
 
 // Another contractor's survey gets 404, as if it didn't exist.
-fn show_survey(user: MaybeStaff<Text>, edit tx: Tx, id: Int) -> Report {
+fn show_survey(user: MaybeStaff<User>, edit tx: Tx, id: Int) -> Report {
   claim if succeeds { access.may_see(user, result.survey.value.contractor_id) }
 
   survey = error.found(tx.find<Survey>(access.visible_surveys(user), id))
