@@ -34,6 +34,13 @@ test "a token stops working once it's replaced or revoked" {
   })
 }
 
+test "ADMIN_TOKEN's account can't be given a second token, or be reported as revoked" {
+  with_server(() => {
+    expect admin().call(each("DELETE", "POST"), "/accounts/1/token", "").status() == 409
+    expect test_db.rows("select id from account where token_hash is not null").is_empty()
+  })
+}
+
 // Lets a request sign in, and runs `meanwhile` before its body has arrived.
 fn send_around(
   client: TestClient,
