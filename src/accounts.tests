@@ -41,6 +41,26 @@ test "ADMIN_TOKEN's account can't be given a second token, or be reported as rev
   })
 }
 
+test "after any two changes of token, an account answers only to what the last success left it" {
+  (id, methods) = (each(1, 2), [each("DELETE", "POST"), each("DELETE", "POST")])
+  with_server(() => {
+    (al, boss) = (scenes.add_account("al", "admin"), scenes.add_account("boss", "admin"))
+    var holders: List<TestClient> = [if id == 1 { admin() } else { al }], current: Int? = 0
+    for method in methods {
+      reply = boss.call(method, "/accounts/{id}/token", "")
+      if reply.status() == 204 { current = none }
+      if reply.status() == 201 {
+        current = holders.size
+        holders.push(with_token("new", reply.text_at("token")))
+      }
+
+      for at, holder in holders {
+        expect holder.get("/tolerance").status() == if current == some(at) { 200 } else { 401 }
+      }
+    }
+  })
+}
+
 // Lets a request sign in, and runs `meanwhile` before its body has arrived.
 fn send_around(
   client: TestClient,
