@@ -27,6 +27,6 @@
 - The last reason for a return stays on the survey until it's accepted.
 - A pipe's length can be corrected until one of its surveys is accepted, and its manholes while it has no surveys. Its name and rate can always change, and its name is unique.
 - Pipes, defect types and accounts are never deleted, and an account's role never changes. The city's staff can't submit surveys.
-- ADMIN_TOKEN signs in as account 1. Only changing that setting revokes it.
+- ADMIN_TOKEN signs in as account 1. That account has no other token, and only changing the setting revokes it.
 - A defect type's code is 1 to 40 of a-z, 0-9, `-` and `_`.
 - The limits are 10 km for a length, 1,000,000 for a score or a rate in cents per metre, 10 runs in a survey, 1000 defects in a run, 100 characters in a name and 2000 in a reason. A contractor can have 10,000 surveys that aren't accepted.

@@ -33,7 +33,7 @@ Each takes a bearer token. An account is a `contractor`, a `reviewer` or an `adm
 |-|-|-|
 | `POST /accounts` | admin | Takes `name` and `role`. The reply has the token, which is shown only once |
 | `GET /accounts` | admin | Lists the accounts |
-| `POST`, `DELETE /accounts/:id/token` | admin | Replaces or revokes a token |
+| `POST`, `DELETE /accounts/:id/token` | admin | Replaces or revokes a token. Account 1 gets 409, since its token is ADMIN_TOKEN |
 | `POST /pipes`, `PUT /pipes/:id` | admin | Adds or corrects a pipe, with all the fields shown above |
 | `PUT /defect-types/:code` | admin | Takes `score`, and adds the type if it's new |
 | `PUT /tolerance` | admin | Takes `tolerance_mm`, which starts at 500 |
@@ -67,6 +67,7 @@ A `distance_mm` is from the manhole where its run began, and every other positio
 - Each millimetre of a pipe is in exactly one paid stretch or else in its unpaid stretch, and no paid stretch goes past its end.
 - A new payment is at its pipe's rate, and for its own stretches. Its survey's runs saw all of those, and saw nothing that's left unpaid.
 - An accepted survey's row, runs, sightings, payment and scored defects can't be altered, removed or added to.
+- Account 1 has no stored token.
 
 **Checked on every call:** a survey or a line of earnings is only shown to its own contractor or to the city. The three routes that show them test each row's contractor, and fail with 500 rather than show another's. It's proved that they do.
 

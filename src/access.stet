@@ -24,7 +24,7 @@ pub Role is Json
 pub Role is Row
 
 // The first migration adds this account, which is an admin.
-const first_admin_id = 1
+pub const first_admin_id = 1
 
 // Whose token a request has. The hash is none for ADMIN_TOKEN, which isn't stored.
 pub type User { pub readonly account_id: Int, token_hash: [u8; 32]? }

@@ -1,4 +1,5 @@
 // Admins add accounts, and hand out their tokens.
+import error
 import json { Json }
 import sql { Row }
 import server/auth
@@ -38,8 +39,15 @@ fn list_accounts(admin: Admin, paging: owned.Wanted<100>) -> Page<Account> {
   db.page<Account>(access.editable_accounts(admin), "id", paging.page())
 }
 
+fn check_token_is_stored(id: Int) {
+  if id == access.first_admin_id {
+    fail error.conflict("this account's token is ADMIN_TOKEN, so change that", code: "admin_token")
+  }
+}
+
 // The account's last token stops working.
 fn replace_token(admin: Admin, edit tx: Tx, id: Int) -> http.Response {
+  check_token_is_stored(id)
   token = auth.new_token()
   tx.must_change(
     "update {access.editable_accounts(admin)} set token_hash = {token.hash} where id = {id}"
@@ -49,5 +57,6 @@ fn replace_token(admin: Admin, edit tx: Tx, id: Int) -> http.Response {
 
 // The account stays, since it may still be owed money.
 fn revoke_token(admin: Admin, edit tx: Tx, id: Int) {
+  check_token_is_stored(id)
   tx.must_change("update {access.editable_accounts(admin)} set token_hash = null where id = {id}")
 }

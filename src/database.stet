@@ -281,5 +281,15 @@ pub Migrations is db.Schema {
           referencing new table as added for each statement execute function refuse_late_defects()
         """,
     ),
+
+    // Account 1 has no token but ADMIN_TOKEN, so changing that setting shuts out whoever had it.
+    db.step(
+      "first_admin_has_no_stored_token",
+      """
+        update account set token_hash = null where id = 1;
+        alter table account
+          add constraint first_admin_has_no_stored_token check (id <> 1 or token_hash is null)
+        """,
+    ).ignorable(),
   ]
 }

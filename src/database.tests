@@ -3,6 +3,7 @@ import keys
 import sql
 import server/scenarios
 import server/test_db
+import ./main
 import ./scenes { add_pipe, contractor, run, server_keys, with_city }
 
 with scenarios, Keys, keys.KeyChecks = server_keys()
@@ -168,5 +169,19 @@ test "the database takes a survey's scored defects only as it's being accepted" 
     status: Sql = "update survey set status = 'accepted', reviewer_id = 1 where id = 2"
     expect are_refused_by(rule, [payment, "{own}, (1, 1, 'crack', 900, 1, 3)", status])
     expect refusal_of([payment, own, status]) is none
+  })
+}
+
+test "an upgrade revokes a token that was stored for account 1, and no other" {
+  earlier = Migrations.steps[..35]  // Those before first_admin_has_no_stored_token.
+  stored: List<Sql> = [
+    "update account set token_hash = sha256('second')",
+    "insert into account (name, role, token_hash) values ('al', 'admin', sha256('own'))",
+  ]
+
+  test_db.run(main.main, earlier, inserts: stored, () => {
+    expect scenes.with_token("eve", "second").get("/accounts").status() == 401
+    expect scenes.with_token("al", "own").get("/accounts").status() == 200
+    expect is_refused_by("no_stored_token", "update account set token_hash = 'x' where id = 1")
   })
 }
