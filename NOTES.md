@@ -30,3 +30,4 @@
 - ADMIN_TOKEN signs in as account 1. That account has no other token, and only changing the setting revokes it.
 - A defect type's code is 1 to 40 of a-z, 0-9, `-` and `_`.
 - The limits are 10 km for a length, 1,000,000 for a score or a rate in cents per metre, 10 runs in a survey, 1000 defects in a run, 100 characters in a name and 2000 in a reason. A contractor can have 10,000 surveys that aren't accepted.
+- A pipe's condition can be read until its accepted surveys have about 3 million sightings in all, which is 300 of the largest. Past that it gets 507, for memory.

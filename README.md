@@ -78,4 +78,5 @@ A `distance_mm` is from the manhole where its run began, and every other positio
 - That a contractor can't infer another's work from a reply or a refusal. Two things do show, as NOTES.md says: a new survey's id, and the stretches that a payment leaves out.
 - That a decision changes nothing but its own survey, its payment and defects, and its pipe's unpaid stretch.
 - Which of several nearby defects a sighting counts toward, where a later run's defects are put, and that sending a run again adds no defect.
+- That a pipe's condition can still be read after a long history. slow/long_history.py tries that, and is run by hand.
 - Saving and loading runs, scores and defects; that valid requests succeed; and races, retries and crashes.

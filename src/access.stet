@@ -252,8 +252,9 @@ pub fn visible_parents(
 
 pub fn runs_of(surveys: sql.Parents<Surveys>) -> sql.Rows<Runs> { Runs.under(surveys).readable() }
 
-pub fn sightings_of(surveys: sql.Parents<Surveys>) -> sql.Rows<Sightings> {
-  Sightings.under(Runs.under(surveys).as_parents()).readable()
+pub fn sightings_of(surveys: sql.Parents<Surveys>, run_ids: [Int]) -> sql.Rows<Sightings> {
+  Sightings.under(Runs.under(surveys).writable().where("id = any({run_ids})").as_parents())
+    .readable()
 }
 
 pub fn own_surveys(contractor: Contractor) -> sql.Writable<Surveys> {

@@ -13,7 +13,7 @@ pub Manhole is Json
 pub Manhole is Row
 
 // A defect as the crew logged it.
-pub data Sighting is Json { defect_type: Text, distance_mm: Millimetres }
+pub data Sighting is Json, Row { defect_type: Text, distance_mm: Millimetres }
 
 // One drive of the camera, from a manhole to wherever it stopped.
 pub data Run is Json { start: Manhole, length_mm: Length, defects: List<Sighting> }

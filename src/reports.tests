@@ -56,6 +56,32 @@ test "a pipe's condition scores a defect once, however many surveys saw it" {
   })
 }
 
+test "a pipe's condition has each run's own sightings, however many reads they take" {
+  with_city(() => {
+    (ann, elm, oak) = (contractor("ann"), add_pipe("Elm"), add_pipe("Oak"))
+    for survey in 0..8 {
+      // Every run sees the roots, and a crack that no other does.
+      sent = List.filled_by(7, turn => {
+        position = 1000 * (survey * 7 + turn + 1)
+        if turn % 2 == 0 {
+          return run(:upstream, 100_000, [("crack", position), ("roots", 0)])
+        }
+
+        run(:downstream, 100_000, [("roots", 100_000), ("crack", 100_000 - position)])
+      })
+
+      _ = (get_accepted(ann, elm, sent), get_accepted(ann, oak, sent[..2]))
+    }
+
+    shown = admin().get("/pipes/{elm}/condition")
+    expect shown.int_at("defects.0.times_seen") == 56
+    expect List.filled_by(
+      shown.int_at("defects.size"),
+      at => shown.int_at("defects.{at}.position_mm"),
+    ) == List.filled_by(57, at => 1000 * at)
+  })
+}
+
 // ## The server against a model
 // The model ticks off each millimetre of two tiny pipes, and shares no code with the server.
 

@@ -39,21 +39,24 @@ fn check_defect_types(edit tx: Tx, runs: [Run]) {
 }
 
 data RunRow is Row { id: Int, start: Manhole, length_mm: Length }
-data SightingOfRun is Row { run_id: Int, defect_type: Text, distance_mm: Millimetres }
+data SightingOfRun is Row { run_id: Int, sighting: Sighting }
 
-// Returns the runs of all these surveys, in the order that they were saved.
+// This many runs have at most 50,000 sightings, which is little work and memory for one read.
+const runs_per_read = 50
+
+// Returns the runs of all these surveys, in the order that they were saved. A pipe may have any
+// number, so other requests get a turn between reads.
 pub fn load(edit tx: Tx, surveys: sql.Parents<Surveys>) -> List<Run> {
-  var runs = Map<Int, Run>()
-  for found in tx.all<RunRow>("select * from {access.runs_of(surveys)} order by id") {
-    runs[found.id] = Run { start: found.start, length_mm: found.length_mm, defects: [] }
+  var runs = List<Run>()
+  all_runs = tx.all<RunRow>("select * from {access.runs_of(surveys)} order by id")
+  for batch in all_runs.chunks(runs_per_read) {
+    rows = access.sightings_of(surveys, batch.map(run => run.id))
+    sightings = tx.all<SightingOfRun>("select * from {rows} order by run_id, number")
+    for RunRow { id, start, length_mm } in batch {
+      defects = sightings.filter(found => found.run_id == id).map(found => found.sighting)
+      runs.push(Run { start, length_mm, defects })
+    }
   }
 
-  for found in tx.all<SightingOfRun>(
-    "select * from {access.sightings_of(surveys)} order by run_id, number"
-  ) {
-    edit run = runs.get(found.run_id) else panic("a sighting's run was read in the same snapshot")
-    run.defects.push(Sighting { defect_type: found.defect_type, distance_mm: found.distance_mm })
-  }
-
-  runs.values()
+  runs
 }
