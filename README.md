@@ -60,7 +60,8 @@ A `distance_mm` is from the manhole where its run began, and every other positio
 - **Merging** any number of runs (src/defects.stet). The defects are in order along the pipe, each has its type's score, and the total has that score once for each. For each type by itself:
   - The defects' `times_seen` add up to the number of sightings. Each defect is at a position that a run logged, and the first run's stay where it put them.
   - Two defects that one run saw are never scored as one. However many sightings a run has in a stretch, there are at least as many defects within the tolerance of that stretch.
-  - A defect isn't repeated because another run saw it too. If several are within the tolerance of each other, a single run logged at least as many within the tolerance of that stretch. With two runs, no way of pairing them would leave fewer defects.
+  - With two runs, no way of pairing them would leave fewer defects.
+  - If several defects are within the tolerance of each other, a single run logged at least as many within the tolerance of that stretch. That's all that is proved against repeats with three or more runs. There, two sightings within the tolerance can still end up as two defects, as NOTES.md shows.
 - **The checks before a write** (src/reviews.stet and src/surveys.stet). Accepting and returning write nothing until they have found the survey submitted, at the revision that the reviewer named. Resubmitting and withdrawing write nothing until they have found it not accepted. A proof can't see into SQL, so that they read and write the right row is only tested.
 
 **Checked by the database** on every write, whichever route or program makes it (src/database.stet):

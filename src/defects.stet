@@ -61,8 +61,8 @@ spec fn keeps_apart(defects: [Millimetres], log: [Millimetres], tolerance: Int) 
   }
 }
 
-// A defect is never repeated just because another run saw it too. If several are within the
-// tolerance of each other, then a single run logged as many around there.
+// If several defects are within the tolerance of each other, then a single run logged as many
+// around there. It says nothing of defects further apart, even if their sightings were closer.
 spec fn repeats_none(defects: [Millimetres], logs: [List<Millimetres>], tolerance: Int) -> Bool {
   every from: Int {
     together = count_between(defects, from, from + tolerance)
