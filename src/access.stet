@@ -138,6 +138,21 @@ pub fn editable_accounts(admin: Admin) -> sql.Writable<Accounts, sql.Everyone> {
 
 // ## The city's records
 
+pub type Rounds {}
+pub data Round is Json, Row { id: Id<Rounds>, name: Text }
+
+Rounds is tables.Unowned {
+  name = "round"
+  Public = Round
+}
+
+pub Rounds is row_ids.Table {
+  Key = Int
+  fn column() -> row_ids.Column { Rounds.whole().ids_in("id") }
+}
+
+pub fn rounds() -> sql.Rows<Round> { Rounds.readable() }
+
 pub type Pipes {}
 
 pub data Pipe is Json, Row {

@@ -291,5 +291,12 @@ pub Migrations is db.Schema {
           add constraint first_admin_has_no_stored_token check (id <> 1 or token_hash is null)
         """,
     ).ignorable(),
+    db.step(
+      "create_round",
+      """
+        create table round (id bigserial primary key, name text not null unique);
+        insert into round (name) values ('Initial')
+        """,
+    ),
   ]
 }

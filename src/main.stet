@@ -14,12 +14,14 @@ import ./database
 import ./pipes
 import ./reports
 import ./reviews
+import ./rounds
 import ./scoring
 import ./surveys
 
 fn add_routes(edit router: http.Router<User>) {
   accounts.add_routes(edit router)
   pipes.add_routes(edit router)
+  rounds.add_routes(edit router)
   scoring.add_routes(edit router)
   surveys.add_routes(edit router)
   reviews.add_routes(edit router)

@@ -69,6 +69,7 @@ test "each route keeps contractors apart" {
     [
       :shared("/pipes"),
       :shared("/pipes/:id"),
+      :shared("/rounds"),
       :shared("/defect-types/*"),
       :shared("/tolerance"),
       :shared_input("POST /surveys", "pipe_id"),
