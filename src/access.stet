@@ -155,18 +155,17 @@ pub fn rounds() -> sql.Rows<Round> { Rounds.readable() }
 
 pub type Pipes {}
 
-pub data Pipe is Json, Row {
+pub data PipeRow is Row {
   id: Id<Pipes>,
   name: Text,
   upstream_manhole: Text,
   downstream_manhole: Text,
-  length_mm: Length,
-  rate_cents_per_m: CentsPerMetre,
+  round_id: Int,
 }
 
 Pipes is tables.Unowned {
   name = "pipe"
-  Public = Pipe
+  Public = PipeRow
 }
 
 pub Pipes is row_ids.Table {
@@ -174,10 +173,52 @@ pub Pipes is row_ids.Table {
   fn column() -> row_ids.Column { Pipes.whole().ids_in("id") }
 }
 
-pub fn pipes() -> sql.Rows<Pipe> { Pipes.readable() }
+// A pipe with its current round, and that round's length and rate.
+pub data Pipe is Json, Row {
+  id: Id<Pipes>,
+  name: Text,
+  upstream_manhole: Text,
+  downstream_manhole: Text,
+  length_mm: Length,
+  rate_cents_per_m: CentsPerMetre,
+  round_id: Int,
+}
+
+pub fn pipes() -> sql.Rows<Pipe> {
+  """
+    select pipe.*, round_pipe.length_mm, round_pipe.rate_cents_per_m
+    from {Pipes.readable()}
+      join {RoundPipes.readable()}
+        on round_pipe.round_id = pipe.round_id and round_pipe.pipe_id = pipe.id
+    """
+}
 
 pub fn editable_pipes(admin: Admin) -> sql.Writable<Pipes, sql.Everyone> {
   Pipes.whole().for_staff(admin.staff)
+}
+
+// A pipe has a row here for each round that it was ever in.
+pub type RoundPipes {}
+
+pub data Terms is Row {
+  round_id: Int,
+  pipe_id: Int,
+  length_mm: Length,
+  rate_cents_per_m: CentsPerMetre,
+}
+
+RoundPipes is tables.Unowned {
+  name = "round_pipe"
+  Public = Terms
+  fixed = ["round_id", "pipe_id"]
+}
+
+pub fn terms(round_id: Int, pipe_id: Int) -> sql.Rows<Terms> {
+  RoundPipes.readable().where("round_id = {round_id} and pipe_id = {pipe_id}")
+}
+
+pub fn editable_round_pipes(admin: Admin) -> sql.Writable<RoundPipes, sql.Everyone> {
+  RoundPipes.whole().for_staff(admin.staff)
 }
 
 pub type DefectTypes {}
@@ -216,7 +257,7 @@ pub type Surveys {}
 Surveys is tables.OfMember {
   name = "survey"
   member_column = "contractor_id"
-  fixed = ["pipe_id"]
+  fixed = ["pipe_id", "round_id"]
   may_cross = ["reviewer_id"]
 }
 
@@ -335,15 +376,21 @@ pub fn all_accepted_defects(reviewer: Reviewer) -> sql.Writable<AcceptedDefects,
   AcceptedDefects.under(reviewable_surveys(reviewer).as_parents()).writable()
 }
 
-// What's unpaid isn't part of a `Pipe`, since it shows what other contractors have surveyed.
-pub fn pipes_with_unpaid(staff: Staff<User>) -> sql.Rows<Pipes> {
-  Pipes.whole().for_staff(staff).read_only()
+// What's unpaid isn't part of the `Terms`, since it shows what other contractors have surveyed.
+pub fn terms_with_unpaid(staff: Staff<User>) -> sql.Rows<RoundPipes> {
+  RoundPipes.whole().for_staff(staff).read_only()
 }
 
 // This is the only change that a reviewer may make to a pipe.
-pub fn set_unpaid(reviewer: Reviewer, pipe_id: Int, unpaid: Stretch) -> sql.Statement {
+pub fn set_unpaid(
+  reviewer: Reviewer,
+  round_id: Int,
+  pipe_id: Int,
+  unpaid: Stretch,
+) -> sql.Statement {
   """
-    update {Pipes.whole().for_staff(reviewer.staff)}
-    set unpaid_from_mm = {unpaid.from_mm}, unpaid_to_mm = {unpaid.to_mm} where id = {pipe_id}
+    update {RoundPipes.whole().for_staff(reviewer.staff)}
+    set unpaid_from_mm = {unpaid.from_mm}, unpaid_to_mm = {unpaid.to_mm}
+    where round_id = {round_id} and pipe_id = {pipe_id}
     """
 }

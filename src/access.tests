@@ -85,9 +85,14 @@ fn rows_apart_from(id: Int) -> List<List<List<Text?>>> {
   queries: List<Sql> = [
     "select account::text from account",
     "select (code, score, tolerance_mm)::text from defect_type, settings",
-    "select (id, name, upstream_manhole, downstream_manhole, length_mm, rate_cents_per_m)::text from pipe",
-    "select pipe::text from pipe where id not in (select pipe_id from survey where id = {id})",
-    "select (id, contractor_id, pipe_id, revision, submitted_at)::text from survey",
+    "select round::text from round",
+    "select pipe::text from pipe",
+    "select (round_id, pipe_id, length_mm, rate_cents_per_m)::text from round_pipe",
+    """
+      select round_pipe::text from round_pipe
+      where (round_id, pipe_id) not in (select round_id, pipe_id from survey where id = {id})
+      """,
+    "select (id, contractor_id, pipe_id, round_id, revision, submitted_at)::text from survey",
     "select survey::text from survey where id <> {id}",
     "select camera_run::text from camera_run",
     "select sighting::text from sighting",

@@ -298,5 +298,131 @@ pub Migrations is db.Schema {
         insert into round (name) values ('Initial')
         """,
     ),
+
+    // A pipe's length, rate and unpaid stretch move to round_pipe. Each rule that read them is
+    // dropped here, and comes back below for a pipe in one round.
+    db_rules.drop("length_is_final_once_paid").block_rollback(),
+    db_rules.drop("paid_and_unpaid_fill_pipe"),
+    db_rules.drop("paid_is_in_pipe_and_not_unpaid"),
+    db_rules.drop("payment_is_at_pipe_rate"),
+    db_rules.drop("paid_stretch_was_seen"),
+    db_rules.drop("nothing_seen_stays_unpaid"),
+
+    // This locks the pipes, copies the columns and drops them in one transaction. So an older build
+    // that's still serving fails, and can't pay from a stale copy.
+    db.step(
+      "create_round_pipe",
+      """
+        alter table pipe add column round_id bigint not null default 1;
+        create table round_pipe (
+          round_id bigint not null references round,
+          pipe_id bigint not null references pipe,
+          length_mm bigint not null check (length_mm > 0),
+          rate_cents_per_m bigint not null check (rate_cents_per_m >= 0),
+          unpaid_from_mm bigint not null default 0,
+          unpaid_to_mm bigint not null,
+          primary key (round_id, pipe_id),
+          constraint unpaid_is_in_pipe
+            check (0 <= unpaid_from_mm and unpaid_from_mm <= unpaid_to_mm and unpaid_to_mm <= length_mm));
+        insert into round_pipe
+          select round_id, id, length_mm, rate_cents_per_m, unpaid_from_mm, unpaid_to_mm from pipe;
+        alter table pipe
+          drop column length_mm,
+          drop column rate_cents_per_m,
+          drop column unpaid_from_mm,
+          drop column unpaid_to_mm,
+          add constraint pipe_is_in_its_round foreign key (round_id, id) references round_pipe
+            deferrable initially deferred
+        """,
+    ),
+
+    // A default puts the stored rows in round 1 with no update, which their rules would refuse.
+    db.step(
+      "add_survey_round",
+      """
+        alter table survey
+          add column round_id bigint not null default 1,
+          add constraint round_has_pipe foreign key (round_id, pipe_id) references round_pipe,
+          add unique (id, pipe_id, round_id);
+        alter table survey alter column round_id drop default
+        """,
+    ),
+    db.step(
+      "add_paid_stretch_round",
+      """
+        alter table paid_stretch
+          add column round_id bigint not null default 1,
+          add constraint stretch_is_in_survey_round
+            foreign key (survey_id, pipe_id, round_id) references survey (id, pipe_id, round_id),
+          drop constraint paid_once,
+          add constraint paid_once exclude using gist (
+            int8range(pipe_id, pipe_id, '[]') with &&, int8range(round_id, round_id, '[]') with &&,
+            int8range(from_mm, to_mm) with &&);
+        alter table paid_stretch alter column round_id drop default
+        """,
+    ),
+    db_rules.on_update(
+      "length_is_final_once_paid_in_round",
+      "round_pipe",
+      """
+        new.length_mm = old.length_mm
+          or not exists (select 1 from survey
+            where pipe_id = new.pipe_id and round_id = new.round_id and status = 'accepted')
+        """,
+      message: "a pipe's length can't change once one of its surveys in this round is accepted",
+    ),
+    db_rules.always(
+      "paid_and_unpaid_fill_pipe_in_round",
+      "round_pipe",
+      """
+        length_mm = unpaid_to_mm - unpaid_from_mm
+          + (select coalesce(sum(to_mm - from_mm), 0) from paid_stretch
+            where pipe_id = round_pipe.pipe_id and round_id = round_pipe.round_id)
+        """,
+    ),
+    db_rules.always(
+      "paid_is_in_pipe_and_not_unpaid_in_round",
+      "round_pipe",
+      """
+        not exists (select 1 from paid_stretch
+          where pipe_id = round_pipe.pipe_id and round_id = round_pipe.round_id
+            and (to_mm > round_pipe.length_mm
+              or greatest(from_mm, round_pipe.unpaid_from_mm) < least(to_mm, round_pipe.unpaid_to_mm)))
+        """,
+    ),
+    db_rules.on_insert(
+      "payment_is_at_pipe_rate_in_round",
+      "payment",
+      """
+        exists (select 1 from survey
+            join round_pipe on round_pipe.round_id = survey.round_id and round_pipe.pipe_id = survey.pipe_id
+          where survey.id = new.survey_id and round_pipe.rate_cents_per_m = new.rate_cents_per_m)
+        """,
+    ),
+    db_rules.on_insert(
+      "paid_stretch_was_seen_in_round",
+      "paid_stretch",
+      """
+        greatest(new.from_mm, (select coalesce(max(length_mm), 0) from camera_run
+            where survey_id = new.survey_id and start = 'upstream'))
+          >= least(new.to_mm,
+            (select length_mm from round_pipe where round_id = new.round_id and pipe_id = new.pipe_id)
+              - (select coalesce(max(length_mm), 0) from camera_run
+                where survey_id = new.survey_id and start = 'downstream'))
+        """,
+    ),
+    db_rules.on_insert(
+      "nothing_seen_stays_unpaid_in_round",
+      "payment",
+      """
+        not exists (select 1 from survey
+            join round_pipe on round_pipe.round_id = survey.round_id and round_pipe.pipe_id = survey.pipe_id
+            join camera_run on camera_run.survey_id = survey.id
+          where survey.id = new.survey_id and round_pipe.unpaid_from_mm < round_pipe.unpaid_to_mm
+            and camera_run.length_mm > case camera_run.start
+              when 'upstream' then round_pipe.unpaid_from_mm
+              else round_pipe.length_mm - round_pipe.unpaid_to_mm end)
+        """,
+    ),
   ]
 }

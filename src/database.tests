@@ -42,11 +42,11 @@ test "the database refuses to pay twice, or for more than the stretches" {
   with_accepted_survey(() => {
     expect is_refused_by(
       "paid_once",
-      "insert into paid_stretch values (default, 2, 1, 29999, 40000)",
+      "insert into paid_stretch values (default, 2, 1, 29999, 40000, 1)",
     )
     expect is_refused_by(
       "payment_is_for_stretches",
-      "insert into paid_stretch values (default, 1, 1, 30000, 40000)",
+      "insert into paid_stretch values (default, 1, 1, 30000, 40000, 1)",
     )
     expect is_refused_by("amount_is_at_rate", "insert into payment values (2, 0, 250, 1)")
     expect is_refused_by("accepted_has_payment", "insert into payment values (2, 0, 250, 0)")
@@ -86,18 +86,24 @@ test "the database refuses any change to an accepted survey" {
 
 test "the database refuses an unpaid stretch that isn't what the payments left" {
   with_accepted_survey(() => {
-    expect is_refused_by("paid_and_unpaid_fill_pipe", "update pipe set unpaid_from_mm = 30001")
-    expect is_refused_by("paid_and_unpaid_fill_pipe", "update pipe set unpaid_to_mm = 99999")
+    expect is_refused_by(
+      "paid_and_unpaid_fill_pipe",
+      "update round_pipe set unpaid_from_mm = 30001",
+    )
+    expect is_refused_by("paid_and_unpaid_fill_pipe", "update round_pipe set unpaid_to_mm = 99999")
 
     // This has the right length, in the wrong place.
     expect is_refused_by(
       "paid_is_in_pipe_and_not_unpaid",
-      "update pipe set unpaid_from_mm = 29999, unpaid_to_mm = 99999",
+      "update round_pipe set unpaid_from_mm = 29999, unpaid_to_mm = 99999",
     )
-    expect is_refused_by(
-      "paid_and_unpaid_fill_pipe",
-      "insert into pipe values (default, 'Oak', 'MH-1', 'MH-2', 100, 250, 1, 100)",
-    )
+
+    oak: Sql = "insert into pipe values (9, 'Oak', 'MH-1', 'MH-2')"
+    expect is_refused_by("pipe_is_in_its_round", oak)
+    expect are_refused_by("paid_and_unpaid_fill_pipe", [
+      oak,
+      "insert into round_pipe values (1, 9, 100, 250, 1, 100)",
+    ])
   })
 }
 
@@ -105,13 +111,13 @@ test "the database refuses an unpaid stretch that isn't what the payments left" 
 fn acceptance(id: Int, paid: [(Int, Int)], unpaid: (Int, Int), rate: Int = 250) -> List<Sql> {
   paid_mm = paid.sum(((from_mm, to_mm)) => to_mm - from_mm)
   var statements: List<Sql> = [
-    "update pipe set unpaid_from_mm = {unpaid.0}, unpaid_to_mm = {unpaid.1}",
+    "update round_pipe set unpaid_from_mm = {unpaid.0}, unpaid_to_mm = {unpaid.1}",
     "insert into payment values ({id}, {paid_mm}, {rate}, {paid_mm * rate / 1000})",
     "update survey set status = 'accepted', reviewer_id = 1 where id = {id}",
   ]
 
   for (from_mm, to_mm) in paid {
-    statements.push("insert into paid_stretch values (default, {id}, 1, {from_mm}, {to_mm})")
+    statements.push("insert into paid_stretch values (default, {id}, 1, {from_mm}, {to_mm}, 1)")
   }
 
   statements
@@ -138,7 +144,7 @@ test "the database refuses to pay a survey for more or less than it was first to
     expect are_refused_by("payment_is_at_pipe_rate", acceptance(id, paid, unpaid, rate: 251))
     expect is_refused_by(
       "stretch_has_payment",
-      "insert into paid_stretch values (default, {id}, 1, 30000, 50000)",
+      "insert into paid_stretch values (default, {id}, 1, 30000, 50000, 1)",
     )
 
     expect refusal_of(acceptance(id, paid, unpaid)) is none
@@ -183,5 +189,46 @@ test "an upgrade revokes a token that was stored for account 1, and no other" {
     expect scenes.with_token("eve", "second").get("/accounts").status() == 401
     expect scenes.with_token("al", "own").get("/accounts").status() == 200
     expect is_refused_by("no_stored_token", "update account set token_hash = 'x' where id = 1")
+  })
+}
+
+test "an upgrade puts everything that's stored in round 1" {
+  earlier = Migrations.steps[..36]  // Those before create_round.
+
+  submitted: Sql = """
+    insert into account (name, role, token_hash) values ('Acme', 'contractor', sha256('acme'));
+    insert into defect_type values ('roots', 5);
+    insert into pipe values (default, 'P', 'MH-1', 'MH-2', 100000, 250, 0, 100000);
+    insert into survey (contractor_id, pipe_id) values (2, 1), (2, 1);
+    insert into camera_run values (default, 1, 'upstream', 60000), (default, 2, 'upstream', 100000);
+    insert into sighting values (1, 0, 'roots', 5000)
+    """
+
+  // The rules only take an acceptance as a whole, so it's one statement.
+  first_accepted: Sql = """
+    do $$ begin
+      update pipe set unpaid_from_mm = 60000;
+      insert into payment values (1, 60000, 250, 15000);
+      insert into paid_stretch values (default, 1, 1, 0, 60000);
+      insert into accepted_defect values (1, 0, 'roots', 5000, 1, 5);
+      update survey set status = 'accepted', reviewer_id = 1 where id = 1;
+    end $$
+    """
+
+  test_db.run(main.main, earlier, inserts: [submitted, first_accepted], () => {
+    (acme, city) = (scenes.with_token("Acme", "acme"), scenes.admin())
+    pipe = acme.get("/pipes/1")
+    expect pipe.int_at("length_mm") == 100_000 and pipe.int_at("rate_cents_per_m") == 250
+    for path in ["/pipes/1", "/surveys/1", "/surveys/2"] {
+      expect acme.get(path).int_at("round_id") == 1
+    }
+
+    expect acme.get("/earnings").json_at("items.0")
+      == `{"contractor_id":2,"name":"Acme","accepted_surveys":1,"accepted_mm":60000,"owed_cents":15000}`
+    expect city.get("/pipes/1/condition").json_at("defects")
+      == `[{"defect_type":"roots","position_mm":5000,"times_seen":1,"score":5}]`
+
+    paid = scenes.accept(city, 2)
+    expect paid.int_at("paid_mm") == 40_000 and paid.int_at("amount_cents") == 10_000
   })
 }

@@ -54,7 +54,9 @@ fn set_up_contractor(name: Str) -> Customer {
     never_changes: [
       ([crew], "select survey::text from survey where status = 'accepted'"),
       ([crew], "select * from payment"),
-      ([crew], "select * from pipe"),
+      ([crew], "select * from round_pipe"),
+      ([crew, city], "select * from pipe"),
+      ([crew, city], "select * from round"),
       ([crew, city], "select id, name, role, token_hash::text from account"),
       ([crew, city], "select code, score, tolerance_mm from defect_type, settings"),
     ],

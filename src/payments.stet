@@ -8,6 +8,7 @@ import server/row
 import ./access { Reviewer, Surveys, User }
 import ./axis { Length, Millimetres, Run, Stretch }
 import ./pay { CentsPerMetre, Offer }
+import ./surveys { Survey }
 
 pub data Amount is Json, Row {
   paid_mm: Millimetres,
@@ -18,15 +19,19 @@ pub data Amount is Json, Row {
 pub data Payment is Json { amount: format.Flat<Amount>, stretches: List<Stretch> }
 
 data OfferRow is Row {
-  id: Int,
   length_mm: Length,
   rate_cents_per_m: CentsPerMetre,
   unpaid_from_mm: Millimetres,
   unpaid_to_mm: Millimetres,
 }
 
-pub fn offer_for(edit tx: Tx, staff: Staff<User>, pipe_id: Int) -> Offer? {
-  pipe = try tx.find<OfferRow>(access.pipes_with_unpaid(staff), pipe_id)
+// Returns none if the pipe was never in the round.
+pub fn offer_for(edit tx: Tx, staff: Staff<User>, round_id: Int, pipe_id: Int) -> Offer? {
+  pipe = try tx.one<OfferRow>("""
+    select * from {access.terms_with_unpaid(staff)}
+    where round_id = {round_id} and pipe_id = {pipe_id}
+    """)
+
   Offer {
     pipe_length: pipe.length_mm,
     rate: pipe.rate_cents_per_m,
@@ -34,21 +39,16 @@ pub fn offer_for(edit tx: Tx, staff: Staff<User>, pipe_id: Int) -> Offer? {
   }
 }
 
-data PaidStretch is Row { pipe_id: Int, stretch: Stretch }
+data PaidStretch is Row { round_id: Int, pipe_id: Int, stretch: Stretch }
 
-pub fn record(
-  edit tx: Tx,
-  reviewer: Reviewer,
-  survey_id: Int,
-  pipe_id: Int,
-  runs: [Run],
-) -> Payment {
-  offer = row.required(offer_for(edit tx, reviewer.staff, pipe_id))
+pub fn record(edit tx: Tx, reviewer: Reviewer, survey: Survey, runs: [Run]) -> Payment {
+  Survey { round_id, pipe_id, .. } = survey
+  offer = row.required(offer_for(edit tx, reviewer.staff, round_id, pipe_id))
   settled = pay.settle(offer, runs)
 
   // This write comes first. If two of a pipe's surveys are accepted at once, it makes one of them
   // run again, and that one then sees what the other was paid for.
-  tx.must_change(access.set_unpaid(reviewer, pipe_id, settled.still_unpaid))
+  tx.must_change(access.set_unpaid(reviewer, round_id, pipe_id, settled.still_unpaid))
 
   amount = Amount {
     paid_mm: settled.paid_mm,
@@ -56,10 +56,10 @@ pub fn record(
     amount_cents: settled.amount_cents,
   }
 
-  tx.insert(access.all_payments(reviewer).under_parent(survey_id), amount)
+  tx.insert(access.all_payments(reviewer).under_parent(survey.id), amount)
   _ = tx.insert_all(
-    access.all_paid_stretches(reviewer).under_parent(survey_id),
-    settled.stretches.map(stretch => PaidStretch { pipe_id, stretch }),
+    access.all_paid_stretches(reviewer).under_parent(survey.id),
+    settled.stretches.map(stretch => PaidStretch { round_id, pipe_id, stretch }),
   )
 
   Payment { amount: format.Flat(amount), stretches: settled.stretches }

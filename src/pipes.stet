@@ -6,7 +6,7 @@ import server/http { Created, SignedIn }
 import server/owned
 import server/row
 import server/verbs { Verbs }
-import ./access { Admin, Pipe, User }
+import ./access { Admin, Pipe, PipeRow, User }
 import ./axis { Length }
 import ./pay { CentsPerMetre }
 
@@ -37,29 +37,39 @@ data NewPipe is Json {
   rate_cents_per_m: CentsPerMetre,
 }
 
-// If the name is taken, the unique key makes the reply a 409.
+// Every pipe begins in round 1. If the name is taken, the unique key makes the reply a 409.
 fn add_pipe(admin: Admin, edit tx: Tx, new: NewPipe) -> Created<Pipe> {
-  Created(row.required(tx.execute_one<Pipe>("""
-    insert into {access.editable_pipes(admin)}
-      (name, upstream_manhole, downstream_manhole, length_mm, rate_cents_per_m, unpaid_to_mm)
-    values ({new.name}, {new.upstream_manhole}, {new.downstream_manhole}, {new.length_mm},
-      {new.rate_cents_per_m}, {new.length_mm})
-    returning *
-    """)))
-}
+  pipe = row.required(tx.execute_one<PipeRow>("""
+    insert into {access.editable_pipes(admin)} (name, upstream_manhole, downstream_manhole)
+    values ({new.name}, {new.upstream_manhole}, {new.downstream_manhole}) returning *
+    """))
 
-// The database's rules refuse, with 409, a correction that would move the axis under a survey.
-fn correct_pipe(admin: Admin, edit tx: Tx, id: Int, new: NewPipe) -> Pipe {
   tx.execute("""
-    update {access.editable_pipes(admin)}
-    set length_mm = {new.length_mm}, unpaid_from_mm = 0, unpaid_to_mm = {new.length_mm}
-    where id = {id} and length_mm <> {new.length_mm}
+    insert into {access.editable_round_pipes(admin)}
+      (round_id, pipe_id, length_mm, rate_cents_per_m, unpaid_to_mm)
+    values ({pipe.round_id}, {pipe.id}, {new.length_mm}, {new.rate_cents_per_m}, {new.length_mm})
     """)
 
-  error.found(tx.execute_one<Pipe>("""
+  Created(row.required(tx.find<Pipe>(access.pipes(), pipe.id)))
+}
+
+// Earlier rounds keep their length and rate. The database's rules refuse, with 409, a correction
+// that would move the axis under a survey.
+fn correct_pipe(admin: Admin, edit tx: Tx, id: Int, new: NewPipe) -> Pipe {
+  round_id = error.found(tx.execute_one<Int>("""
     update {access.editable_pipes(admin)}
     set name = {new.name}, upstream_manhole = {new.upstream_manhole},
-      downstream_manhole = {new.downstream_manhole}, rate_cents_per_m = {new.rate_cents_per_m}
-    where id = {id} returning *
+      downstream_manhole = {new.downstream_manhole}
+    where id = {id} returning round_id
     """))
+
+  current = access.editable_round_pipes(admin).where("round_id = {round_id} and pipe_id = {id}")
+  tx.must_change("update {current} set rate_cents_per_m = {new.rate_cents_per_m}")
+  tx.execute("""
+    update {current}
+    set length_mm = {new.length_mm}, unpaid_from_mm = 0, unpaid_to_mm = {new.length_mm}
+    where length_mm <> {new.length_mm}
+    """)
+
+  row.required(tx.find<Pipe>(access.pipes(), id))
 }

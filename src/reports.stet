@@ -6,7 +6,7 @@ import server/db { Page }
 import server/http { MaybeStaff, Staff }
 import server/owned
 import server/verbs { Verbs }
-import ./access { User }
+import ./access { Pipe, User }
 import ./axis { Millimetres, Stretch }
 import ./defects { Defect }
 import ./payments
@@ -54,14 +54,16 @@ data Condition is Json { seen_mm: Millimetres, unseen: Stretch?, defects: List<D
 // This merges the runs afresh, since adding up the surveys' scores would count a defect once for
 // each survey that saw it. It's for the city alone, as it draws on every contractor's work.
 fn show_condition(staff: Staff<User>, request: http.Request, id: Int) -> Condition {
-  accepted = access.all_parents(staff, "pipe_id = {id} and status = 'accepted'")
-  (offer, logged, settings) = db.snapshot(
-    tx => (
-      error.found(payments.offer_for(edit tx, staff, id)),
+  (offer, logged, settings) = db.snapshot(tx => {
+    round_id = error.found(tx.find<Pipe>(access.pipes(), id)).round_id
+    accepted =
+      access.all_parents(staff, "pipe_id = {id} and round_id = {round_id} and status = 'accepted'")
+    (
+      error.found(payments.offer_for(edit tx, staff, round_id, id)),
       runs.load(edit tx, accepted),
       scoring.load(edit tx),
     )
-  )
+  })
 
   // Nothing limits how many surveys a pipe has, so this mustn't hold up other requests.
   merged = request.compute(() => defects.merge(offer.pipe_length, logged, settings))

@@ -3,9 +3,8 @@ import error
 import json { Json }
 import server/db { Db, Tx }
 import server/http
-import server/row
 import server/verbs { Verbs }
-import ./access { Pipe, Reviewer, User }
+import ./access { Reviewer, User }
 import ./defects
 import ./payments { Payment }
 import ./runs
@@ -58,10 +57,9 @@ fn accept_survey(reviewer: Reviewer, edit tx: Tx, id: Int, decision: Acceptance)
 
   survey = awaiting_review(edit tx, reviewer, id, decision.revision)
   logged = runs.load(edit tx, access.all_parents(reviewer.staff, "id = {survey.id}"))
-  payment = payments.record(edit tx, reviewer, survey.id, survey.pipe_id, logged)
+  payment = payments.record(edit tx, reviewer, survey, logged)
 
-  pipe = row.required(tx.find<Pipe>(access.pipes(), survey.pipe_id))
-  merged = defects.merge(pipe.length_mm, logged, scoring.load(edit tx))
+  merged = defects.merge(survey.pipe_length(edit tx), logged, scoring.load(edit tx))
   scoring.record_accepted(edit tx, reviewer, survey.id, merged)
 
   // This comes last, since the database takes no more scored defects after it.

@@ -9,7 +9,7 @@ import server/owned
 import server/row
 import server/verbs { Verbs }
 import ./access { Contractor, Pipe, User }
-import ./axis { Millimetres, Run }
+import ./axis { Length, Millimetres, Run }
 import ./defects { Defect }
 import ./payments { Payment }
 import ./runs
@@ -34,12 +34,18 @@ pub data Survey is Json, Row {
   id: Int,
   contractor_id: Int,
   pipe_id: Int,
+  round_id: Int,
   status: Status,
   revision: Int,
   submitted_at: Moment,
   reviewer_id: Int?,
   reviewed_at: Moment?,
   return_reason: Text?,
+}
+
+// Its own round's length, which a later round doesn't change.
+pub fn Survey.pipe_length(self, edit tx: Tx) -> Length {
+  row.required(tx.one<Length>("select length_mm from {access.terms(@round_id, @pipe_id)}"))
 }
 
 // ## Reading
@@ -82,18 +88,18 @@ fn show_survey(user: MaybeStaff<User>, edit tx: Tx, id: Int) -> Report {
   survey = error.found(tx.find<Survey>(access.visible_surveys(user), id))
   access.check_visible(user, survey.contractor_id)
 
-  pipe = row.required(tx.find<Pipe>(access.pipes(), survey.pipe_id))
+  pipe_length = survey.pipe_length(edit tx)
   parent = access.visible_parents(user, "id = {id}")
   logged = runs.load(edit tx, parent)
   merged = match survey.status {
     :accepted => scoring.load_accepted(edit tx, parent)
-    :submitted | :returned => defects.merge(pipe.length_mm, logged, scoring.load(edit tx))
+    :submitted | :returned => defects.merge(pipe_length, logged, scoring.load(edit tx))
   }
 
   Report {
     survey: format.Flat(survey),
-    seen_mm: pipe.length_mm - axis.unseen(pipe.length_mm, logged).length(),
-    overshoot_mm: axis.overshoot(pipe.length_mm, logged),
+    seen_mm: pipe_length - axis.unseen(pipe_length, logged).length(),
+    overshoot_mm: axis.overshoot(pipe_length, logged),
     score: defects.total_score(merged),
     runs: logged,
     defects: merged,
@@ -117,11 +123,10 @@ fn submit(contractor: Contractor, edit tx: Tx, new: NewSurvey) -> Created<Receip
     tx.find<Pipe>(access.pipes(), new.pipe_id),
     "isn't one of the city's pipes",
   )
-  receipt = row.required(
-    tx.execute_one<Receipt>(
-      "insert into {access.own_surveys(contractor)} (pipe_id) values ({pipe.id}) returning *"
-    )
-  )
+  receipt = row.required(tx.execute_one<Receipt>("""
+    insert into {access.own_surveys(contractor)} (pipe_id, round_id)
+    values ({pipe.id}, {pipe.round_id}) returning *
+    """))
 
   runs.save(edit tx, contractor, receipt.id, new.runs)
   Created(receipt)

@@ -95,7 +95,7 @@ test "a contractor at the quota can submit again once a survey is accepted" {
     with db.Pool = db.new_pool(), db.Db = test_db.of_scene() {
       _ = db.execute(
         db.unchecked(
-          "insert into survey (contractor_id, pipe_id) select 2, 1 from generate_series(2, {max_unaccepted})"
+          "insert into survey (contractor_id, pipe_id, round_id) select 2, 1, 1 from generate_series(2, {max_unaccepted})"
         )
       )
     }
