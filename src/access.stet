@@ -153,6 +153,10 @@ pub Rounds is row_ids.Table {
 
 pub fn rounds() -> sql.Rows<Round> { Rounds.readable() }
 
+pub fn editable_rounds(admin: Admin) -> sql.Writable<Rounds, sql.Everyone> {
+  Rounds.whole().for_staff(admin.staff)
+}
+
 pub type Pipes {}
 
 pub data PipeRow is Row {

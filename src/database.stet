@@ -424,5 +424,17 @@ pub Migrations is db.Schema {
               else round_pipe.length_mm - round_pipe.unpaid_to_mm end)
         """,
     ),
+
+    // A later round changes nothing in an earlier one.
+    db_rules.on_update("survey_stays_in_its_round", "survey", "new.round_id = old.round_id"),
+    db_rules.on_update("pipe_never_goes_back_a_round", "pipe", "new.round_id >= old.round_id"),
+    db_rules.on_update(
+      "earlier_rounds_keep_their_terms",
+      "round_pipe",
+      """
+        (new.length_mm = old.length_mm and new.rate_cents_per_m = old.rate_cents_per_m)
+          or exists (select 1 from pipe where id = new.pipe_id and round_id = new.round_id)
+        """,
+    ),
   ]
 }

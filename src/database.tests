@@ -178,6 +178,36 @@ test "the database takes a survey's scored defects only as it's being accepted" 
   })
 }
 
+test "the database keeps a later round from changing an earlier one" {
+  with_accepted_survey(() => {
+    expect scenes.open_round("2027", [scenes.entry(1, 120_000, 400)]) == 2
+    expect is_refused_by("survey_stays_in_its_round", "update survey set round_id = 2 where id = 2")
+    expect is_refused_by("pipe_never_goes_back_a_round", "update pipe set round_id = 1")
+    expect is_refused_by(
+      "earlier_rounds_keep_their_terms",
+      "update round_pipe set rate_cents_per_m = 400",
+    )
+
+    // This pipe has no accepted survey to lock its length.
+    oak = add_pipe("Oak")
+    _ = scenes.open_round("2028", [scenes.entry(oak)])
+    expect is_refused_by(
+      "earlier_rounds_keep_their_terms",
+      "update round_pipe set length_mm = 9, unpaid_to_mm = 9 where pipe_id = {oak}",
+    )
+
+    // Both surveys are in round 1, so neither can be paid from round 2, or at its rate.
+    expect is_refused_by(
+      "stretch_is_in_survey_round",
+      "insert into paid_stretch values (default, 1, 1, 0, 30000, 2)",
+    )
+    expect are_refused_by("payment_is_at_pipe_rate", [
+      "insert into payment values (2, 0, 400, 0)",
+      "update survey set status = 'accepted', reviewer_id = 1 where id = 2",
+    ])
+  })
+}
+
 test "an upgrade revokes a token that was stored for account 1, and no other" {
   earlier = Migrations.steps[..35]  // Those before first_admin_has_no_stored_token.
   stored: List<Sql> = [

@@ -27,7 +27,7 @@ test "whatever fails, a retry neither submits nor pays twice" {
   })
 }
 
-// The contractor has a survey in each state.
+// The contractor has a survey in each state, and their pipe has moved on to another round.
 fn set_up_contractor(name: Str) -> Customer {
   (crew, city, pipe) = (
     contractor(name),
@@ -38,6 +38,7 @@ fn set_up_contractor(name: Str) -> Customer {
   ids = List.filled_by(4, _ => submit(crew, pipe, sent).int_at("id"))
   _ = accept(city, ids[0])
   _ = city.post("/surveys/{ids[1]}/return", "\{\"revision\":1,\"reason\":\"Too dark, {name}.\"\}")
+  _ = scenes.open_round("Round of pipe {pipe}", [scenes.entry(pipe, rate: 300)])
   _ = scenes.resubmit(crew, ids[2], sent)
   _ = crew.get("/surveys?after={crew.get("/surveys?limit=1").text_at("next")}")
 

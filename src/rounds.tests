@@ -1,6 +1,9 @@
 import keys
-import server/scenarios { anonymous }
-import ./scenes { contractor, server_keys, with_server }
+import server/scenarios { TestClient, anonymous }
+import ./scenes {
+  accept, add_pipe, admin, contractor, entry, get_accepted, pipe_json, reviewer, round_json, run,
+  server_keys, submit, with_city, with_server,
+}
 
 with scenarios, Keys, keys.KeyChecks = server_keys()
 
@@ -8,5 +11,126 @@ test "anyone who's signed in can list the rounds, which begin with Initial" {
   with_server(() => {
     expect contractor("Acme").get("/rounds").json_at("items") == `[{"id":1,"name":"Initial"}]`
     expect anonymous().get("/rounds").status() == 401
+  })
+}
+
+// The pipe's current round, length and rate.
+fn shown_terms(pipe_id: Int) -> (Int, Int, Int) {
+  pipe = admin().get("/pipes/{pipe_id}")
+  (pipe.int_at("round_id"), pipe.int_at("length_mm"), pipe.int_at("rate_cents_per_m"))
+}
+
+test "a round takes over the pipes that it lists, at their present terms unless it gives others" {
+  with_server(() => {
+    (p, q, r) = (add_pipe("P"), add_pipe("Q"), add_pipe("R"))
+    opened = admin().post("/rounds", round_json("2027", [entry(q, 90_000), entry(p, rate: 0)]))
+    expect opened.status() == 201 and opened.body == `{"id":2,"name":"2027"}`
+    expect shown_terms(p) == (2, 100_000, 0) and shown_terms(q) == (2, 90_000, 250)
+    expect shown_terms(r) == (1, 100_000, 250) and shown_terms(add_pipe("S")) == (1, 100_000, 250)
+
+    expect scenes.open_round("2026", [entry(p), entry(q)]) == 3
+    expect shown_terms(p) == (3, 100_000, 0) and shown_terms(q) == (3, 90_000, 250)
+    expect admin().get("/pipes").int_at("items.size") == 4
+    expect admin().get("/pipes?name=Q").json_at("items") == "[{admin().get("/pipes/{q}").body}]"
+
+    first = admin().get("/rounds?limit=2")
+    expect first.json_at("items") == `[{"id":1,"name":"Initial"},{"id":2,"name":"2027"}]`
+    expect admin().get("/rounds?after={first.text_at("next")}").json_at("items")
+      == `[{"id":3,"name":"2026"}]`
+  })
+}
+
+test "a round that's refused changes nothing" {
+  with_server(() => {
+    (p, q, others) = (add_pipe("P"), add_pipe("Q"), [reviewer("rita"), contractor("Acme")])
+    _ = scenes.open_round("2027", [entry(p, rate: 300)])
+    before = (admin().get("/pipes").body, admin().get("/rounds").body)
+
+    good = entry(p, 5, 5)
+    refusals: List<(Text, Int)> = [
+      (round_json("2028", [good, entry(99)]), 400),
+      (round_json("2028", [good, entry(q), entry(p)]), 400),
+      (round_json("2028", []), 400),
+      (round_json("2028", [good, entry(q, 0)]), 400),
+      (round_json("2028", [good, entry(q, 10_000_001)]), 400),
+      (round_json("2028", [good, entry(q, rate: -1)]), 400),
+      (round_json("2028", [good, entry(q, rate: 1_000_001)]), 400),
+      (round_json("", [good]), 400),
+      (round_json(" \t", [good]), 400),
+      (round_json("é".repeat(101), [good]), 400),
+      (round_json("2027", [good]), 409),
+      (round_json("Initial", [good]), 409),
+    ]
+
+    for (body, status) in refusals {
+      expect (body, admin().post("/rounds", body).status()) == (body, status)
+      expect (admin().get("/pipes").body, admin().get("/rounds").body) == before
+    }
+
+    for other in others {
+      expect other.post("/rounds", round_json("2028", [good])).status() == 403
+    }
+
+    expect admin().post("/rounds", refusals[1].0).text_at("field") == "pipes[2].pipe_id"
+    expect admin().post("/rounds", round_json("é".repeat(100), [good])).status() == 201
+  })
+}
+
+// P is paid for in full in round 1 to Acme, and in round 2, "2027", to Bolt.
+fn inspect_p_twice(acme: TestClient, bolt: TestClient) -> Int {
+  p = add_pipe("P")
+  expect get_accepted(acme, p, [run(:upstream, 100_000, [("roots", 5000)])]).int_at("amount_cents")
+    == 25_000
+  expect shown_terms(p) == (1, 100_000, 250)
+
+  expect scenes.open_round("2027", [entry(p, rate: 300)]) == 2
+  expect shown_terms(p) == (2, 100_000, 300)
+
+  expect get_accepted(bolt, p, [run(:upstream, 100_000)]).int_at("amount_cents") == 30_000
+  expect get_accepted(acme, p, [run(:upstream, 100_000)]).int_at("amount_cents") == 0
+  p
+}
+
+test "a pipe is paid for once in each round" {
+  with_city(() => { _ = inspect_p_twice(contractor("Acme"), contractor("Bolt")) })
+}
+
+test "a survey that's left over keeps to its own round, whatever happens in the next" {
+  with_city(() => {
+    (acme, bolt, q) = (contractor("Acme"), contractor("Bolt"), add_pipe("Q"))
+    expect get_accepted(acme, q, [run(:upstream, 60_000)]).int_at("amount_cents") == 15_000
+    sent = [run(:downstream, 50_000, [("crack", 10_000)])]
+    left_over = submit(acme, q, sent).int_at("id")
+    expect scenes.send_back(admin(), left_over).status() == 204
+
+    remeasured = scenes.open_round("Remeasured", [entry(q, 101_000, 400)])
+    expect scenes.resubmit(acme, left_over, sent).status() == 200
+    waiting = acme.get("/surveys/{left_over}")
+    expect waiting.int_at("round_id") == 1 and waiting.int_at("defects.0.position_mm") == 90_000
+
+    paid = accept(admin(), left_over, revision: 2)
+    expect paid.json_at("stretches") == `[{"from_mm":60000,"to_mm":100000}]`
+    expect paid.int_at("amount_cents") == 10_000
+    expect acme.get("/surveys/{left_over}").json_at("defects") == waiting.json_at("defects")
+
+    // Round 1's acceptances don't lock this round's length, but its surveys do lock the manholes.
+    before = (acme.get("/surveys/1").body, acme.get("/surveys/2").body)
+    corrected = pipe_json("Q", 102_000, 400)
+    expect admin().put("/pipes/{q}", corrected.replace("MH-1", "MH-3")).status() == 409
+    expect admin().put("/pipes/{q}", corrected).status() == 200
+    expect shown_terms(q) == (remeasured, 102_000, 400)
+
+    id = submit(bolt, q, [
+      run(:upstream, 102_000, [("crack", 20_000)]),
+      run(:downstream, 102_000, [("crack", 82_000)]),
+    ]).int_at("id")
+    shown = bolt.get("/surveys/{id}")
+    expect shown.int_at("round_id") == remeasured and shown.int_at("overshoot_mm") == 0
+    expect shown.json_at("defects")
+      == `[{"defect_type":"crack","position_mm":20000,"times_seen":2,"score":3}]`
+    expect accept(admin(), id).int_at("amount_cents") == 40_800
+
+    expect admin().put("/pipes/{q}", pipe_json("Q", 103_000, 400)).status() == 409
+    expect (acme.get("/surveys/1").body, acme.get("/surveys/2").body) == before
   })
 }

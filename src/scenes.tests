@@ -93,3 +93,20 @@ pub fn accept(client: TestClient, id: Int, revision: Int = 1) -> Reply {
 pub fn get_accepted(client: TestClient, pipe_id: Int, runs: [Text]) -> Reply {
   accept(admin(), submit(client, pipe_id, runs).int_at("id"))
 }
+
+// A pipe's entry in a new round.
+pub fn entry(pipe_id: Int, length_mm: Int? = none, rate: Int? = none) -> Text {
+  var fields: List<Text> = ["\"pipe_id\":{pipe_id}"]
+  if length_mm is some(mm) { fields.push("\"length_mm\":{mm}") }
+  if rate is some(cents) { fields.push("\"rate_cents_per_m\":{cents}") }
+  "\{{fields.join(",")}\}"
+}
+
+pub fn round_json(name: Str, entries: [Text]) -> Text {
+  "\{\"name\":{json.quote(name)},\"pipes\":[{entries.join(",")}]\}"
+}
+
+// Returns the new round's id.
+pub fn open_round(name: Str, entries: [Text]) -> Int {
+  admin().post("/rounds", round_json(name, entries)).int_at("id")
+}
