@@ -290,6 +290,8 @@ pub fn reviewable_surveys(reviewer: Reviewer) -> sql.Writable<Surveys, sql.Every
   all_surveys(reviewer.staff)
 }
 
+pub fn surveys_for_city(staff: Staff<User>) -> sql.Rows<Surveys> { all_surveys(staff).read_only() }
+
 // Every contractor's surveys that meet the condition, as the parents of other tables' rows.
 pub fn all_parents(staff: Staff<User>, condition: sql.Where<Surveys>) -> sql.Parents<Surveys> {
   all_surveys(staff).where(condition).as_parents()
@@ -297,7 +299,7 @@ pub fn all_parents(staff: Staff<User>, condition: sql.Where<Surveys>) -> sql.Par
 
 // The city sees everyone's surveys, and a contractor only their own.
 pub fn visible_surveys(user: MaybeStaff<User>) -> sql.Rows<Surveys> {
-  if user.staff is some(staff) { return all_surveys(staff).read_only() }
+  if user.staff is some(staff) { return surveys_for_city(staff) }
   Surveys.readable(user.caller.owner())
 }
 

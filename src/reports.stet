@@ -2,11 +2,11 @@
 import error
 import json { Json }
 import sql { Row }
-import server/db { Page }
+import server/db { Page, Tx }
 import server/http { MaybeStaff, Staff }
 import server/owned
 import server/verbs { Verbs }
-import ./access { Pipe, User }
+import ./access { User }
 import ./axis { Millimetres, Stretch }
 import ./defects { Defect }
 import ./payments
@@ -49,17 +49,31 @@ fn list_earnings(user: MaybeStaff<User>, paging: owned.Wanted<100>) -> Page<Earn
   page
 }
 
-data Condition is Json { seen_mm: Millimetres, unseen: Stretch?, defects: List<Defect>, score: Int }
+data Condition is Json {
+  round_id: Int,
+  seen_mm: Millimetres,
+  unseen: Stretch?,
+  defects: List<Defect>,
+  score: Int,
+}
+
+data InRound is http.Query { round_id: Int? = none }
 
 // This merges the runs afresh, since adding up the surveys' scores would count a defect once for
 // each survey that saw it. It's for the city alone, as it draws on every contractor's work.
-fn show_condition(staff: Staff<User>, request: http.Request, id: Int) -> Condition {
-  (offer, logged, settings) = db.snapshot(tx => {
-    round_id = error.found(tx.find<Pipe>(access.pipes(), id)).round_id
+fn show_condition(
+  staff: Staff<User>,
+  request: http.Request,
+  id: Int,
+  wanted: InRound,
+) -> Condition {
+  (round_id, offer, logged, settings) = db.snapshot(tx => {
+    chosen = wanted.round_id else default_round(edit tx, staff, id)
     accepted =
-      access.all_parents(staff, "pipe_id = {id} and round_id = {round_id} and status = 'accepted'")
+      access.all_parents(staff, "pipe_id = {id} and round_id = {chosen} and status = 'accepted'")
     (
-      error.found(payments.offer_for(edit tx, staff, round_id, id)),
+      chosen,
+      error.found(payments.offer_for(edit tx, staff, chosen, id)),
       runs.load(edit tx, accepted),
       scoring.load(edit tx),
     )
@@ -69,9 +83,21 @@ fn show_condition(staff: Staff<User>, request: http.Request, id: Int) -> Conditi
   merged = request.compute(() => defects.merge(offer.pipe_length, logged, settings))
 
   Condition {
+    round_id,
     seen_mm: offer.pipe_length - offer.unpaid.length(),
     unseen: if offer.unpaid.length() > 0 { offer.unpaid } else { none },
     score: defects.total_score(merged),
     defects: merged,
   }
+}
+
+// The newest round in which the pipe has an accepted survey, or else its current one.
+fn default_round(edit tx: Tx, staff: Staff<User>, pipe_id: Int) -> Int {
+  error.found(tx.one<Int>("""
+    select coalesce(
+      (select max(survey.round_id) from {access.surveys_for_city(staff)}
+        where survey.pipe_id = {pipe_id} and survey.status = 'accepted'),
+      listed.round_id)
+    from {access.pipes()} listed where listed.id = {pipe_id}
+    """))
 }

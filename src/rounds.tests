@@ -76,6 +76,12 @@ test "a round that's refused changes nothing" {
   })
 }
 
+// The round that a pipe's condition covers, and its score.
+fn shown_condition(pipe_id: Int, query: Str = "") -> (Int, Int) {
+  condition = admin().get("/pipes/{pipe_id}/condition{query}")
+  (condition.int_at("round_id"), condition.int_at("score"))
+}
+
 // P is paid for in full in round 1 to Acme, and in round 2, "2027", to Bolt.
 fn inspect_p_twice(acme: TestClient, bolt: TestClient) -> Int {
   p = add_pipe("P")
@@ -84,14 +90,16 @@ fn inspect_p_twice(acme: TestClient, bolt: TestClient) -> Int {
   expect shown_terms(p) == (1, 100_000, 250)
 
   expect scenes.open_round("2027", [entry(p, rate: 300)]) == 2
-  expect shown_terms(p) == (2, 100_000, 300)
+  expect shown_terms(p) == (2, 100_000, 300) and shown_condition(p) == (1, 5)
 
   expect get_accepted(bolt, p, [run(:upstream, 100_000)]).int_at("amount_cents") == 30_000
+  expect shown_condition(p) == (2, 0) and shown_condition(p, "?round_id=1") == (1, 5)
+
   expect get_accepted(acme, p, [run(:upstream, 100_000)]).int_at("amount_cents") == 0
   p
 }
 
-test "a pipe is paid for once in each round" {
+test "a pipe is paid for once in each round, and roots that were cleared leave its condition" {
   with_city(() => { _ = inspect_p_twice(contractor("Acme"), contractor("Bolt")) })
 }
 
@@ -132,5 +140,29 @@ test "a survey that's left over keeps to its own round, whatever happens in the 
 
     expect admin().put("/pipes/{q}", pipe_json("Q", 103_000, 400)).status() == 409
     expect (acme.get("/surveys/1").body, acme.get("/surveys/2").body) == before
+  })
+}
+
+test "a condition has one round's sightings, on that round's length" {
+  with_city(() => {
+    (acme, p, q) = (contractor("Acme"), add_pipe("P"), add_pipe("Q"))
+    left_over = submit(acme, q, [run(:downstream, 50_000, [("crack", 10_000)])]).int_at("id")
+    remeasured = scenes.open_round("Remeasured", [entry(q, 101_000)])
+    id = submit(acme, q, [run(:downstream, 20_000, [("crack", 11_000)])]).int_at("id")
+    latest = scenes.open_round("2028", [entry(q)])
+    expect shown_condition(q) == (latest, 0)  // Nothing is accepted yet.
+
+    // The newest round counts, and not the latest acceptance. Each saw the crack at 90 m.
+    expect accept(admin(), id).status() == 200 and accept(admin(), left_over).status() == 200
+    crack =
+      `"defects":[{"defect_type":"crack","position_mm":90000,"times_seen":1,"score":3}],"score":3}`
+    expect admin().get("/pipes/{q}/condition").body
+      == `{"round_id":2,"seen_mm":20000,"unseen":{"from_mm":0,"to_mm":81000},` + crack
+    expect admin().get("/pipes/{q}/condition?round_id=1").body
+      == `{"round_id":1,"seen_mm":50000,"unseen":{"from_mm":0,"to_mm":50000},` + crack
+    expect shown_condition(q, "?round_id={latest}") == (latest, 0)
+
+    expect admin().get("/pipes/{p}/condition?round_id={remeasured}").status() == 404
+    expect admin().get("/pipes/{q}/condition?round_id=999999").status() == 404
   })
 }
