@@ -436,5 +436,9 @@ pub Migrations is db.Schema {
           or exists (select 1 from pipe where id = new.pipe_id and round_id = new.round_id)
         """,
     ),
+    db.step(
+      "index_survey_by_round",
+      "create index concurrently if not exists survey_by_round on survey (round_id, id)",
+    ),
   ]
 }

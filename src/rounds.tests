@@ -166,3 +166,32 @@ test "a condition has one round's sightings, on that round's length" {
     expect admin().get("/pipes/{q}/condition?round_id=999999").status() == 404
   })
 }
+
+test "a new survey may name only its pipe's current round, and lists can filter by round" {
+  with_city(() => {
+    (acme, q, sent) = (contractor("Acme"), add_pipe("Q"), run(:upstream, 100))
+    first = submit(acme, q, [sent]).int_at("id")
+    remeasured = scenes.open_round("Remeasured", [entry(q)])
+    without_q = scenes.open_round("2028", [entry(add_pipe("P"))])
+
+    before = acme.get("/surveys").body
+    for wrong in [1, without_q, 999_999] {
+      refused = scenes.submit_in(acme, wrong, q, [sent])
+      expect refused.status() == 409 and refused.text_at("code") == "not_current_round"
+    }
+
+    expect acme.get("/surveys").body == before
+
+    named = scenes.submit_in(acme, remeasured, q, [sent])
+    expect named.status() == 201
+    for (round_id, id) in [(1, first), (remeasured, named.int_at("id"))] {
+      listed = acme.get("/surveys?round_id={round_id}")
+      expect listed.int_at("items.size") == 1 and listed.int_at("items.0.id") == id
+      expect listed.int_at("items.0.round_id") == round_id
+    }
+
+    expect admin().get("/surveys?round_id=999999").int_at("items.size") == 0
+    expect contractor("Bolt").get("/surveys?round_id=1").int_at("items.size") == 0
+    expect acme.delete("/surveys/{first}").status() == 204
+  })
+}

@@ -76,6 +76,13 @@ pub fn submit(client: TestClient, pipe_id: Int, runs: [Text]) -> Reply {
   client.post("/surveys", "\{\"pipe_id\":{pipe_id},\"runs\":[{runs.join(",")}]\}")
 }
 
+pub fn submit_in(client: TestClient, round_id: Int, pipe_id: Int, runs: [Text]) -> Reply {
+  client.post(
+    "/surveys",
+    "\{\"pipe_id\":{pipe_id},\"round_id\":{round_id},\"runs\":[{runs.join(",")}]\}",
+  )
+}
+
 pub fn resubmit(client: TestClient, id: Int, runs: [Text]) -> Reply {
   client.put("/surveys/{id}", "\{\"runs\":[{runs.join(",")}]\}")
 }

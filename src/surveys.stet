@@ -53,6 +53,7 @@ pub fn Survey.pipe_length(self, edit tx: Tx) -> Length {
 data Filter is http.Query {
   status: Status? = none,
   pipe_id: Int? = none,
+  round_id: Int? = none,
   contractor_id: Int? = none,
 }
 
@@ -64,6 +65,7 @@ fn list_surveys(user: MaybeStaff<User>, filter: Filter, paging: owned.Wanted<100
   var rows = access.visible_surveys(user)
   if filter.status is some(status) { rows = rows.where("status = {status}") }
   if filter.pipe_id is some(id) { rows = rows.where("pipe_id = {id}") }
+  if filter.round_id is some(id) { rows = rows.where("round_id = {id}") }
   if filter.contractor_id is some(id) { rows = rows.where("contractor_id = {id}") }
 
   page = db.page<Survey>(rows, "id", paging.page())
@@ -113,16 +115,14 @@ type Runs = List<Run>
   where 1 <= it.size <= 10 and it.all(run => run.defects.size <= 1000),
     "must be 1 to 10 runs, each with at most 1000 defects"
 
-data NewSurvey is Json { pipe_id: Int, runs: Runs }
+data NewSurvey is Json { pipe_id: Int, round_id: Int? = none, runs: Runs }
 data Receipt is Json, Row { id: Int, status: Status, revision: Int }
 
 fn submit(contractor: Contractor, edit tx: Tx, new: NewSurvey) -> Created<Receipt> {
+  claim before Db.write { pipe_to_survey(_, new.pipe_id, new.round_id) returned _ }
+
   check_quota(edit tx, contractor)
-  pipe = error.check_field(
-    "pipe_id",
-    tx.find<Pipe>(access.pipes(), new.pipe_id),
-    "isn't one of the city's pipes",
-  )
+  pipe = pipe_to_survey(edit tx, new.pipe_id, new.round_id)
   receipt = row.required(tx.execute_one<Receipt>("""
     insert into {access.own_surveys(contractor)} (pipe_id, round_id)
     values ({pipe.id}, {pipe.round_id}) returning *
@@ -130,6 +130,23 @@ fn submit(contractor: Contractor, edit tx: Tx, new: NewSurvey) -> Created<Receip
 
   runs.save(edit tx, contractor, receipt.id, new.runs)
   Created(receipt)
+}
+
+// A crew can name the round that it worked in, since another may have opened in the meantime.
+fn pipe_to_survey(edit tx: Tx, pipe_id: Int, round_id: Int?) -> Pipe {
+  claim if succeeds and round_id is some(named) { result.round_id == named }
+
+  pipe = error.check_field(
+    "pipe_id",
+    tx.find<Pipe>(access.pipes(), pipe_id),
+    "isn't one of the city's pipes",
+  )
+
+  if round_id is some(named) and named != pipe.round_id {
+    fail error.conflict("the pipe is in round {pipe.round_id}", code: "not_current_round")
+  }
+
+  pipe
 }
 
 // This bounds what a contractor can store without the city's agreement.
