@@ -30,7 +30,7 @@ fn searches() -> List<Text> {
   [
     "/surveys?contractor_id=3", "/surveys?pipe_id=1", "/surveys?status=accepted",
     "/surveys?status=returned", "/surveys?limit=1", "/surveys?limit=2", "/earnings?limit=1",
-    "/surveys?round_id=1",
+    "/surveys?round_id=1", "/earnings?round_id=1",
   ]
 }
 

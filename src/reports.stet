@@ -6,7 +6,7 @@ import server/db { Page, Tx }
 import server/http { MaybeStaff, Staff }
 import server/owned
 import server/verbs { Verbs }
-import ./access { User }
+import ./access { Round, User }
 import ./axis { Millimetres, Stretch }
 import ./defects { Defect }
 import ./payments
@@ -18,7 +18,9 @@ pub fn add_routes(edit router: http.Router<User>) {
   router.read("GET /pipes/:id/condition", show_condition)
 }
 
-// `accepted_mm` leaves out any stretch that an earlier survey was paid for.
+data InRound is http.Query { round_id: Int? = none }
+
+// `accepted_mm` leaves out any stretch that an earlier survey in the same round was paid for.
 data Earnings is Json, Row {
   contractor_id: Int,
   name: Text,
@@ -27,9 +29,20 @@ data Earnings is Json, Row {
   owed_cents: Int,
 }
 
-fn list_earnings(user: MaybeStaff<User>, paging: owned.Wanted<100>) -> Page<Earnings> {
+fn list_earnings(
+  user: MaybeStaff<User>,
+  wanted: InRound,
+  paging: owned.Wanted<100>,
+) -> Page<Earnings> {
   claim if succeeds {
     every line in result.items { access.may_see(user, line.contractor_id) }
+  }
+
+  var counted = access.visible_surveys(user)
+  if wanted.round_id is some(id) {
+    // A round is never deleted, so this needn't share a snapshot with the page.
+    round = error.found(db.find<Round>(access.rounds(), id))
+    counted = counted.where("round_id = {round.id}")
   }
 
   rows: sql.Rows<Earnings> = """
@@ -38,7 +51,7 @@ fn list_earnings(user: MaybeStaff<User>, paging: owned.Wanted<100>) -> Page<Earn
       coalesce(sum(payment.paid_mm), 0)::bigint as accepted_mm,
       coalesce(sum(payment.amount_cents), 0)::bigint as owed_cents
     from {access.visible_accounts(user)}
-      left join {access.visible_surveys(user)} on survey.contractor_id = account.id
+      left join {counted} on survey.contractor_id = account.id
       left join {access.payments_of(access.visible_parents(user))} on payment.survey_id = survey.id
     where account.role = 'contractor'
     group by account.id, account.name
@@ -56,8 +69,6 @@ data Condition is Json {
   defects: List<Defect>,
   score: Int,
 }
-
-data InRound is http.Query { round_id: Int? = none }
 
 // This merges the runs afresh, since adding up the surveys' scores would count a defect once for
 // each survey that saw it. It's for the city alone, as it draws on every contractor's work.

@@ -103,6 +103,38 @@ test "a pipe is paid for once in each round, and roots that were cleared leave i
   with_city(() => { _ = inspect_p_twice(contractor("Acme"), contractor("Bolt")) })
 }
 
+// Each line's accepted surveys, length and cents.
+fn earned(client: TestClient, query: Str = "") -> List<(Int, Int, Int)> {
+  page = client.get("/earnings{query}")
+  List.filled_by(
+    page.int_at("items.size"),
+    at => (
+      page.int_at("items.{at}.accepted_surveys"),
+      page.int_at("items.{at}.accepted_mm"),
+      page.int_at("items.{at}.owed_cents"),
+    ),
+  )
+}
+
+test "earnings cover all rounds or one, with the same lines either way" {
+  with_city(() => {
+    (acme, bolt) = (contractor("Acme"), contractor("Bolt"))
+    _ = inspect_p_twice(acme, bolt)
+    for (query, of_acme, of_bolt) in [
+      ("", (2, 100_000, 25_000), (1, 100_000, 30_000)),
+      ("?round_id=2", (1, 0, 0), (1, 100_000, 30_000)),
+      ("?round_id=1", (1, 100_000, 25_000), (0, 0, 0)),
+    ] {
+      expect earned(admin(), query) == [of_acme, of_bolt]
+      expect earned(bolt, query) == [of_bolt]
+    }
+
+    for client in [admin(), bolt] {
+      expect client.get("/earnings?round_id=999999").status() == 404
+    }
+  })
+}
+
 test "a survey that's left over keeps to its own round, whatever happens in the next" {
   with_city(() => {
     (acme, bolt, q) = (contractor("Acme"), contractor("Bolt"), add_pipe("Q"))
