@@ -51,6 +51,7 @@ fn set_up_contractor(name: Str) -> Customer {
     staff: [admin(), city],
     staff_only: [
       "/accounts/*", "/surveys/:id/accept", "/surveys/:id/return", "/pipes/:id/condition",
+      "/rounds/:id/pipes",
     ],
     never_changes: [
       ([crew], "select survey::text from survey where status = 'accepted'"),

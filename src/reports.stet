@@ -1,4 +1,5 @@
-// Queries across the accepted surveys: what each contractor is owed, and the state of each pipe.
+// Queries across the accepted surveys: what each contractor is owed, how far each round has got,
+// and the state of each pipe.
 import error
 import json { Json }
 import sql { Row }
@@ -7,14 +8,16 @@ import server/http { MaybeStaff, Staff }
 import server/owned
 import server/verbs { Verbs }
 import ./access { Round, User }
-import ./axis { Millimetres, Stretch }
+import ./axis { Length, Millimetres, Stretch }
 import ./defects { Defect }
+import ./pay { CentsPerMetre }
 import ./payments
 import ./runs
 import ./scoring
 
 pub fn add_routes(edit router: http.Router<User>) {
   router.read("GET /earnings", list_earnings)
+  router.query("GET /rounds/:id/pipes", list_progress)
   router.read("GET /pipes/:id/condition", show_condition)
 }
 
@@ -60,6 +63,43 @@ fn list_earnings(
   page = db.page<Earnings>(rows, "contractor_id", paging.page())
   for line in page.items { access.check_visible(user, line.contractor_id) }
   page
+}
+
+data Progress is Json, Row {
+  pipe_id: Int,
+  name: Text,
+  length_mm: Length,
+  rate_cents_per_m: CentsPerMetre,
+  paid_mm: Millimetres,
+  amount_cents: Int,
+}
+
+data ProgressFilter is http.Query { unfinished: Bool = false }
+
+// The amount adds up the payments, since each was rounded, and at the rate of its own day.
+fn list_progress(
+  staff: Staff<User>,
+  edit tx: Tx,
+  id: Int,
+  filter: ProgressFilter,
+  paging: owned.Wanted<100>,
+) -> Page<Progress> {
+  round = error.found(tx.find<Round>(access.rounds(), id))
+  var listed = access.terms_with_unpaid(staff).where("round_id = {round.id}")
+  if filter.unfinished { listed = listed.where("unpaid_from_mm < unpaid_to_mm") }
+
+  rows: sql.Rows<Progress> = """
+    select round_pipe.pipe_id, pipe.name, round_pipe.length_mm, round_pipe.rate_cents_per_m,
+      round_pipe.length_mm - (round_pipe.unpaid_to_mm - round_pipe.unpaid_from_mm) as paid_mm,
+      (select coalesce(sum(payment.amount_cents), 0)::bigint
+        from {access.surveys_for_city(staff)}
+          join {access.payments_of(access.all_parents(staff, "true"))} on payment.survey_id = survey.id
+        where survey.pipe_id = round_pipe.pipe_id and survey.round_id = round_pipe.round_id
+      ) as amount_cents
+    from {listed} join {access.pipes()} pipe on pipe.id = round_pipe.pipe_id
+    """
+
+  tx.page<Progress>(rows, "pipe_id", paging.page())
 }
 
 data Condition is Json {

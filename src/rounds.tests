@@ -82,6 +82,20 @@ fn shown_condition(pipe_id: Int, query: Str = "") -> (Int, Int) {
   (condition.int_at("round_id"), condition.int_at("score"))
 }
 
+// Each pipe's length, rate, paid length and cents, from the round's first page.
+fn progress(round_id: Int, query: Str = "") -> List<(Int, Int, Int, Int)> {
+  page = admin().get("/rounds/{round_id}/pipes{query}")
+  List.filled_by(
+    page.int_at("items.size"),
+    at => (
+      page.int_at("items.{at}.length_mm"),
+      page.int_at("items.{at}.rate_cents_per_m"),
+      page.int_at("items.{at}.paid_mm"),
+      page.int_at("items.{at}.amount_cents"),
+    ),
+  )
+}
+
 // P is paid for in full in round 1 to Acme, and in round 2, "2027", to Bolt.
 fn inspect_p_twice(acme: TestClient, bolt: TestClient) -> Int {
   p = add_pipe("P")
@@ -152,6 +166,7 @@ test "a survey that's left over keeps to its own round, whatever happens in the 
     expect paid.json_at("stretches") == `[{"from_mm":60000,"to_mm":100000}]`
     expect paid.int_at("amount_cents") == 10_000
     expect acme.get("/surveys/{left_over}").json_at("defects") == waiting.json_at("defects")
+    expect progress(remeasured) == [(101_000, 400, 0, 0)]
 
     // Round 1's acceptances don't lock this round's length, but its surveys do lock the manholes.
     before = (acme.get("/surveys/1").body, acme.get("/surveys/2").body)
@@ -159,6 +174,7 @@ test "a survey that's left over keeps to its own round, whatever happens in the 
     expect admin().put("/pipes/{q}", corrected.replace("MH-1", "MH-3")).status() == 409
     expect admin().put("/pipes/{q}", corrected).status() == 200
     expect shown_terms(q) == (remeasured, 102_000, 400)
+    expect progress(1) == [(100_000, 250, 100_000, 25_000)]
 
     id = submit(bolt, q, [
       run(:upstream, 102_000, [("crack", 20_000)]),
@@ -225,5 +241,30 @@ test "a new survey may name only its pipe's current round, and lists can filter 
     expect admin().get("/surveys?round_id=999999").int_at("items.size") == 0
     expect contractor("Bolt").get("/surveys?round_id=1").int_at("items.size") == 0
     expect acme.delete("/surveys/{first}").status() == 204
+  })
+}
+
+test "the city sees what each pipe that was ever in a round has been paid there" {
+  with_city(() => {
+    (acme, p, q, r) = (contractor("Acme"), add_pipe("P"), add_pipe("Q"), add_pipe("R"))
+    _ = get_accepted(acme, q, [run(:upstream, 100_000)])
+    round = scenes.open_round("2027", [entry(r), entry(q, 10_000, 100), entry(p, 10_000, 100)])
+    _ = get_accepted(acme, p, [run(:upstream, 10_500)])
+    _ = get_accepted(acme, q, [run(:upstream, 4000)])
+    expect admin().put("/pipes/{q}", pipe_json("Quay", 10_000, 300)).status() == 200
+    _ = get_accepted(acme, q, [run(:downstream, 1000)])
+    _ = (submit(acme, r, [run(:upstream, 100)]), scenes.open_round("2028", [entry(q, 7, 7)]))
+
+    lines = [(10_000, 100, 10_000, 1000), (10_000, 300, 5000, 700), (100_000, 250, 0, 0)]
+    expect progress(round) == lines and progress(round, "?unfinished=false") == lines
+    expect progress(round, "?unfinished=true") == [lines[1], lines[2]]
+
+    path = "/rounds/{round}/pipes?unfinished=true"
+    first = reviewer("rita").get("{path}&limit=1")
+    expect first.json_at("items")
+      == `[{"pipe_id":2,"name":"Quay","length_mm":10000,"rate_cents_per_m":300,"paid_mm":5000,"amount_cents":700}]`
+    expect progress(round, "?unfinished=true&after={first.text_at("next")}") == [lines[2]]
+
+    expect acme.get(path).status() == 403 and admin().get("/rounds/999999/pipes").status() == 404
   })
 }

@@ -1,5 +1,5 @@
 #!/usr/bin/env python3
-"""Runs two copies of the built server on one database, with the largest survey and with races."""
+"""Runs two copies of the built server on one database, with the largest inputs and with races."""
 from concurrent.futures import ThreadPoolExecutor
 
 from harness import ADMIN, accept, add_contractor, add_pipe, call, serving
@@ -32,6 +32,39 @@ def largest_survey():
     assert call(ADMIN, "GET", f"/pipes/{pipe}/condition")["score"] == 10_000_000_000
 
 
+def all_pages(path):
+    page = call(ADMIN, "GET", path)
+    items = page["items"]
+    while "next" in page:
+        page = call(ADMIN, "GET", f"{path}&after={page['next']}")
+        items += page["items"]
+    return items
+
+
+def largest_round():
+    """A round of 1000 pipes opens, and one of 1001 doesn't."""
+    crew = add_contractor("yearly")
+    pipes = [add_pipe(f"Lane {number}", 50_000, 250) for number in range(1001)]
+    entries = [{"pipe_id": pipe, "length_mm": 10_000, "rate_cents_per_m": 100} for pipe in pipes]
+    try:
+        call(ADMIN, "POST", "/rounds", {"name": "Too many", "pipes": entries})
+    except AssertionError as refusal:
+        assert "POST /rounds: 400" in str(refusal), refusal
+    else:
+        raise AssertionError("a round of 1001 pipes opened")
+
+    opened = call(ADMIN, "POST", "/rounds", {"name": "Yearly", "pipes": entries[:1000]})["id"]
+    for pipe, length in zip(pipes, [10_000, 4000]):
+        runs = [{"start": "upstream", "length_mm": length, "defects": []}]
+        accept(call(crew, "POST", "/surveys", {"pipe_id": pipe, "runs": runs})["id"])
+
+    first = call(ADMIN, "GET", f"/rounds/{opened}/pipes", server=1)["items"]
+    paid = [(line["paid_mm"], line["amount_cents"]) for line in first]
+    assert paid == [(10_000, 1000), (4000, 400)] + [(0, 0)] * 98, paid
+    unfinished = all_pages(f"/rounds/{opened}/pipes?unfinished=true")
+    assert [line["pipe_id"] for line in unfinished] == pipes[1:1000]
+
+
 def racing_acceptances():
     """Twelve overlapping surveys of each pipe are accepted at once, half on each server."""
     crews = [add_contractor(f"crew {number}") for number in range(3)]
@@ -56,4 +89,5 @@ def racing_acceptances():
 
 with serving():
     largest_survey()
+    largest_round()
     racing_acceptances()
