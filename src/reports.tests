@@ -83,7 +83,8 @@ test "a pipe's condition has each run's own sightings, however many reads they t
 }
 
 // ## The server against a model
-// The model ticks off each millimetre of two tiny pipes, and shares no code with the server.
+// The model ticks off each millimetre of two tiny pipes in each round, and shares no code with the
+// server.
 
 type Which = Int where 0 <= it <= 1  // A contractor or a pipe.
 type Short = Int where 1 <= it <= 8
@@ -96,6 +97,8 @@ fn Drives.list(self) -> List<Drive> { [some(@first), @second, @third].filter_map
 // It counts back from the latest survey.
 type Recent = Int where 0 <= it <= 2
 
+type Listed = one(Which) | both
+
 type Action =
   | submit(Which, Which, Drives)
   | submit_and_accept(Which, Which, Drives)
@@ -104,16 +107,24 @@ type Action =
   | accept(Recent)
   | send_back(Recent)
   | correct_pipe(Which, Short, Rate)
+  | open_round(Listed, Short?, Rate?)
 
 type Actions = List<Action> where it.size <= 12
 type Stage = waiting | returned | accepted | withdrawn
 
-data ModelPipe { length: Int = 6, rate: Int = 1700, paid: Set<Int> = Set() }
+// One pipe in one round.
+data ModelPipe {
+  id: Int,
+  round: Int = 1,
+  length: Int = 6,
+  rate: Int = 1700,
+  paid: Set<Int> = Set(),
+}
 
 data ModelSurvey {
   id: Int,
   crew: Int,
-  pipe: Int,
+  pipe: Int,  // Its position in the world's `pipes`.
   drives: Drives,
   stage: Stage = :waiting,
   revision: Int = 1,
@@ -121,17 +132,27 @@ data ModelSurvey {
   cents: Int = 0,
 }
 
-data World { crews: List<TestClient>, pipes: List<ModelPipe>, surveys: List<ModelSurvey> = [] }
+data World {
+  crews: List<TestClient>,
+  pipes: List<ModelPipe>,
+  surveys: List<ModelSurvey> = [],
+  rounds: Int = 1,
+}
 
+// Each run logs a crack. The tolerance is longer than the pipes, so a round's cracks are all one.
 fn as_runs(drives: Drives) -> List<Text> {
-  drives.list().map(((start, length)) => run(start, length))
+  drives.list().map(((start, length)) => run(start, length, [("crack", 0)]))
 }
 
 fn World.find(self, recent: Recent) -> Size? { Size.of(@surveys.size - 1 - recent) }
 
+fn World.current(self, pipe: Which) -> Int {
+  @pipes.find_last_where(one => one.id == pipe + 1) else panic("each pipe begins in round 1")
+}
+
 fn World.submit(edit self, crew: Which, pipe: Which, drives: Drives) {
   id = submit(@crews[crew], pipe + 1, as_runs(drives)).int_at("id")
-  @surveys.push(ModelSurvey { id, crew, pipe, drives })
+  @surveys.push(ModelSurvey { id, crew, pipe: @current(pipe), drives })
 }
 
 // Each of these checks the reply, and returns whether the request should have worked.
@@ -168,6 +189,26 @@ fn World.accept(edit self, recent: Recent) {
   survey.cents = survey.paid_mm * pipe.rate / 1000
 }
 
+fn World.open_round(edit self, listed: Listed, length: Short?, rate: Rate?) {
+  pipes: List<Which> = match listed {
+    :one(pipe) => [pipe]
+    :both => [0, 1]
+  }
+
+  @rounds += 1
+  entries = pipes.map(pipe => scenes.entry(pipe + 1, length, rate))
+  expect scenes.open_round("Round {@rounds}", entries) == @rounds
+  for pipe in pipes {
+    present = @pipes[@current(pipe)]
+    @pipes.push(ModelPipe {
+      id: present.id,
+      round: @rounds,
+      length: length else present.length,
+      rate: rate else present.rate,
+    })
+  }
+}
+
 fn World.act(edit self, action: Action) {
   match action {
     :submit(crew, pipe, drives) => @submit(crew, pipe, drives)
@@ -194,25 +235,39 @@ fn World.act(edit self, action: Action) {
         survey.stage = :returned
       }
     }
-    :correct_pipe(at, length, rate) => {
+    :correct_pipe(pipe, length, rate) => {
+      (id, at) = (pipe + 1, @current(pipe))
       is_fixed = @surveys.any(survey => survey.pipe == at and survey.stage is :accepted)
       is_refused = is_fixed and length != @pipes[at].length
-      reply = admin().put("/pipes/{at + 1}", scenes.pipe_json("Pipe {at}", length, rate))
+      reply = admin().put("/pipes/{id}", scenes.pipe_json("Pipe {id}", length, rate))
       expect reply.status() == if is_refused { 409 } else { 200 }
       if not is_refused { @pipes[at] = ModelPipe { ..@pipes[at], length, rate } }
     }
+    :open_round(listed, length, rate) => @open_round(listed, length, rate)
   }
 }
 
-fn World.check(self) {
+fn check_earnings(client: TestClient, crew: Int, query: Str, own: [ModelSurvey]) {
+  earned = client.get("/earnings{query}")
+  expect earned.int_at("items.size") == 1
+  expect earned.json_at("items.0") == admin().get("/earnings{query}").json_at("items.{crew}")
+  expect earned.int_at("items.0.accepted_surveys") == own.count(one => one.stage is :accepted)
+  expect earned.int_at("items.0.accepted_mm") == own.sum(one => one.paid_mm)
+  expect earned.int_at("items.0.owed_cents") == own.sum(one => one.cents)
+}
+
+fn World.check_crews(self) {
   for crew, client in @crews {
     own = @surveys.filter(survey => survey.crew == crew and survey.stage is not :withdrawn)
-    earned = client.get("/earnings")
-    expect earned.int_at("items.size") == 1
-    expect earned.json_at("items.0") == admin().get("/earnings").json_at("items.{crew}")
-    expect earned.int_at("items.0.accepted_surveys") == own.count(one => one.stage is :accepted)
-    expect earned.int_at("items.0.accepted_mm") == own.sum(one => one.paid_mm)
-    expect earned.int_at("items.0.owed_cents") == own.sum(one => one.cents)
+    check_earnings(client, crew, "", own)
+    for round in 1..=@rounds {
+      check_earnings(
+        client,
+        crew,
+        "?round_id={round}",
+        own.filter(one => @pipes[one.pipe].round == round),
+      )
+    }
 
     listed = client.get("/surveys")
     expect List.filled_by(listed.int_at("items.size"), at => listed.int_at("items.{at}.id"))
@@ -220,32 +275,68 @@ fn World.check(self) {
 
     for survey in own {
       longest = survey.drives.list().map(((_, length)) => Int(length)).max() else 0
-      expect client.get("/surveys/{survey.id}").int_at("overshoot_mm")
-        == max(longest - @pipes[survey.pipe].length, 0)
+      shown = client.get("/surveys/{survey.id}")
+      expect shown.int_at("round_id") == @pipes[survey.pipe].round
+      expect shown.int_at("overshoot_mm") == max(longest - @pipes[survey.pipe].length, 0)
     }
-  }
-
-  for at, pipe in @pipes {
-    expect admin().get("/pipes/{at + 1}/condition").int_at("seen_mm") == pipe.paid.size
   }
 }
 
-test "after any series of steps, each contractor is owed for what they saw first" (
+fn World.check_pipes(self) {
+  var lines = Map<Int, List<Text>>(), newest_paid = Map<Int, Int>()
+  for at, pipe in @pipes {
+    accepted = @surveys.filter(survey => survey.pipe == at and survey.stage is :accepted)
+    condition = admin().get("/pipes/{pipe.id}/condition?round_id={pipe.round}")
+    expect condition.int_at("seen_mm") == pipe.paid.size
+    expect condition.int_at("defects.size") == min(accepted.size, 1)
+    if not accepted.is_empty() {
+      expect condition.int_at("defects.0.times_seen") == accepted.sum(one => one.drives.list().size)
+      newest_paid[pipe.id] = pipe.round
+    }
+
+    lines.get_or_insert(pipe.round, []).push(
+      json.object()
+        .put("pipe_id", pipe.id)
+        .put("name", "Pipe {pipe.id}")
+        .put("length_mm", pipe.length)
+        .put("rate_cents_per_m", pipe.rate)
+        .put("paid_mm", pipe.paid.size)
+        .put("amount_cents", accepted.sum(one => one.cents))
+        .finish()
+    )
+  }
+
+  for round, items in lines {
+    expect admin().get("/rounds/{round}/pipes").json_at("items") == "[{items.join(",")}]"
+  }
+
+  for which in 0..=1 {
+    pipe = @pipes[@current(which)]
+    expect admin().get("/pipes/{pipe.id}").int_at("round_id") == pipe.round
+    expect admin().get("/pipes/{pipe.id}/condition").int_at("round_id")
+      == (newest_paid.get(pipe.id) else pipe.round)
+  }
+}
+
+test "after any series of steps, each contractor is owed for what they saw first in a round" (
   actions: Actions,
 ) {
   set_time_limit(120s)
   with_city(() => {
     var world = World {
       crews: [contractor("ann"), contractor("bo")],
-      pipes: [ModelPipe {}, ModelPipe {}],
+      pipes: [ModelPipe { id: 1 }, ModelPipe { id: 2 }],
     }
 
-    for at, pipe in world.pipes {
-      expect admin().post("/pipes", scenes.pipe_json("Pipe {at}", pipe.length, pipe.rate)).status()
+    for pipe in world.pipes {
+      expect admin()
+          .post("/pipes", scenes.pipe_json("Pipe {pipe.id}", pipe.length, pipe.rate))
+          .status()
         == 201
     }
 
     for action in actions { world.act(action) }
-    world.check()
+    world.check_crews()
+    world.check_pipes()
   })
 }
