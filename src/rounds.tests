@@ -1,5 +1,6 @@
 import keys
-import server/scenarios { TestClient, anonymous }
+import tasks
+import server/scenarios { Reply, TestClient, anonymous }
 import ./scenes {
   accept, add_pipe, admin, contractor, entry, get_accepted, pipe_json, reviewer, round_json, run,
   server_keys, submit, with_city, with_server,
@@ -266,5 +267,99 @@ test "the city sees what each pipe that was ever in a round has been paid there"
     expect progress(round, "?unfinished=true&after={first.text_at("next")}") == [lines[2]]
 
     expect acme.get(path).status() == 403 and admin().get("/rounds/999999/pipes").status() == 404
+  })
+}
+
+// ## Races
+
+// Starts both requests, the first after `delay`, and returns their statuses.
+fn race(
+  delay: Duration,
+  first: concurrent fn() -> Reply,
+  second: concurrent fn() -> Reply,
+) -> (Int, Int) {
+  simulate(
+    only: [],
+    () => tasks.all(
+      () => {
+        scenarios.wait(delay)
+        first().status()
+      },
+      () => second().status(),
+    ),
+  )
+}
+
+test "an acceptance that races a round's opening is paid in its own round" {
+  with_city(() => {
+    (acme, p) = (contractor("Acme"), add_pipe("P"))
+    id = submit(acme, p, [run(:upstream, 60_000)]).int_at("id")
+    opening = round_json("2027", [entry(p, 50_000, 400)])
+    expect race(
+      each(0ms, 2ms, 20ms),
+      () => admin().post("/rounds", opening),
+      () => accept(admin(), id),
+    ) == (201, 200)
+
+    expect progress(1) == [(100_000, 250, 60_000, 15_000)]
+    expect progress(shown_terms(p).0) == [(50_000, 400, 0, 0)]
+  })
+}
+
+test "a correction that races a round's opening isn't lost" {
+  with_city(() => {
+    p = add_pipe("P")
+    expect race(
+      each(0ms, 2ms, 20ms),
+      () => admin().put("/pipes/{p}", pipe_json("P", 90_000, 300)),
+      () => admin().post("/rounds", round_json("2027", [entry(p)])),
+    ) == (200, 201)
+
+    // Either the round began with the corrected terms, or the correction was made in it.
+    (round_id, length_mm, rate) = shown_terms(p)
+    expect round_id > 1 and (length_mm, rate) == (90_000, 300)
+  })
+}
+
+test "of two rounds that open at once, the one that's listed last is current" {
+  with_city(() => {
+    (p, q) = (add_pipe("P"), add_pipe("Q"))
+    expect race(
+      each(0ms, 2ms, 20ms),
+      () => admin().post("/rounds", round_json("Longer", [entry(p, 110_000), entry(q)])),
+      () => admin().post("/rounds", round_json("Dearer", [entry(q), entry(p, rate: 400)])),
+    ) == (201, 201)
+
+    last = admin().get("/rounds").int_at("items.2.id")
+    expect shown_terms(p) == (last, 110_000, 400) and shown_terms(q) == (last, 100_000, 250)
+  })
+}
+
+test "a survey that names a round as the next one opens is in that round, or else refused" {
+  with_city(() => {
+    (acme, p) = (contractor("Acme"), add_pipe("P"))
+    statuses = race(
+      each(0ms, 2ms, 20ms),
+      () => scenes.submit_in(acme, 1, p, [run(:upstream, 100)]),
+      () => admin().post("/rounds", round_json("2027", [entry(p)])),
+    )
+
+    saved = acme.get("/surveys").int_at("items.size")
+    expect statuses == (if saved == 1 { 201 } else { 409 }, 201)
+    expect acme.get("/surveys?round_id=1").int_at("items.size") == saved
+  })
+}
+
+test "whatever fails, a retry opens a round once, with all its pipes" {
+  set_time_limit(120s)
+  with_server(() => {
+    (p, q) = (add_pipe("P"), add_pipe("Q"))
+    (city, opening) =
+      (admin().with_header("idempotency-key", "open"), round_json("2027", [entry(p), entry(q)]))
+    simulate(() => { _ = city.post("/rounds", opening) })
+
+    id = city.post("/rounds", opening).int_at("id")
+    expect admin().get("/rounds").int_at("items.size") == 2
+    expect shown_terms(p).0 == id and shown_terms(q).0 == id
   })
 }
