@@ -37,6 +37,13 @@ data NewPipe is Json {
   rate_cents_per_m: CentsPerMetre,
 }
 
+// Reading the pipe back would cost a trip to the database, and conflict with other writers.
+fn as_saved(take pipe: PipeRow, new: NewPipe) -> Pipe {
+  PipeRow { id, name, upstream_manhole, downstream_manhole, round_id } = take pipe
+  NewPipe { length_mm, rate_cents_per_m, .. } = new
+  Pipe { id, name, upstream_manhole, downstream_manhole, length_mm, rate_cents_per_m, round_id }
+}
+
 // Every pipe begins in round 1. If the name is taken, the unique key makes the reply a 409.
 fn add_pipe(admin: Admin, edit tx: Tx, new: NewPipe) -> Created<Pipe> {
   pipe = row.required(tx.execute_one<PipeRow>("""
@@ -50,20 +57,21 @@ fn add_pipe(admin: Admin, edit tx: Tx, new: NewPipe) -> Created<Pipe> {
     values ({pipe.round_id}, {pipe.id}, {new.length_mm}, {new.rate_cents_per_m}, {new.length_mm})
     """)
 
-  Created(row.required(tx.find<Pipe>(access.pipes(), pipe.id)))
+  Created(as_saved(pipe, new))
 }
 
 // Earlier rounds keep their length and rate. The database's rules refuse, with 409, a correction
 // that would move the axis under a survey.
 fn correct_pipe(admin: Admin, edit tx: Tx, id: Int, new: NewPipe) -> Pipe {
-  round_id = error.found(tx.execute_one<Int>("""
+  pipe = error.found(tx.execute_one<PipeRow>("""
     update {access.editable_pipes(admin)}
     set name = {new.name}, upstream_manhole = {new.upstream_manhole},
       downstream_manhole = {new.downstream_manhole}
-    where id = {id} returning round_id
+    where id = {id} returning *
     """))
 
-  current = access.editable_round_pipes(admin).where("round_id = {round_id} and pipe_id = {id}")
+  current =
+    access.editable_round_pipes(admin).where("round_id = {pipe.round_id} and pipe_id = {id}")
   tx.must_change("update {current} set rate_cents_per_m = {new.rate_cents_per_m}")
   tx.execute("""
     update {current}
@@ -71,5 +79,5 @@ fn correct_pipe(admin: Admin, edit tx: Tx, id: Int, new: NewPipe) -> Pipe {
     where length_mm <> {new.length_mm}
     """)
 
-  row.required(tx.find<Pipe>(access.pipes(), id))
+  as_saved(pipe, new)
 }

@@ -31,3 +31,12 @@ test "a pipe needs a name of its own, a length and a rate" {
     expect admin().post("/pipes", pipe_json("Ash", rate: -1)).status() == 400
   })
 }
+
+test "adding or correcting a pipe replies with the pipe as it's then stored" {
+  with_server(() => {
+    expect admin().post("/pipes", pipe_json("Elm")).body == admin().get("/pipes/1").body
+    _ = scenes.open_round("2027", [scenes.entry(1)])
+    expect admin().put("/pipes/1", pipe_json("Oak", 90_000, 300)).body
+      == admin().get("/pipes/1").body
+  })
+}
