@@ -17,6 +17,7 @@ None.
 ## Other rules
 - Every pipe begins in round 1, "Initial", even one that's added after later rounds have opened. Opening a round makes it the current round of each pipe that it lists, with the whole length unpaid.
 - A survey that's left over from an earlier round can still be resubmitted, withdrawn, returned or accepted. That round's length and rate can no longer be corrected.
+- Round ids rise in the order that the rounds opened, and may have gaps. An unknown `round_id` gets 409 in a new survey, and an empty list from `GET /surveys`. `?unfinished=false` lists all of a round's pipes.
 - The rate is the same for every contractor, and is that of the survey's round on the day of acceptance.
 - A pipe's condition covers one round, so sightings from different rounds never merge. By default it's the newest round in which the pipe has an accepted survey, or its current round if there's none.
 - An accepted survey keeps the defects and scores that it was accepted with, while a condition uses today's tolerance and scores.

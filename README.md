@@ -1,6 +1,6 @@
 # Pipe survey acceptance service
 
-An HTTP service on Postgres, where contractors submit sewer camera surveys and the city accepts or returns them. Runs from opposite manholes are placed on one axis along the pipe, so that no stretch is paid for twice and no defect is scored twice. Lengths are whole millimetres, and money is whole cents.
+An HTTP service on Postgres, where contractors submit sewer camera surveys and the city accepts or returns them. Runs from opposite manholes are placed on one axis along the pipe, so that no stretch is paid for twice and no defect is scored twice. The city orders inspections in rounds, and each round is paid for and scored by itself. Lengths are whole millimetres, and money is whole cents.
 
 ## Running it
 Postgres 14 or later has to be installed.
@@ -9,6 +9,8 @@ Postgres 14 or later has to be installed.
     stet run        # serves http://127.0.0.1:8080, on a development database
 
 `stet release` builds the program into out/. It needs ADMIN_TOKEN and DATABASE_URL, and also reads HOST and PORT. Several copies can share one database.
+
+**Upgrading from a build without rounds:** stop its copies first. The new build puts everything that's stored in round 1. After that, an older build can't start, and one that's still running fails on pipes and surveys.
 
 With the same ADMIN_TOKEN in another shell, this takes one survey from start to finish:
 
@@ -26,6 +28,9 @@ With the same ADMIN_TOKEN in another shell, this takes one survey from start to 
     as $city /surveys/1/accept --json '{"revision": 1}'  # pays for 100 m, though the camera drove 105
     as $crew /earnings                                   # "accepted_mm":100000,"owed_cents":25000
 
+    as $ADMIN_TOKEN /rounds --json '{"name": "2027", "pipes": [{"pipe_id": 1, "rate_cents_per_m": 300}]}'
+    as $city /rounds/2/pipes                             # "paid_mm":0, so it can be paid for again
+
 ## Routes
 Each takes a bearer token. An account is a `contractor`, a `reviewer` or an `admin`, and "city" means either of the last two.
 
@@ -34,19 +39,21 @@ Each takes a bearer token. An account is a `contractor`, a `reviewer` or an `adm
 | `POST /accounts` | admin | Takes `name` and `role`. The reply has the token, which is shown only once |
 | `GET /accounts` | admin | Lists the accounts |
 | `POST`, `DELETE /accounts/:id/token` | admin | Replaces or revokes a token. Account 1 gets 409, since its token is ADMIN_TOKEN |
-| `POST /pipes`, `PUT /pipes/:id` | admin | Adds or corrects a pipe, with all the fields shown above |
+| `POST /pipes`, `PUT /pipes/:id` | admin | Adds or corrects a pipe, with all the fields shown above. A new pipe is in round 1, and a corrected length or rate is for its current round only |
+| `POST /rounds` | admin | Takes a unique `name` and 1 to 1000 `pipes`, each a `pipe_id` with an optional `length_mm` and `rate_cents_per_m`, which default to its present ones. It becomes their current round |
 | `PUT /defect-types/:code` | admin | Takes `score`, and adds the type if it's new |
 | `PUT /tolerance` | admin | Takes `tolerance_mm`, which starts at 500 |
-| `GET /pipes`, `/pipes/:id`, `/defect-types`, `/tolerance` | any | Reads those. `?name=` finds a pipe |
-| `POST /surveys` | contractor | Takes `pipe_id` and `runs` |
+| `GET /pipes`, `/pipes/:id`, `/rounds`, `/defect-types`, `/tolerance` | any | Reads those. A pipe has its current `round_id`, with that round's length and rate. `?name=` finds a pipe |
+| `POST /surveys` | contractor | Takes `pipe_id` and `runs`. If it names a `round_id` that isn't the pipe's current one, it gets 409 |
 | `PUT /surveys/:id` | its contractor | Takes new `runs`, and submits them as the next revision, unless the survey is accepted |
 | `DELETE /surveys/:id` | its contractor | Withdraws the survey, unless it's accepted |
-| `GET /surveys` | any | Lists a contractor's own, or all for the city. Filters: `status`, `pipe_id`, `contractor_id` |
-| `GET /surveys/:id` | its contractor, city | The runs, `seen_mm`, `overshoot_mm`, the merged `defects`, the `score` and any `payment` |
+| `GET /surveys` | any | Lists a contractor's own, or all for the city. Filters: `status`, `pipe_id`, `round_id`, `contractor_id` |
+| `GET /surveys/:id` | its contractor, city | Its `round_id`, the runs, `seen_mm`, `overshoot_mm`, the merged `defects`, the `score` and any `payment` |
 | `POST /surveys/:id/accept` | city | Takes the `revision` that was reviewed, and replies with the payment |
 | `POST /surveys/:id/return` | city | Takes `revision` and `reason` |
-| `GET /earnings` | any | Each contractor's `accepted_mm` and `owed_cents`. A contractor gets only their own |
-| `GET /pipes/:id/condition` | city | The defects and score from all accepted surveys together, and any stretch still `unseen` |
+| `GET /earnings` | any | Each contractor's `accepted_mm` and `owed_cents`, in all rounds or in `?round_id=`. A contractor gets only their own |
+| `GET /rounds/:id/pipes` | city | Each pipe that was ever in the round, with that round's length, rate, `paid_mm` and `amount_cents`. `?unfinished=true` keeps those with any length unpaid |
+| `GET /pipes/:id/condition` | city | The defects and score from one round's accepted surveys together, and any stretch still `unseen`. It's for `?round_id=`, or else the newest round with an accepted survey, or else the current one |
 
 A `distance_mm` is from the manhole where its run began, and every other position is from the upstream manhole. A list has up to 100 `items`, and if there are more, a `next` to send as `?after=`. An error is `{"error": …}`, sometimes with a `code` or a `field`. To retry a write safely, send it with an `Idempotency-Key` header. `GET /healthz` needs no token.
 
@@ -54,7 +61,7 @@ A `distance_mm` is from the manhole where its run began, and every other positio
 
 ## What's proved, and what's only tested
 **Proved,** for every input. Each of these is about the calls that return, and not about what's loaded for them or saved afterwards.
-- **Pay** (src/pay.stet). Given a pipe's unpaid stretch and a survey's runs, each millimetre that's unpaid and that a run saw is paid for once, and nothing else is. What's paid for leaves the unpaid stretch, so the same runs then earn nothing. The amount is that length at the rate, rounded down to a cent.
+- **Pay** (src/pay.stet). Given a pipe's unpaid stretch in a round and a survey's runs, each millimetre that's unpaid and that a run saw is paid for once, and nothing else is. What's paid for leaves the unpaid stretch, so the same runs then earn nothing. The amount is that length at the rate, rounded down to a cent.
 - **The axis** (src/axis.stet). A distance from either manhole is put at the right position on the pipe. The overshoot is exactly how far the longest run went past the end, or 0 if none did.
 - **Pairing** a run's sightings of one type with the known defects (src/pairing.stet). Each pair is within the tolerance, and nothing is in two pairs. No other way of pairing them has more pairs. That needs both lists to be in order, and the merge is proved to pass them in order.
 - **Merging** any number of runs (src/defects.stet). The defects are in order along the pipe, each has its type's score, and the total has that score once for each. For each type by itself:
@@ -62,22 +69,25 @@ A `distance_mm` is from the manhole where its run began, and every other positio
   - Two defects that one run saw are never scored as one. However many sightings a run has in a stretch, there are at least as many defects within the tolerance of that stretch.
   - With two runs, no way of pairing them would leave fewer defects.
   - If several defects are within the tolerance of each other, a single run logged at least as many within the tolerance of that stretch. That's all that is proved against repeats with three or more runs. There, two sightings within the tolerance can still end up as two defects, as NOTES.md shows.
-- **The checks before a write** (src/reviews.stet and src/surveys.stet). Accepting and returning write nothing until they have found the survey submitted, at the revision that the reviewer named. Resubmitting and withdrawing write nothing until they have found it not accepted. A proof can't see into SQL, so that they read and write the right row is only tested.
+- **The checks before a write** (src/reviews.stet and src/surveys.stet). Accepting and returning write nothing until they have found the survey submitted, at the revision that the reviewer named. Resubmitting and withdrawing write nothing until they have found it not accepted. If a new survey names a round, nothing is written until that's found to be its pipe's current one. A proof can't see into SQL, so that they read and write the right row is only tested.
 
 **Checked by the database** on every write, whichever route or program makes it (src/database.stet):
-- Each millimetre of a pipe is in exactly one paid stretch or else in its unpaid stretch, and no paid stretch goes past its end.
-- A new payment is at its pipe's rate, and for its own stretches. Its survey's runs saw all of those, and saw nothing that's left unpaid.
+- In each of its rounds, each millimetre of a pipe is in exactly one paid stretch or else in its unpaid stretch, and no paid stretch goes past its end.
+- A new payment is at its pipe's rate in its survey's round, and for its own stretches in that round. Its survey's runs saw all of those, and saw nothing that's left unpaid there.
+- A survey never moves to another round, a pipe never goes back to an earlier one, and only its current round's length and rate can change.
 - An accepted survey's row, runs, sightings, payment and scored defects can't be altered, removed or added to.
 - Account 1 has no stored token.
 
 **Checked on every call:** a survey or a line of earnings is only shown to its own contractor or to the city. The three routes that show them test each row's contractor, and fail with 500 rather than show another's. It's proved that they do.
 
 **Only tested:**
-- That a contractor's earnings are the sum of their own payments. The server is compared with a model over generated series of submissions, decisions and corrections.
+- That a contractor's earnings are the sum of their own payments, in all rounds or in one, and that a round's list of pipes adds up the same payments. The server is compared with a model over generated series of submissions, decisions, corrections and new rounds.
+- That a new survey joins its pipe's current round and is shown on that round's length, and that a condition has the right round and no other's sightings.
+- That a round opens with all its pipes or not at all, and that an upgrade keeps what was stored.
 - That the runs, defects and payment shown with a survey are its own, and who may call each route.
 - That every route that writes refuses a token that was revoked or replaced while its request was under way.
 - That a contractor can't infer another's work from a reply or a refusal. Two things do show, as NOTES.md says: a new survey's id, and the stretches that a payment leaves out.
-- That a decision changes nothing but its own survey, its payment and defects, and its pipe's unpaid stretch.
+- That a decision changes nothing but its own survey, its payment and defects, and its pipe's unpaid stretch in its own round.
 - Which of several nearby defects a sighting counts toward, where a later run's defects are put, and that sending a run again adds no defect.
 - That a pipe's condition can still be read after a long history. slow/long_history.py tries that, and is run by hand.
 - Saving and loading runs, scores and defects; that valid requests succeed; and races, retries and crashes.
