@@ -1,7 +1,7 @@
 # Notes
 
 ## Open questions about the spec
-None.
+- Should a contractor's `overlaps` show other contractors' surveys? The ticket that added it says "the other surveys of the same pipe", with no exception, but SPEC.md and rule 4 say that a contractor sees only their own. The rule is kept: a contractor's list has only their own surveys, and the city's has everyone's. So a crew is warned of its own repeats, but not that another crew may take the pay.
 
 ## Rules that must always hold
 1. Within a round, no stretch of a pipe is paid for twice, whoever surveys it, from whichever end, and however often.
@@ -13,6 +13,8 @@ None.
 7. A write is only saved if its token is still valid when its transaction begins, so a revocation can't be undone by the token that it revoked.
 8. Opening a round, and whatever is done in it, never changes what another round has paid, can still pay, or found.
 9. A survey belongs for good to the round that was its pipe's current one when it was first submitted. It's always placed, measured and paid by that round's length, rate and unpaid stretch.
+10. In a survey's `overlaps`, `shared_mm` counts each millimetre that both surveys saw exactly once, and no other.
+11. A survey's `overlaps` never list itself, or a survey of another pipe or round.
 
 ## Other rules
 - Every pipe begins in round 1, "Initial", even one that's added after later rounds have opened. Opening a round makes it the current round of each pipe that it lists, with the whole length unpaid.
@@ -33,6 +35,7 @@ None.
 - Two sightings that are exactly the tolerance apart match. Each run is paired so as to match as many defects as possible.
 - A survey's score covers that survey alone, so the scores of one pipe's surveys shouldn't be added up. The pipe's condition has the total.
 - A survey can be resubmitted while it's waiting, as well as after a return. Its earlier runs aren't kept, and it can't move to another pipe. A returned survey has to be resubmitted before it can be accepted.
+- The 20 entries of `overlaps` are the first 20 that overlap and that the reader may see, so a contractor's list can have one that the city's stops short of. Nothing says whether there are more.
 - The last reason for a return stays on the survey until it's accepted.
 - A correction changes a pipe's length and rate for its current round only. The length can be corrected until one of its surveys in that round is accepted, and its manholes while it has no surveys in any round. Its name and rate can always change, and its name is unique.
 - Rounds, pipes, defect types and accounts are never deleted, and an account's role never changes. The city's staff can't submit surveys.
