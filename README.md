@@ -59,6 +59,8 @@ A `distance_mm` is from the manhole where its run began, and every other positio
 
 **A run that overshoots** the recorded length is taken, and the reviewer sees by how much. Pay stops at the far manhole, and a defect that's logged beyond it is placed there. NOTES.md has the finer rules.
 
+**A round can't be undone,** so one that's opened by mistake still makes its pipes payable again. **An earlier round's length and rate can't be corrected** once the pipe has moved on, and a survey that's left over from that round is paid by them.
+
 ## What's proved, and what's only tested
 **Proved,** for every input. Each of these is about the calls that return, and not about what's loaded for them or saved afterwards.
 - **Pay** (src/pay.stet). Given a pipe's unpaid stretch in a round and a survey's runs, each millimetre that's unpaid and that a run saw is paid for once, and nothing else is. What's paid for leaves the unpaid stretch, so the same runs then earn nothing. The amount is that length at the rate, rounded down to a cent.
