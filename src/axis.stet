@@ -85,3 +85,39 @@ pub fn unseen(pipe_length: Length, runs: [Run]) -> Stretch {
 
   Stretch { from_mm, to_mm: max(from_mm, to_mm) }
 }
+
+// How much of the pipe two surveys both saw.
+pub fn shared_length(pipe_length: Length, ours: [Run], theirs: [Run]) -> Millimetres {
+  // Each millimetre that both saw counts once, and no other does.
+  claim result == range_list(0, pipe_length).count(at => {
+    ours.any(run => run.saw(pipe_length, at)) and theirs.any(run => run.saw(pipe_length, at))
+  })
+
+  // Nobody is told that more is shared than either survey's own `seen_mm`.
+  claim result <= pipe_length - unseen(pipe_length, ours).length()
+  claim result <= pipe_length - unseen(pipe_length, theirs).length()
+
+  (our_gap, their_gap) = (unseen(pipe_length, ours), unseen(pipe_length, theirs))
+  proof count_outside(our_gap, their_gap, pipe_length)
+  proof count_same(
+    range_list(0, pipe_length),
+    at => ours.any(run => run.saw(pipe_length, at)) and theirs.any(run => run.saw(pipe_length, at)),
+    at => not our_gap.has(at) and not their_gap.has(at),
+  )
+
+  in_both_gaps =
+    max(min(our_gap.to_mm, their_gap.to_mm) - max(our_gap.from_mm, their_gap.from_mm), 0)
+  pipe_length - (our_gap.length() + their_gap.length() - in_both_gaps)
+}
+
+// How many of the millimetres before `end` are in neither stretch.
+proof fn count_outside(a: Stretch, b: Stretch, end: Millimetres) {
+  claim range_list(0, end).count(at => not a.has(at) and not b.has(at))
+    == end
+      - max(min(a.to_mm, end) - a.from_mm, 0)
+      - max(min(b.to_mm, end) - b.from_mm, 0)
+      + max(min(min(a.to_mm, b.to_mm), end) - max(a.from_mm, b.from_mm), 0)
+  decreases end
+
+  if end > 0 { count_outside(a, b, end - 1) }
+}

@@ -28,3 +28,18 @@ test "a run that stops at the far manhole is no overshoot, and one millimetre mo
   expect overshoot(100, [run(:upstream, 100), run(:downstream, 100)]) == 0
   expect overshoot(100, [run(:downstream, 101), run(:upstream, 101), run(:upstream, 5)]) == 1
 }
+
+test "surveys that only meet share nothing, and one millimetre more is shared" {
+  expect shared_length(100, [run(:upstream, 60)], [run(:downstream, each(1, 39, 40))]) == 0
+  expect shared_length(100, [run(:upstream, 60)], [run(:downstream, 41)]) == 1
+  expect shared_length(100, [run(:upstream, 100)], []) == 0
+}
+
+test "a shared stretch counts once, however many runs saw it and however far they went" {
+  both_ends = [run(:upstream, 20), run(:downstream, 45), run(:upstream, 30)]
+  expect shared_length(100, both_ends, [run(:upstream, 60)]) == 35
+  expect shared_length(100, both_ends, [run(each(Manhole.all), 120)]) == 75
+
+  crossing = [run(:upstream, 70), run(:downstream, 170)]
+  expect shared_length(100, crossing, crossing) == 100
+}
