@@ -121,3 +121,24 @@ proof fn count_outside(a: Stretch, b: Stretch, end: Millimetres) {
 
   if end > 0 { count_outside(a, b, end - 1) }
 }
+
+// How far a camera can go from a manhole before it reaches anything that the runs saw.
+pub fn distance_to_seen(pipe_length: Length, runs: [Run], start: Manhole) -> Millimetres {
+  gap = unseen(pipe_length, runs)
+  is_at_manhole = match start {
+    :upstream => gap.from_mm == 0
+    :downstream => gap.to_mm == pipe_length
+  }
+
+  if is_at_manhole { gap.length() } else { 0 }
+}
+
+// Another survey shares something with ours exactly if one of its runs goes further than that. So
+// the database can find the ones that overlap by their runs' lengths alone.
+pub proof fn only_a_longer_run_overlaps(pipe_length: Length, ours: [Run], theirs: [Run]) {
+  require not ours.is_empty()
+
+  claim (shared_length(pipe_length, ours, theirs) > 0) == any run in theirs {
+    run.length_mm > distance_to_seen(pipe_length, ours, run.start)
+  }
+}

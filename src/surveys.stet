@@ -11,6 +11,7 @@ import server/verbs { Verbs }
 import ./access { Contractor, Pipe, User }
 import ./axis { Length, Millimetres, Run }
 import ./defects { Defect }
+import ./overlaps { Overlap }
 import ./payments { Payment }
 import ./runs
 import ./scoring
@@ -81,11 +82,19 @@ data Report is Json {
   defects: List<Defect>,
   score: Int,
   payment: Payment?,
+  overlaps: List<Overlap>?,
 }
 
 // Another contractor's survey gets 404, as if it didn't exist.
 fn show_survey(user: MaybeStaff<User>, edit tx: Tx, id: Int) -> Report {
   claim if succeeds { access.may_see(user, result.survey.value.contractor_id) }
+  claim if succeeds and result.overlaps is some(listed) {
+    every other in listed { access.may_see(user, other.contractor_id) }
+  }
+
+  claim if succeeds {
+    (result.overlaps is none) == (result.survey.value.status is :accepted)
+  }
 
   survey = error.found(tx.find<Survey>(access.visible_surveys(user), id))
   access.check_visible(user, survey.contractor_id)
@@ -98,6 +107,11 @@ fn show_survey(user: MaybeStaff<User>, edit tx: Tx, id: Int) -> Report {
     :submitted | :returned => defects.merge(pipe_length, logged, scoring.load(edit tx))
   }
 
+  overlapping: List<Overlap>? = match survey.status {
+    :accepted => none
+    :submitted | :returned => overlaps.list(edit tx, user, survey, pipe_length, logged)
+  }
+
   Report {
     survey: format.Flat(survey),
     seen_mm: pipe_length - axis.unseen(pipe_length, logged).length(),
@@ -106,6 +120,7 @@ fn show_survey(user: MaybeStaff<User>, edit tx: Tx, id: Int) -> Report {
     runs: logged,
     defects: merged,
     payment: payments.load(edit tx, parent),
+    overlaps: overlapping,
   }
 }
 
