@@ -94,6 +94,17 @@ data Drives { first: Drive, second: Drive?, third: Drive? }
 
 fn Drives.list(self) -> List<Drive> { [some(@first), @second, @third].filter_map(drive => drive) }
 
+fn Drives.seen(self, pipe_length: Int) -> Set<Int> {
+  var seen = Set<Int>()
+  for (start, length) in @list() {
+    for step in 0..min(length, pipe_length) {
+      seen.add(if start is :upstream { step } else { pipe_length - 1 - step })
+    }
+  }
+
+  seen
+}
+
 // It counts back from the latest survey.
 type Recent = Int where 0 <= it <= 2
 
@@ -178,11 +189,7 @@ fn World.accept(edit self, recent: Recent) {
 
   edit pipe = @pipes[survey.pipe]
   paid_before = pipe.paid.size
-  for (start, length) in survey.drives.list() {
-    for step in 0..min(length, pipe.length) {
-      pipe.paid.add(if start is :upstream { step } else { pipe.length - 1 - step })
-    }
-  }
+  pipe.paid.add_all(survey.drives.seen(pipe.length))
 
   survey.stage = :accepted
   survey.paid_mm = pipe.paid.size - paid_before
@@ -318,6 +325,41 @@ fn World.check_pipes(self) {
   }
 }
 
+// Each entry's JSON. The city reads with a `crew` of none.
+fn World.overlaps(self, survey: ModelSurvey, crew: Int?) -> List<Text> {
+  length = @pipes[survey.pipe].length
+  @surveys.filter_map(other => {
+    if other.id == survey.id or other.pipe != survey.pipe or other.stage is :withdrawn {
+      return none
+    }
+
+    if crew is some(reader) and other.crew != reader { return none }
+
+    in_both = survey.drives.seen(length).intersection(other.drives.seen(length))
+    if in_both.is_empty() { return none }
+
+    json.object()
+      .put("survey_id", other.id)
+      .put("contractor_id", other.crew + 2)
+      .put("status", if other.stage is :waiting { "submitted" } else { other.stage.name })
+      .put("shared_mm", in_both.size)
+      .finish()
+  })
+}
+
+fn World.check_overlaps(self) {
+  for survey in @surveys.filter(survey => survey.stage is not :withdrawn) {
+    path = "/surveys/{survey.id}"
+    (for_city, for_crew) = (admin().get(path), @crews[survey.crew].get(path))
+    if survey.stage is :accepted {
+      expect not for_city.contains("overlaps") and for_crew.body == for_city.body
+    } else {
+      expect for_city.json_at("overlaps") == "[{@overlaps(survey, none).join(",")}]"
+      expect for_crew.json_at("overlaps") == "[{@overlaps(survey, survey.crew).join(",")}]"
+    }
+  }
+}
+
 test "after any series of steps, each contractor is owed for what they saw first in a round" (
   actions: Actions,
 ) {
@@ -338,5 +380,6 @@ test "after any series of steps, each contractor is owed for what they saw first
     for action in actions { world.act(action) }
     world.check_crews()
     world.check_pipes()
+    world.check_overlaps()
   })
 }
