@@ -32,6 +32,24 @@ def largest_survey():
     assert call(ADMIN, "GET", f"/pipes/{pipe}/condition")["score"] == 10_000_000_000
 
 
+def largest_overlaps():
+    """One of the largest surveys overlaps more of them than its list can hold."""
+    length = 10_000_000
+    call(ADMIN, "PUT", "/defect-types/crack", {"score": 1})
+    crew, pipe = add_contractor("repeating"), add_pipe("Interceptor", length, 250)
+    defects = [{"defect_type": "crack", "distance_mm": at * 10_000} for at in range(1000)]
+    runs = [
+        {"start": start, "length_mm": length, "defects": defects}
+        for start in ["upstream", "downstream"] * 5
+    ]
+
+    ids = [call(crew, "POST", "/surveys", {"pipe_id": pipe, "runs": runs})["id"] for _ in range(22)]
+    for reader in [crew, ADMIN]:
+        listed = call(reader, "GET", f"/surveys/{ids[-1]}", server=1)["overlaps"]
+        shared = [(other["survey_id"], other["shared_mm"]) for other in listed]
+        assert shared == [(survey, length) for survey in ids[:20]], shared
+
+
 def all_pages(path):
     page = call(ADMIN, "GET", path)
     items = page["items"]
@@ -87,7 +105,43 @@ def racing_acceptances():
     assert sum(line["owed_cents"] for line in earnings) == 500_000, earnings
 
 
+def overlaps_during_resubmissions():
+    """Two crews keep resubmitting while a reviewer reads. Each version of the second crew's survey
+    covers the whole pipe, so it always shares just what the first one is shown to have seen."""
+    pipe = add_pipe("Busy", 100_000, 250)
+
+    def run(start, length):
+        return {"start": start, "length_mm": length, "defects": []}
+
+    def part(mm):
+        return [run("upstream", mm)]
+
+    def whole(mm):
+        return [run("upstream", mm), run("downstream", 100_000 - mm)]
+
+    def resubmit(crew, survey, runs_at):
+        for mm in range(1000, 100_000, 1000):
+            call(crew, "PUT", f"/surveys/{survey}", {"runs": runs_at(mm)}, server=1)
+
+    with ThreadPoolExecutor(2) as pool:
+        ids, writers = [], []
+        for runs_at in [part, whole]:
+            crew = add_contractor(runs_at.__name__)
+            ids.append(call(crew, "POST", "/surveys", {"pipe_id": pipe, "runs": runs_at(1)})["id"])
+            writers.append(pool.submit(resubmit, crew, ids[-1], runs_at))
+
+        while not all(writer.done() for writer in writers):
+            shown = call(ADMIN, "GET", f"/surveys/{ids[0]}")
+            shared = [(other["survey_id"], other["shared_mm"]) for other in shown["overlaps"]]
+            assert shared == [(ids[1], shown["seen_mm"])], shown
+
+        for writer in writers:
+            writer.result()
+
+
 with serving():
     largest_survey()
+    largest_overlaps()
     largest_round()
     racing_acceptances()
+    overlaps_during_resubmissions()
