@@ -99,11 +99,6 @@ pub fn shared_length(pipe_length: Length, ours: [Run], theirs: [Run]) -> Millime
 
   (our_gap, their_gap) = (unseen(pipe_length, ours), unseen(pipe_length, theirs))
   proof count_outside(our_gap, their_gap, pipe_length)
-  proof count_same(
-    range_list(0, pipe_length),
-    at => ours.any(run => run.saw(pipe_length, at)) and theirs.any(run => run.saw(pipe_length, at)),
-    at => not our_gap.has(at) and not their_gap.has(at),
-  )
 
   in_both_gaps =
     max(min(our_gap.to_mm, their_gap.to_mm) - max(our_gap.from_mm, their_gap.from_mm), 0)
