@@ -48,7 +48,7 @@ Each takes a bearer token. An account is a `contractor`, a `reviewer` or an `adm
 | `PUT /surveys/:id` | its contractor | Takes new `runs`, and submits them as the next revision, unless the survey is accepted |
 | `DELETE /surveys/:id` | its contractor | Withdraws the survey, unless it's accepted |
 | `GET /surveys` | any | Lists a contractor's own, or all for the city. Filters: `status`, `pipe_id`, `round_id`, `contractor_id` |
-| `GET /surveys/:id` | its contractor, city | Its `round_id`, the runs, `seen_mm`, `overshoot_mm`, the merged `defects`, the `score` and any `payment` |
+| `GET /surveys/:id` | its contractor, city | Its `round_id`, the runs, `seen_mm`, `overshoot_mm`, the merged `defects`, the `score`, and its `payment` if it's accepted or else its `overlaps` |
 | `POST /surveys/:id/accept` | city | Takes the `revision` that was reviewed, and replies with the payment |
 | `POST /surveys/:id/return` | city | Takes `revision` and `reason` |
 | `GET /earnings` | any | Each contractor's `accepted_mm` and `owed_cents`, in all rounds or in `?round_id=`. A contractor gets only their own |
@@ -59,13 +59,16 @@ A `distance_mm` is from the manhole where its run began, and every other positio
 
 **A run that overshoots** the recorded length is taken, and the reviewer sees by how much. Pay stops at the far manhole, and a defect that's logged beyond it is placed there. NOTES.md has the finer rules.
 
+**`overlaps`** lists the other surveys of the same pipe and round that saw any of what this one saw, whatever their status. The city sees every contractor's there, and a contractor only their own. Each entry has `survey_id`, `contractor_id`, `status` and `shared_mm`, which is the length that both saw, paid for or not, by their present runs and their round's length. Surveys that only meet at a point don't overlap. The list is in order of id and stops at 20. It's only for information, and has no effect on pay or scores.
+
 **A round can't be undone,** so one that's opened by mistake still makes its pipes payable again. **An earlier round's length and rate can't be corrected** once the pipe has moved on, and a survey that's left over from that round is paid by them.
 
 ## What's proved, and what's only tested
 **Proved,** for every input. Each of these is about the calls that return, and not about what's loaded for them or saved afterwards.
 - **Pay** (src/pay.stet). Given a pipe's unpaid stretch in a round and a survey's runs, each millimetre that's unpaid and that a run saw is paid for once, and nothing else is. What's paid for leaves the unpaid stretch, so the same runs then earn nothing. The amount is that length at the rate, rounded down to a cent.
 - **The axis** (src/axis.stet). A distance from either manhole is put at the right position on the pipe. The overshoot is exactly how far the longest run went past the end, or 0 if none did.
-- **Pairing** a run's sightings of one type with the known defects (src/pairing.stet). Each pair is within the tolerance, and nothing is in two pairs. No other way of pairing them has more pairs. That needs both lists to be in order, and the merge is proved to pass them in order.
+- **Shared length** (src/axis.stet). Given a pipe's length and two surveys' runs, each millimetre of the pipe that both saw is counted once, and no other is. It's never more than either saw.
+ sightings of one type with the known defects (src/pairing.stet). Each pair is within the tolerance, and nothing is in two pairs. No other way of pairing them has more pairs. That needs both lists to be in order, and the merge is proved to pass them in order.
 - **Merging** any number of runs (src/defects.stet). The defects are in order along the pipe, each has its type's score, and the total has that score once for each. For each type by itself:
   - The defects' `times_seen` add up to the number of sightings. Each defect is at a position that a run logged, and the first run's stay where it put them.
   - Two defects that one run saw are never scored as one. However many sightings a run has in a stretch, there are at least as many defects within the tolerance of that stretch.
@@ -80,11 +83,12 @@ A `distance_mm` is from the manhole where its run began, and every other positio
 - An accepted survey's row, runs, sightings, payment and scored defects can't be altered, removed or added to.
 - Account 1 has no stored token.
 
-**Checked on every call:** a survey or a line of earnings is only shown to its own contractor or to the city. The three routes that show them test each row's contractor, and fail with 500 rather than show another's. It's proved that they do.
+**Checked on every call:** a survey, an entry in `overlaps` or a line of earnings is only shown to its own contractor or to the city. The three routes that show them test each row's contractor, and fail with 500 rather than show another's. It's proved that they do.
 
 **Only tested:**
 - That a contractor's earnings are the sum of their own payments, in all rounds or in one, and that a round's list of pipes adds up the same payments. The server is compared with a model over generated series of submissions, decisions, corrections and new rounds.
 - That a new survey joins its pipe's current round and is shown on that round's length, and that a condition has the right round and no other's sightings.
+- That `overlaps` has the right surveys, in order: never the survey itself, nor one of another pipe or round, and none left out of the first 20. Also that each is measured by its present runs, on its round's length. The model covers all of that but the limit of 20.
 - That a round opens with all its pipes or not at all, and that an upgrade keeps what was stored.
 - That the runs, defects and payment shown with a survey are its own, and who may call each route.
 - That every route that writes refuses a token that was revoked or replaced while its request was under way.
