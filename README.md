@@ -64,17 +64,17 @@ A `distance_mm` is from the manhole where its run began, and every other positio
 **A round can't be undone,** so one that's opened by mistake still makes its pipes payable again. **An earlier round's length and rate can't be corrected** once the pipe has moved on, and a survey that's left over from that round is paid by them.
 
 ## What's proved, and what's only tested
-**Proved,** for every input. Each of these is about the calls that return, and not about what's loaded for them or saved afterwards.
+**Proved,** for every input. The proofs say that an answer is right whenever one is given. They can't see into SQL, so that the right rows are loaded and saved is only tested, as is that a valid request succeeds.
 - **Pay** (src/pay.stet). Given a pipe's unpaid stretch in a round and a survey's runs, each millimetre that's unpaid and that a run saw is paid for once, and nothing else is. What's paid for leaves the unpaid stretch, so the same runs then earn nothing. The amount is that length at the rate, rounded down to a cent.
 - **The axis** (src/axis.stet). A distance from either manhole is put at the right position on the pipe. The overshoot is exactly how far the longest run went past the end, or 0 if none did.
 - **Shared length** (src/axis.stet). Given a pipe's length and two surveys' runs, each millimetre of the pipe that both saw is counted once, and no other is. It's never more than either saw.
- sightings of one type with the known defects (src/pairing.stet). Each pair is within the tolerance, and nothing is in two pairs. No other way of pairing them has more pairs. That needs both lists to be in order, and the merge is proved to pass them in order.
+- **Pairing** a run's sightings of one type with the known defects (src/pairing.stet). Each pair is within the tolerance, and nothing is in two pairs. No other way of pairing them has more pairs. That needs both lists to be in order, and the merge is proved to pass them in order.
 - **Merging** any number of runs (src/defects.stet). The defects are in order along the pipe, each has its type's score, and the total has that score once for each. For each type by itself:
-  - The defects' `times_seen` add up to the number of sightings. Each defect is at a position that a run logged, and the first run's stay where it put them.
+  - The defects' `times_seen` add up to the number of sightings. Each defect is where some run put it, and the first run's defects never move.
   - Two defects that one run saw are never scored as one. However many sightings a run has in a stretch, there are at least as many defects within the tolerance of that stretch.
-  - With two runs, no way of pairing them would leave fewer defects.
-  - If several defects are within the tolerance of each other, a single run logged at least as many within the tolerance of that stretch. That's all that is proved against repeats with three or more runs. There, two sightings within the tolerance can still end up as two defects, as NOTES.md shows.
-- **The checks before a write** (src/reviews.stet and src/surveys.stet). Accepting and returning write nothing until they have found the survey submitted, at the revision that the reviewer named. Resubmitting and withdrawing write nothing until they have found it not accepted. If a new survey names a round, nothing is written until that's found to be its pipe's current one. A proof can't see into SQL, so that they read and write the right row is only tested.
+  - With exactly two runs in all, a defect that both saw is scored once: no way of pairing their sightings within the tolerance would leave fewer defects. For a pipe's condition, that means two runs among all the round's accepted surveys.
+  - With three or more runs, less is proved. If several defects end up within the tolerance of each other, then one run logged at least that many within the tolerance of that stretch. Two runs' sightings that are within the tolerance can still be scored as two defects, as NOTES.md shows.
+- **The checks before a write** (src/reviews.stet and src/surveys.stet). Accepting and returning write nothing until they have found the survey submitted, at the revision that the reviewer named. Resubmitting and withdrawing write nothing until they have found it not accepted. If a new survey names a round, nothing is written until that's found to be its pipe's current one.
 
 **Checked by the database** on every write, whichever route or program makes it (src/database.stet):
 - In each of its rounds, each millimetre of a pipe is in exactly one paid stretch or else in its unpaid stretch, and no paid stretch goes past its end.
@@ -83,7 +83,7 @@ A `distance_mm` is from the manhole where its run began, and every other positio
 - An accepted survey's row, runs, sightings, payment and scored defects can't be altered, removed or added to.
 - Account 1 has no stored token.
 
-**Checked on every call:** a survey, an entry in `overlaps` or a line of earnings is only shown to its own contractor or to the city. The three routes that show them test each row's contractor, and fail with 500 rather than show another's. It's proved that they do.
+**Checked on every call:** a survey, an entry in `overlaps` or a line of earnings is only shown to its own contractor or to the city. The three routes that show them test each row's contractor, and fail with 500 rather than show another's. It's proved that they make that check. Whose token a request has, and whether that account is the city's, is only tested.
 
 **Only tested:**
 - That a contractor's earnings are the sum of their own payments, in all rounds or in one, and that a round's list of pipes adds up the same payments. The server is compared with a model over generated series of submissions, decisions, corrections and new rounds.
