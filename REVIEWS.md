@@ -1,5 +1,41 @@
 # Reviews
 
+## 2027-01-06, second review, at e98d4d5
+**One bug was found.**
+
+### Bug: a crack drops out of the list, and is then scored twice
+A 100 m pipe has three cracks, at 49.6, 50.0 and 50.4 m. A crack scores 3, and the tolerance is the default 0.5 m. Run 1 is blocked before it reaches the crack at 49.6 m. Runs 1 and 2 measure exactly, and run 3 reads 0.2 m long.
+
+| Run | `start` | `length_mm` | Each crack's `distance_mm` | Which is, on the axis |
+|-|-|-|-|-|
+| 1 | downstream | 50100 | 49600, 50000 | 50.4, 50.0 m |
+| 2 | upstream | 60000 | 49600, 50000, 50400 | 49.6, 50.0, 50.4 m |
+| 3 | downstream | 60000 | 49800, 50200, 50600 | 50.2, 49.8, 49.4 m |
+
+- **Runs 1 and 2** should give cracks at 49.6 m (seen once), 50.0 m (twice) and 50.4 m (twice). They agree to the millimetre wherever both went, and NOTES.md says that a defect stays where the first run to see it put it. The program lists 50.0 m (twice), 50.0 m (once) and 50.4 m (twice). The score is right, but **there's no crack at 49.6 m, and there are two at 50.0 m,** where each run saw one.
+- **All three runs** should give those three cracks and a score of 9, by SPEC.md and rule 3 of NOTES.md: each of run 3's sightings is 0.2 m from where that crack was first put. The program lists **four, at 49.4, 50.0, 50.0 and 50.4 m, and scores 12.**
+
+It happens in one survey, whose acceptance keeps the 12 for good, and in the pipe's condition if each run is a survey of its own. With every `start` swapped, the same logs give the right positions and a score of 9. It differs from item 5 of the earlier review, since here all the sightings of each crack are within 0.2 m of each other.
+
+The false crack can be far from the lost one. Take a crack every 0.4 m from 40 to 52 m, logged exactly by runs like 1 and 2. The list has none at 49.6 m, and two at 51.6 m.
+
+### What else was tried
+All of it ran on one server, under `stet run`, and showed no other bug.
+- 4,500 surveys of two to four runs, built from known clusters of cracks, with blocked runs and up to 0.2 m of error. Each was also sent with its ends swapped. Some lost a crack's position or scored one twice, as above, and some scored too few, as in item 1 below.
+- 22,000 pipes, each surveyed and accepted, among 130 contractors. Paged to the end, the earnings were exact, and agreed with the round's list of pipes. Then 24 clients wrote at once for one contractor, with no failure and no wait over 3 s.
+- 600 submissions and acceptances, with keys, while the database's connections were cut 43 times. Each was saved and paid once.
+- 20 writes straight to the database, against what README.md says that it checks, `truncate` among them. All were refused.
+- One `Idempotency-Key` on two surveys, after a refusal, and across a change of token. Repeated resubmissions, withdrawals and rounds.
+- Misspelt fields and filters, NUL and emoji in names, and codes such as `null` and `1e5`. The largest survey as indented JSON, then resubmitted and withdrawn, each in under 0.4 s.
+
+### For the owner to decide
+Each of these was seen, and breaks no written rule, but could hurt a user. The earlier review's eight still stand.
+
+1. **Pairing as many as possible can hide a real crack, even where the runs overlap and agree.** Cracks are at 49.6, 50.0, 50.4 and 50.8 m. An upstream run of 50.5 m logs the first three exactly, and a downstream run of 50.1 m the last three. They score as three, with none at 50.8 m, and the one at 49.6 m "seen twice" though only one run reached it. This widens the earlier item 6.
+2. **A misspelt or empty filter is ignored.** A crew earned 25,000 cents in round 1 and 2,500 in round 5. `GET /earnings?round=5` and `?round_id=` both answer 27,500, and the reply doesn't say which rounds it covers. A misspelt field in a body gets 400. Should these?
+3. **A crew can erase a return.** Withdrawing a returned survey deletes it with the reviewer's reason, and the city then gets 404. Should the city keep a record of work that it rejected?
+4. **Accepting one more survey can lower a pipe's score.** Three surveys are submitted with a crack at 50.4, 50.0 and 50.8 m in turn. With the last two accepted, the condition scores 6. Accepting the first makes that 3, since runs merge in the order of submission. This follows from the earlier item 5.
+
 ## 2027-01-06, at 9346aff
 **No bug was found in the program.**
 
