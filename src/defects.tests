@@ -53,6 +53,31 @@ test "a defect doesn't creep along the pipe with each run that sees it" {
     == "crack at 100 x2, crack at 116 x1"
 }
 
+fn cracks(start: Manhole, length_mm: Length, distances: [Millimetres]) -> Run {
+  defects = distances.map(distance_mm => Sighting { defect_type: "crack", distance_mm })
+  Run { start, length_mm, defects }
+}
+
+// Each defect's position and times seen, on a pipe of 100 m with a tolerance of 0.5 m.
+fn listed(runs: [Run]) -> List<(Int, Int)> {
+  merge(100_000, runs, scoring(500)).map(defect => (defect.position_mm, defect.times_seen))
+}
+
+test "a run that's blocked in a long row of cracks moves none of them" {
+  blocked = cracks(:downstream, 50_100, List.filled_by(6, at => 48_000 + 400 * at))
+  row = List.filled_by(31, at => Millimetres(40_000 + 400 * at))
+  expect listed([blocked, cracks(:upstream, 60_000, row)])
+    == row.map(position => (Int(position), if position >= 50_000 { 2 } else { 1 }))
+}
+
+test "the most matches come before the smallest distances" {
+  runs = [
+    cracks(:upstream, 50_500, [49_600, 50_000, 50_400]),
+    cracks(:downstream, 50_100, [49_200, 49_600, 50_000]),
+  ]
+  expect listed(runs) == [(49_600, 2), (50_000, 2), (50_400, 2)]
+}
+
 type Kind = crack | roots
 type Near = Int where 0 <= it <= 24
 type Tolerance = Int where 0 <= it <= 6

@@ -56,6 +56,45 @@ test "a pipe's condition scores a defect once, however many surveys saw it" {
   })
 }
 
+// Each defect's position and times seen, and the score.
+fn findings(shown: Reply) -> (List<(Int, Int)>, Int) {
+  listed = List.filled_by(
+    shown.int_at("defects.size"),
+    at => (shown.int_at("defects.{at}.position_mm"), shown.int_at("defects.{at}.times_seen")),
+  )
+
+  (listed, shown.int_at("score"))
+}
+
+test "three close cracks stay three, though the first run was blocked among them" {
+  with_city(() => {
+    (ann, pipe, is_swapped) = (contractor("ann"), add_pipe("Elm"), each(false, true))
+    (near, far): (Manhole, Manhole) = if is_swapped {
+      (:downstream, :upstream)
+    } else {
+      (:upstream, :downstream)
+    }
+
+    sent = [
+      run(far, 50_100, [("crack", 49_600), ("crack", 50_000)]),
+      run(near, 60_000, [("crack", 49_600), ("crack", 50_000), ("crack", 50_400)]),
+      run(far, 60_000, [("crack", 49_800), ("crack", 50_200), ("crack", 50_600)]),
+    ]
+
+    // The first run missed one of the outer cracks.
+    (first, last) = if is_swapped { (0, 1) } else { (1, 0) }
+    for count in [2, 3] {
+      id = submit(ann, pipe, sent[..count]).int_at("id")
+      expect findings(ann.get("/surveys/{id}"))
+        == ([(49_600, count - first), (50_000, count), (50_400, count - last)], 9)
+    }
+
+    for one in sent { _ = get_accepted(ann, pipe, [one]) }
+    expect findings(admin().get("/pipes/{pipe}/condition"))
+      == ([(49_600, 3 - first), (50_000, 3), (50_400, 3 - last)], 9)
+  })
+}
+
 test "a pipe's condition has each run's own sightings, however many reads they take" {
   with_city(() => {
     (ann, elm, oak) = (contractor("ann"), add_pipe("Elm"), add_pipe("Oak"))
