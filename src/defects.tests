@@ -119,3 +119,17 @@ test "a run back over the same defects adds none" (real: List<(Kind, Near, Drift
   merged = merge(1000, [there, back], scoring(10))
   expect merged.size == real.size and merged.all(defect => defect.times_seen == 2)
 }
+
+test "runs that measure exactly list each crack where it is, if one of two saw them all" (
+  real: List<(Near, Bool)>,
+) {
+  // The cracks are 0.1 m apart or more, and the Bool says whether the other run saw one too.
+  is_in_both = Map.of_pairs(real.map(((at, both)) => (Millimetres(100 * at), both)))
+  all_of_them = cracks(:upstream, 100_000, is_in_both.keys())
+  in_both = is_in_both.keys().filter(at => is_in_both[at])
+  some_of_them = cracks(:downstream, 100_000, in_both.map(at => 100_000 - at))
+
+  expected = is_in_both.map((at, both) => (Int(at), if both { 2 } else { 1 })).sorted()
+  expect listed([some_of_them, all_of_them]) == expected
+  expect listed([all_of_them, some_of_them]) == expected
+}

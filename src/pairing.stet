@@ -32,6 +32,14 @@ pub spec fn is_pairing(
     }
 }
 
+spec fn distance_in(pair: Pair, known: [Millimetres], seen: [Millimetres]) -> Int {
+  ((known.get(pair.known) else 0) - (seen.get(pair.seen) else 0)).abs()
+}
+
+spec fn total_distance(pairs: [Pair], known: [Millimetres], seen: [Millimetres]) -> Int {
+  pairs.sum(pair => distance_in(pair, known, seen))
+}
+
 pub spec fn leaves_no_pair(
   pairs: [Pair],
   known: [Millimetres],
@@ -83,6 +91,15 @@ pub fn pair_up(known: [Millimetres], seen: [Millimetres], tolerance: Millimetres
   claim if is_in_order(known) and is_in_order(seen) {
     every other: List<Pair> {
       if is_pairing(other, known, seen, tolerance) { other.size <= result.size }
+    }
+  }
+
+  // None that has as many has a smaller sum of distances.
+  claim if is_in_order(known) and is_in_order(seen) {
+    every other: List<Pair> {
+      if is_pairing(other, known, seen, tolerance) and other.size == result.size {
+        total_distance(result, known, seen) <= total_distance(other, known, seen)
+      }
     }
   }
 

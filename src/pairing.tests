@@ -16,18 +16,22 @@ test "of several candidates, the closest is taken" {
   expect paired([92, 99, 108], [100]) == [(99, 100)]
 }
 
-// Tries every way of pairing them.
-fn most_pairs(known: [Millimetres], seen: [Millimetres], tolerance: Int) -> Int {
-  first = known.first() else return 0
-  var most = most_pairs(known[1..], seen, tolerance)
+// Tries every way of pairing them, and returns the most pairs with their smallest sum of distances.
+fn best_of_all(known: [Millimetres], seen: [Millimetres], tolerance: Int) -> (Int, Int) {
+  first = known.first() else return (0, 0)
+  var best = best_of_all(known[1..], seen, tolerance)
   for at, position in seen {
-    if (position - first).abs() > tolerance { continue }
+    distance = (position - first).abs()
+    if distance > tolerance { continue }
     var others = copy seen
     _ = others.remove(at)
-    most = max(most, 1 + most_pairs(known[1..], others, tolerance))
+    (count, total) = best_of_all(known[1..], others, tolerance)
+    if count + 1 > best.0 or (count + 1 == best.0 and total + distance < best.1) {
+      best = (count + 1, total + distance)
+    }
   }
 
-  most
+  best
 }
 
 // Every list in order, of up to four positions from 0 to 4.
@@ -45,11 +49,14 @@ fn small_lists() -> List<List<Millimetres>> {
   lists
 }
 
-test "no other pairing has more pairs" {
+test "no other pairing has more pairs, or as many with a smaller sum of distances" {
   (lists, tolerance) = (small_lists(), each(0..3))
   for known in lists {
     for seen in lists {
-      expect pair_up(known, seen, tolerance).size == most_pairs(known, seen, tolerance)
+      pairs = pair_up(known, seen, tolerance)
+      total = pairs.sum(pair => (known[pair.known] - seen[pair.seen]).abs())
+      expect (known, seen, (pairs.size, total))
+        == (known, seen, best_of_all(known, seen, tolerance))
     }
   }
 }
