@@ -15,6 +15,7 @@
 9. A survey belongs for good to the round that was its pipe's current one when it was first submitted. It's always placed, measured and paid by that round's length, rate and unpaid stretch.
 10. In a survey's `overlaps`, `shared_mm` counts each millimetre that both surveys saw exactly once, and no other.
 11. A survey's `overlaps` never list itself, or a survey of another pipe or round.
+12. No other way of matching a run to the known defects has more matches, or as many with a smaller sum of distances.
 
 ## Other rules
 - Every pipe begins in round 1, "Initial", even one that's added after later rounds have opened. Opening a round makes it the current round of each pipe that it lists, with the whole length unpaid.
@@ -32,7 +33,7 @@
 - The amount owed is everything earned so far. The service doesn't record money being paid out.
 - Runs are merged in the order that they were submitted. A defect stays where the first run to see it put it, and later sightings are compared with that position, even if they're from the same direction. So the score can depend on the order: with a tolerance of 0.5 m, cracks at 50.0, 50.4 and 50.8 m in three runs score as two, or as one if the first two runs are swapped.
 - Runs are never scaled. If a 101 m pipe is recorded as 100 m, the two directions put each defect 1 m apart, so with a tolerance of 0.5 m it's scored twice.
-- Two sightings that are exactly the tolerance apart match. Each run is paired so as to match as many defects as possible.
+- Two sightings that are exactly the tolerance apart match. If two ways of matching a run tie on both matches and distance, a fixed rule picks one, which needn't be the same with the pipe's ends swapped.
 - A survey's score covers that survey alone, so the scores of one pipe's surveys shouldn't be added up. The pipe's condition has the total.
 - A survey can be resubmitted while it's waiting, as well as after a return. Its earlier runs aren't kept, and it can't move to another pipe. A returned survey has to be resubmitted before it can be accepted.
 - The 20 entries of `overlaps` are the first 20 that overlap and that the reader may see, so a contractor's list can have one that the city's stops short of. Nothing says whether there are more.

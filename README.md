@@ -59,6 +59,10 @@ A `distance_mm` is from the manhole where its run began, and every other positio
 
 **A run that overshoots** the recorded length is taken, and the reviewer sees by how much. Pay stops at the far manhole, and a defect that's logged beyond it is placed there. NOTES.md has the finer rules.
 
+**Runs are merged in the order that they were submitted.** Each matches as many of the known defects as it can, and of the ways to do that, takes one whose distances have the smallest sum. That has two side effects:
+- **Defects of one type that are within the tolerance of each other can be undercounted.** With cracks at 49.6, 50.0, 50.4 and 50.8 m, a run that's blocked after the first three and one from the other end that sees the last three score as three cracks.
+- **Accepting an older survey can lower a condition's score,** since its runs are merged ahead of newer ones. Two surveys with a crack at 50.0 and at 50.8 m give two cracks, and accepting an older one with a crack at 50.4 m makes them one.
+
 **`overlaps`** lists the other surveys of the same pipe and round that saw any of what this one saw, whatever their status. The city sees every contractor's there, and a contractor only their own. Each entry has `survey_id`, `contractor_id`, `status` and `shared_mm`, which is the length that both saw, paid for or not, by their present runs and their round's length. Surveys that only meet at a point don't overlap. The list is in order of id and stops at 20. It's only for information, and has no effect on pay or scores.
 
 **A round can't be undone,** so one that's opened by mistake still makes its pipes payable again. **An earlier round's length and rate can't be corrected** once the pipe has moved on, and a survey that's left over from that round is paid by them.
@@ -68,7 +72,7 @@ A `distance_mm` is from the manhole where its run began, and every other positio
 - **Pay** (src/pay.stet). Given a pipe's unpaid stretch in a round and a survey's runs, each millimetre that's unpaid and that a run saw is paid for once, and nothing else is. What's paid for leaves the unpaid stretch, so the same runs then earn nothing. The amount is that length at the rate, rounded down to a cent.
 - **The axis** (src/axis.stet). A distance from either manhole is put at the right position on the pipe. The overshoot is exactly how far the longest run went past the end, or 0 if none did.
 - **Shared length** (src/axis.stet). Given a pipe's length and two surveys' runs, each millimetre of the pipe that both saw is counted once, and no other is. It's never more than either saw.
-- **Pairing** a run's sightings of one type with the known defects (src/pairing.stet). Each pair is within the tolerance, and nothing is in two pairs. No other way of pairing them has more pairs. That needs both lists to be in order, and the merge is proved to pass them in order.
+- **Pairing** a run's sightings of one type with the known defects (src/pairing.stet). Each pair is within the tolerance, and nothing is in two pairs. No other way of pairing them has more pairs, or as many with a smaller sum of distances. That needs both lists to be in order, and the merge is proved to pass them in order.
 - **Merging** any number of runs (src/defects.stet). The defects are in order along the pipe, each has its type's score, and the total has that score once for each. For each type by itself:
   - The defects' `times_seen` add up to the number of sightings. Each defect is where some run put it, and the first run's defects never move.
   - Two defects that one run saw are never scored as one. However many sightings a run has in a stretch, there are at least as many defects within the tolerance of that stretch.
@@ -94,6 +98,6 @@ A `distance_mm` is from the manhole where its run began, and every other positio
 - That every route that writes refuses a token that was revoked or replaced while its request was under way.
 - That a contractor can't infer another's work from a reply or a refusal. Two things do show, as NOTES.md says: a new survey's id, and the stretches that a payment leaves out.
 - That a decision changes nothing but its own survey, its payment and defects, and its pipe's unpaid stretch in its own round.
-- Which of several nearby defects a sighting counts toward, where a later run's defects are put, and that sending a run again adds no defect.
+- That the merge counts each sighting toward the defect that the pairing chose, where a later run's defects are put, and that sending a run again adds no defect.
 - That a pipe's condition can still be read after a long history. slow/long_history.py tries that, and is run by hand.
 - Saving and loading runs, scores and defects; that valid requests succeed; and races, retries and crashes.

@@ -32,6 +32,14 @@ pub spec fn is_pairing(
     }
 }
 
+pub spec fn never_cross(pairs: [Pair]) -> Bool {
+  every a in 0..pairs.size {
+    every b in a + 1..pairs.size {
+      pairs[a].known < pairs[b].known and pairs[a].seen < pairs[b].seen
+    }
+  }
+}
+
 spec fn distance_in(pair: Pair, known: [Millimetres], seen: [Millimetres]) -> Int {
   ((known.get(pair.known) else 0) - (seen.get(pair.seen) else 0)).abs()
 }
@@ -65,9 +73,12 @@ spec fn agree(known: [Millimetres], seen: [Millimetres], tolerance: Int) -> Bool
     and every at in 0..known.size { is_within(tolerance, known[at], seen[at]) }
 }
 
-// Walks both lists from the upstream end. Taking the nearest pairs first would be wrong: with a
-// tolerance of 10, it pairs [0, 12] and [8, 20] as just 12 with 8, and scores two defects as three.
+// Makes as many pairs as it can, and then makes them as close as it can. Taking the nearest pairs
+// first would be wrong: with a tolerance of 10, it pairs [0, 12] and [8, 20] as just 12 with 8, and
+// scores two defects as three.
 pub fn pair_up(known: [Millimetres], seen: [Millimetres], tolerance: Millimetres) -> List<Pair> {
+  proved require is_in_order(known), is_in_order(seen)
+
   // The two of a pair are within the tolerance.
   claim every pair in result {
     pair.known < known.size
@@ -76,79 +87,156 @@ pub fn pair_up(known: [Millimetres], seen: [Millimetres], tolerance: Millimetres
   }
 
   // Nothing is in two pairs, so two defects that one run saw are never taken for one.
-  claim every a in 0..result.size {
-    every b in a + 1..result.size {
-      result[a].known < result[b].known and result[a].seen < result[b].seen
-    }
-  }
+  claim never_cross(result)
 
   // No two that could be a pair are both left out.
-  claim if is_in_order(known) and is_in_order(seen) {
-    leaves_no_pair(result, known, seen, tolerance)
-  }
+  claim leaves_no_pair(result, known, seen, tolerance)
 
   // No other way to pair them has more pairs.
-  claim if is_in_order(known) and is_in_order(seen) {
-    every other: List<Pair> {
-      if is_pairing(other, known, seen, tolerance) { other.size <= result.size }
-    }
+  claim every other: List<Pair> {
+    if is_pairing(other, known, seen, tolerance) { other.size <= result.size }
   }
 
   // None that has as many has a smaller sum of distances.
-  claim if is_in_order(known) and is_in_order(seen) {
-    every other: List<Pair> {
-      if is_pairing(other, known, seen, tolerance) and other.size == result.size {
-        total_distance(result, known, seen) <= total_distance(other, known, seen)
-      }
+  claim every other: List<Pair> {
+    if is_pairing(other, known, seen, tolerance) and other.size == result.size {
+      total_distance(result, known, seen) <= total_distance(other, known, seen)
     }
   }
 
   // A run that saw just the known defects adds none, however close together they are.
   claim if agree(known, seen, tolerance) { result.size == seen.size }
 
-  var pairs = List<Pair>(), next_known: Size = 0, next_seen: Size = 0
-  while next_known < known.size and next_seen < seen.size {
-    // Something that was passed over can only be near one that's in a pair, or is about to be.
-    invariant if is_in_order(known) and is_in_order(seen) {
-      every k in 0..known.size {
-        every s in 0..seen.size {
-          if (k < next_known or s < next_seen) and is_within(tolerance, known[k], seen[s]) {
-            (any pair in pairs { pair.known == k or pair.seen == s })
-              or (k == next_known and is_only_match(known, k, seen, next_seen, tolerance))
-              or (s == next_seen and is_only_match(seen, s, known, next_known, tolerance))
-          }
-        }
-      }
+  // A pair is worth this, less its distance. So one more pair outweighs all the distances together.
+  full = seen.size * tolerance + 1
+  pairs = pair_for_most_worth(known, seen, tolerance, full)
+  proof none_is_better(pairs, known, seen, tolerance, full)
+  proof none_is_left(pairs, known, seen, tolerance)
+  proof all_are_paired(pairs, known, seen, tolerance)
+  pairs
+}
+
+// Walks both lists from the upstream end. Each step either pairs the next two, or passes over the
+// one that comes first along the pipe.
+fn pair_for_most_worth(
+  known: [Millimetres],
+  seen: [Millimetres],
+  tolerance: Millimetres,
+  full: Int,
+) -> List<Pair> {
+  proved require is_in_order(known), is_in_order(seen)
+  claim is_pairing(result, known, seen, tolerance) and never_cross(result)
+  claim worth_of(result, known, seen, full) == most_worth(known, 0, seen, 0, tolerance, full)
+
+  chosen = choose(known, seen, tolerance, full)
+  var pairs = List<Pair>(), k: Size = 0
+  for s, choices in chosen {
+    invariant k <= known.size and never_cross(pairs)
+    invariant every pair in pairs {
+      pair.known < k and pair.seen < s and is_within(tolerance, known[pair.known], seen[pair.seen])
     }
 
-    // No choice so far has cost a pair.
-    invariant if is_in_order(known) and is_in_order(seen) {
-      pairs.size + most_from(known, next_known, seen, next_seen, tolerance)
-        == most_from(known, 0, seen, 0, tolerance)
+    // No choice so far has cost anything.
+    invariant worth_of(pairs, known, seen, full) + most_worth(known, k, seen, s, tolerance, full)
+      == most_worth(known, 0, seen, 0, tolerance, full)
+
+    proof too_far_upstream(known, choices.first, seen, s, tolerance, full)
+    spec from = k
+    k = max(k, choices.first)
+    while choices.should_pair.get(k - choices.first) == some(false) and known[k] < seen[s] {
+      invariant choices.first <= k <= known.size and from <= k
+      invariant most_worth(known, k, seen, s, tolerance, full)
+        == most_worth(known, from, seen, s, tolerance, full)
+
+      k += 1
     }
 
-    if is_near(known, next_known, seen, next_seen, tolerance)
-        and not has_better_match(known, next_known, seen, next_seen, tolerance)
-        and not has_better_match(seen, next_seen, known, next_known, tolerance) {
-      pairs.push(Pair { known: next_known, seen: next_seen })
-      next_known += 1
-      next_seen += 1
-    } else if known[next_known] < seen[next_seen] {
-      next_known += 1
-    } else {
-      next_seen += 1
+    if choices.should_pair.get(k - choices.first) == some(true) {
+      pairs.push(Pair { known: k, seen: s })
+      k += 1
     }
-  }
-
-  prove every other: List<Pair> {
-    if is_in_order(known) and is_in_order(seen) and is_pairing(other, known, seen, tolerance) {
-      other.size <= pairs.size
-    }
-  } by {
-    none_has_more(other, known, 0, seen, 0, tolerance)
   }
 
   pairs
+}
+
+// For one sighting, whether to pair it with each known defect that's within the tolerance, should
+// the walk come to those two. `first` is the index of the first such defect.
+data Choices { first: Size, should_pair: List<Bool> }
+
+// Works back from the downstream end, so that it knows what the rest is worth after either choice.
+fn choose(
+  known: [Millimetres],
+  seen: [Millimetres],
+  tolerance: Millimetres,
+  full: Int,
+) -> List<Choices> {
+  proved require is_in_order(known), is_in_order(seen)
+  claim result.size == seen.size
+  claim every s in 0..seen.size { are_right(result[s], known, seen, s, tolerance, full) }
+
+  var chosen = List.filled(seen.size, Choices { first: 0, should_pair: [] })
+  var later = Best { first: known.size, worths: [0] }
+  for s in reverse 0..seen.size {
+    invariant chosen.size == seen.size and is_best(later, known, seen, s, tolerance, full)
+    invariant every done in s..seen.size {
+      are_right(chosen[done], known, seen, done, tolerance, full)
+    }
+
+    (choices, best) = choose_for(known, seen, s, tolerance, full, later)
+    chosen[s] = choices
+    later = best
+  }
+
+  chosen
+}
+
+// The most that one sighting and those after it can be worth, paired with the known defects from a
+// given index on. Those before `first` are too far upstream to add anything.
+data Best { first: Size, worths: List<Int> }
+
+fn Best.from(self, k: Int) -> Int { @worths[max(k - @first, 0)] }
+
+// `later` is for the next sighting.
+fn choose_for(
+  known: [Millimetres],
+  seen: [Millimetres],
+  s: Size,
+  tolerance: Millimetres,
+  full: Int,
+  later: Best,
+) -> (Choices, Best) {
+  proved require is_in_order(known), s < seen.size
+  proved require is_best(later, known, seen, s + 1, tolerance, full)
+  claim are_right(result.0, known, seen, s, tolerance, full)
+  claim is_best(result.1, known, seen, s, tolerance, full)
+
+  sighting = seen[s]
+  first = known.partition_point(position => position < sighting - tolerance)
+  end = known.partition_point(position => position <= sighting + tolerance)
+
+  var worth = later.from(end)
+  var worths = List.filled(end - first + 1, worth), should_pair = List.filled(end - first, false)
+  for k in reverse first..end {
+    invariant worths.size == end - first + 1 and should_pair.size == end - first
+    invariant worth == most_worth(known, k, seen, s, tolerance, full)
+    invariant every at in k - first..worths.size {
+      worths[at] == most_worth(known, first + at, seen, s, tolerance, full)
+    }
+
+    invariant every at in k - first..should_pair.size {
+      should_pair[at] == is_best_paired(known, first + at, seen, s, tolerance, full)
+    }
+
+    if_paired = full - (known[k] - sighting).abs() + later.from(k + 1)
+    if_passed = if known[k] < sighting { worth } else { later.from(k) }
+    worth = max(if_paired, if_passed)
+    worths[k - first] = worth
+    should_pair[k - first] = if_paired >= if_passed
+  }
+
+  proof too_far_upstream(known, first, seen, s, tolerance, full)
+  (Choices { first, should_pair }, Best { first, worths })
 }
 
 // Returns the sightings that are in no pair.
@@ -179,40 +267,4 @@ pub fn unpaired(seen: [Millimetres], pairs: [Pair]) -> List<Millimetres> {
 pub spec fn left_out(positions: [Millimetres], picked: [Size], end: Int) -> [Millimetres] {
   if not (0 < end <= positions.size) { return [] }
   left_out(positions, picked, end - 1) + if picked.has(end - 1) { [] } else { [positions[end - 1]] }
-}
-
-// Whether both `ours[at]` and `theirs[other]` exist, and are within the tolerance.
-fn is_near(
-  ours: [Millimetres],
-  at: Size,
-  theirs: [Millimetres],
-  other: Size,
-  tolerance: Millimetres,
-) -> Bool {
-  at < ours.size and other < theirs.size and (ours[at] - theirs[other]).abs() <= tolerance
-}
-
-// Whether `theirs[other]` is near `ours[at]`, and not near the one after that.
-fn is_only_match(
-  ours: [Millimetres],
-  at: Size,
-  theirs: [Millimetres],
-  other: Size,
-  tolerance: Millimetres,
-) -> Bool {
-  is_near(ours, at, theirs, other, tolerance)
-    and not is_near(ours, at + 1, theirs, other, tolerance)
-}
-
-// Whether the one after `theirs[other]` is closer to `ours[at]`, and has no other partner. Waiting
-// for it then costs no pair.
-fn has_better_match(
-  ours: [Millimetres],
-  at: Size,
-  theirs: [Millimetres],
-  other: Size,
-  tolerance: Millimetres,
-) -> Bool {
-  is_only_match(ours, at, theirs, other + 1, tolerance)
-    and (ours[at] - theirs[other + 1]).abs() < (ours[at] - theirs[other]).abs()
 }

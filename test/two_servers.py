@@ -32,6 +32,25 @@ def largest_survey():
     assert call(ADMIN, "GET", f"/pipes/{pipe}/condition")["score"] == 10_000_000_000
 
 
+def densest_survey():
+    """Each sighting of eight runs is within the tolerance of 2000 known defects, which is the most."""
+    call(ADMIN, "PUT", "/defect-types/crack", {"score": 1})
+    crew, pipe = add_contractor("dense"), add_pipe("Shattered", 100_000, 250)
+    runs = [
+        {
+            "start": "upstream",
+            "length_mm": 100_000,
+            "defects": [{"defect_type": "crack", "distance_mm": at}] * 1000,
+        }
+        for at in [49_500, 50_500] + [50_000] * 8
+    ]
+
+    survey = call(crew, "POST", "/surveys", {"pipe_id": pipe, "runs": runs})["id"]
+    assert call(crew, "GET", f"/surveys/{survey}")["score"] == 2000
+    accept(survey)
+    assert call(ADMIN, "GET", f"/pipes/{pipe}/condition")["score"] == 2000
+
+
 def largest_overlaps():
     """One of the largest surveys overlaps more of them than its list can hold."""
     length = 10_000_000
@@ -141,6 +160,7 @@ def overlaps_during_resubmissions():
 
 with serving():
     largest_survey()
+    densest_survey()
     largest_overlaps()
     largest_round()
     racing_acceptances()
