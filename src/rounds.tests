@@ -192,6 +192,50 @@ test "a survey that's left over keeps to its own round, whatever happens in the 
   })
 }
 
+fn refusal(reply: Reply) -> (Int, Text) {
+  (reply.status(), if reply.status() == 409 { reply.text_at("code") } else { "" })
+}
+
+test "a drive that's made in a later round can't also be put in a survey that's left over" {
+  with_city(() => {
+    (acme, p) = (contractor("Acme"), admin().post("/pipes", pipe_json("P", rate: 900)).int_at("id"))
+    left_over = submit(acme, p, [run(:upstream, 1)]).int_at("id")
+    _ = scenes.open_round("2027", [entry(p, rate: 250)])
+    id = submit(acme, p, [run(:upstream, 100_000)]).int_at("id")
+
+    before = acme.get("/surveys/{left_over}").body
+    for more in [run(:upstream, 100_000), run(:upstream, 2), run(:downstream, 1)] {
+      expect refusal(scenes.resubmit(acme, left_over, [more])) == (409, "round_closed")
+      expect acme.get("/surveys/{left_over}").body == before
+    }
+
+    expect accept(admin(), id).int_at("amount_cents") == 25_000
+    paid = accept(admin(), left_over)
+    expect paid.int_at("paid_mm") == 1 and paid.int_at("amount_cents") == 0
+  })
+}
+
+test "a survey that's left over can be corrected or shortened, and then can't grow back" {
+  with_city(() => {
+    (acme, p) = (contractor("Acme"), add_pipe("P"))
+    id = submit(acme, p, [run(:upstream, 60_000), run(:downstream, 45_000)]).int_at("id")
+    expect scenes.send_back(admin(), id).status() == 204
+    _ = scenes.open_round("2027", [entry(p, 120_000)])
+
+    // On its own round's length, this sees just what the two runs did.
+    expect scenes.resubmit(acme, id, [run(:upstream, 110_000)]).int_at("revision") == 2
+    shorter = [run(:upstream, 60_000, [("crack", 20_000)])]
+    expect scenes.resubmit(acme, id, shorter).int_at("revision") == 3
+
+    longer = [run(:upstream, 60_001)]
+    expect refusal(scenes.resubmit(acme, id, longer)) == (409, "round_closed")
+    expect scenes.resubmit(contractor("Bolt"), id, longer).status() == 404
+
+    expect accept(admin(), id, revision: 3).int_at("amount_cents") == 15_000
+    expect acme.get("/surveys/{id}").int_at("score") == 3
+  })
+}
+
 test "a condition has one round's sightings, on that round's length" {
   with_city(() => {
     (acme, p, q) = (contractor("Acme"), add_pipe("P"), add_pipe("Q"))
