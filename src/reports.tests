@@ -206,10 +206,10 @@ fn World.submit(edit self, crew: Which, pipe: Which, drives: Drives) {
 }
 
 // Each of these checks the reply, and returns whether the request should have worked.
-fn ModelSurvey.may_change(self, crew: Int, reply: Reply, success: Int) -> Bool {
+fn ModelSurvey.may_change(self, crew: Int, reply: Reply, if_open: Int) -> Bool {
   is_hidden = @crew != crew or @stage is :withdrawn
-  expect reply.status() == if is_hidden { 404 } else if @stage is :accepted { 409 } else { success }
-  reply.status() == success
+  expect reply.status() == if is_hidden { 404 } else if @stage is :accepted { 409 } else { if_open }
+  reply.status() < 300
 }
 
 fn ModelSurvey.may_decide(self, reply: Reply, success: Int) -> Bool {
@@ -264,7 +264,11 @@ fn World.act(edit self, action: Action) {
     }
     :resubmit(crew, recent, drives) => {
       edit survey = @surveys[@find(recent) else return]
-      if survey.may_change(crew, scenes.resubmit(@crews[crew], survey.id, as_runs(drives)), 200) {
+      ModelPipe { id, length, .. } = @pipes[survey.pipe]
+      is_left_over = @pipes[survey.pipe + 1..].any(later => later.id == id)
+      sees_more = not survey.drives.seen(length).has_all(drives.seen(length))
+      reply = scenes.resubmit(@crews[crew], survey.id, as_runs(drives))
+      if survey.may_change(crew, reply, if is_left_over and sees_more { 409 } else { 200 }) {
         survey = ModelSurvey { ..survey, drives, stage: :waiting, revision: survey.revision + 1 }
       }
     }
@@ -399,10 +403,7 @@ fn World.check_overlaps(self) {
   }
 }
 
-test "after any series of steps, each contractor is owed for what they saw first in a round" (
-  actions: Actions,
-) {
-  set_time_limit(120s)
+fn check_against_model(actions: [Action]) {
   with_city(() => {
     var world = World {
       crews: [contractor("ann"), contractor("bo")],
@@ -421,4 +422,28 @@ test "after any series of steps, each contractor is owed for what they saw first
     world.check_pipes()
     world.check_overlaps()
   })
+}
+
+test "after any series of steps, each contractor is owed for what they saw first in a round" (
+  actions: Actions,
+) {
+  set_time_limit(120s)
+  check_against_model(actions)
+}
+
+type FewDrives = List<Drives> where it.size <= 4
+
+// A series that's drawn freely seldom resubmits a survey after its pipe has moved on.
+test "a survey that's left over never comes to see more, whatever is sent for it" (
+  first: Drives,
+  listed: Listed,
+  length: Short?,
+  is_returned: Bool,
+  revisions: FewDrives,
+) {
+  set_time_limit(120s)
+  var actions: List<Action> = [:submit(0, 0, first), :open_round(listed, length, none)]
+  if is_returned { actions.push(:send_back(0)) }
+  for drives in revisions { actions.push(:resubmit(0, 0, drives)) }
+  check_against_model(actions + [:accept(0)])
 }
