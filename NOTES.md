@@ -11,15 +11,16 @@
 5. An accepted survey never changes.
 6. Only the city accepts or returns work, and only the version that its reviewer was looking at.
 7. A write is only saved if its token is still valid when its transaction begins, so a revocation can't be undone by the token that it revoked.
-8. Opening a round, and whatever is done in it, never changes what another round has paid, can still pay, or found.
+8. Opening a round, and whatever is done in it, never changes what another round has paid, has left unpaid, or found.
 9. A survey belongs for good to the round that was its pipe's current one when it was first submitted. It's always placed, measured and paid by that round's length, rate and unpaid stretch.
 10. In a survey's `overlaps`, `shared_mm` counts each millimetre that both surveys saw exactly once, and no other.
 11. A survey's `overlaps` never list itself, or a survey of another pipe or round.
 12. No other way of matching a run to the known defects has more matches, or as many with a smaller sum of distances.
+13. A survey that's left over from an earlier round never comes to see more of the pipe.
 
 ## Other rules
 - Every pipe begins in round 1, "Initial", even one that's added after later rounds have opened. Opening a round makes it the current round of each pipe that it lists, with the whole length unpaid.
-- A survey that's left over from an earlier round can still be resubmitted, withdrawn, returned or accepted. That round's length and rate can no longer be corrected.
+- A survey that's left over from an earlier round can still be withdrawn, returned or accepted, and resubmitted with runs that see no more than its present ones. So once it's shortened, it can't grow back. That round's length and rate can no longer be corrected.
 - Round ids rise in the order that the rounds opened, and may have gaps. An unknown `round_id` gets 409 in a new survey, and an empty list from `GET /surveys`. `?unfinished=false` lists all of a round's pipes.
 - The rate is the same for every contractor, and is that of the survey's round on the day of acceptance.
 - A pipe's condition covers one round, so sightings from different rounds never merge. By default it's the newest round in which the pipe has an accepted survey, or its current round if there's none.

@@ -45,7 +45,7 @@ Each takes a bearer token. An account is a `contractor`, a `reviewer` or an `adm
 | `PUT /tolerance` | admin | Takes `tolerance_mm`, which starts at 500 |
 | `GET /pipes`, `/pipes/:id`, `/rounds`, `/defect-types`, `/tolerance` | any | Reads those. A pipe has its current `round_id`, with that round's length and rate. `?name=` finds a pipe |
 | `POST /surveys` | contractor | Takes `pipe_id` and `runs`. If it names a `round_id` that isn't the pipe's current one, it gets 409 |
-| `PUT /surveys/:id` | its contractor | Takes new `runs`, and submits them as the next revision, unless the survey is accepted |
+| `PUT /surveys/:id` | its contractor | Takes new `runs`, and submits them as the next revision, unless the survey is accepted. Once its pipe is in a later round, runs that see anything that its present ones don't, on its own round's length, get 409 `round_closed` |
 | `DELETE /surveys/:id` | its contractor | Withdraws the survey, unless it's accepted |
 | `GET /surveys` | any | Lists a contractor's own, or all for the city. Filters: `status`, `pipe_id`, `round_id`, `contractor_id` |
 | `GET /surveys/:id` | its contractor, city | Its `round_id`, the runs, `seen_mm`, `overshoot_mm`, the merged `defects`, the `score`, and its `payment` if it's accepted or else its `overlaps` |
@@ -72,6 +72,7 @@ A `distance_mm` is from the manhole where its run began, and every other positio
 - **Pay** (src/pay.stet). Given a pipe's unpaid stretch in a round and a survey's runs, each millimetre that's unpaid and that a run saw is paid for once, and nothing else is. What's paid for leaves the unpaid stretch, so the same runs then earn nothing. The amount is that length at the rate, rounded down to a cent.
 - **The axis** (src/axis.stet). A distance from either manhole is put at the right position on the pipe. The overshoot is exactly how far the longest run went past the end, or 0 if none did.
 - **Shared length** (src/axis.stet). Given a pipe's length and two surveys' runs, each millimetre of the pipe that both saw is counted once, and no other is. It's never more than either saw.
+- **Seeing more** (src/axis.stet). Given a pipe's length and a survey's present and new runs, the new ones are found to see more exactly if they saw a millimetre of the pipe that the present ones didn't.
 - **Pairing** a run's sightings of one type with the known defects (src/pairing.stet). Each pair is within the tolerance, and nothing is in two pairs. No other way of pairing them has more pairs, or as many with a smaller sum of distances. That needs both lists to be in order, and the merge is proved to pass them in order.
 - **Merging** any number of runs (src/defects.stet). The defects are in order along the pipe, each has its type's score, and the total has that score once for each. For each type by itself:
   - The defects' `times_seen` add up to the number of sightings. Each defect is where some run put it, and the first run's defects never move.
@@ -92,6 +93,7 @@ A `distance_mm` is from the manhole where its run began, and every other positio
 **Only tested:**
 - That a contractor's earnings are the sum of their own payments, in all rounds or in one, and that a round's list of pipes adds up the same payments. The server is compared with a model over generated series of submissions, decisions, corrections and new rounds.
 - That a new survey joins its pipe's current round and is shown on that round's length, and that a condition has the right round and no other's sightings.
+- That a survey that's left over from an earlier round is refused if it would see more, and otherwise can be resubmitted. The model covers that.
 - That `overlaps` has the right surveys, in order: never the survey itself, nor one of another pipe or round, and none left out of the first 20. Also that each is measured by its present runs, on its round's length. The model covers all of that but the limit of 20.
 - That a round opens with all its pipes or not at all, and that an upgrade keeps what was stored.
 - That the runs, defects and payment shown with a survey are its own, and who may call each route.

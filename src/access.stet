@@ -323,6 +323,11 @@ pub fn own_surveys(contractor: Contractor) -> sql.Writable<Surveys> {
   Surveys.writable(contractor.caller.owner())
 }
 
+// One of them, as the parent of other tables' rows.
+pub fn own_parent(contractor: Contractor, id: Int) -> sql.Parents<Surveys> {
+  own_surveys(contractor).where("id = {id}").as_parents()
+}
+
 pub fn own_runs(contractor: Contractor) -> sql.Writable<Runs, sql.Children> {
   Runs.under(own_surveys(contractor).as_parents()).writable()
 }

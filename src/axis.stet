@@ -86,6 +86,17 @@ pub fn unseen(pipe_length: Length, runs: [Run]) -> Stretch {
   Stretch { from_mm, to_mm: max(from_mm, to_mm) }
 }
 
+// Whether the new runs saw any of the pipe that the present ones didn't.
+pub fn sees_more(pipe_length: Length, new: [Run], present: [Run]) -> Bool {
+  claim result == any at in 0..pipe_length {
+    new.any(run => run.saw(pipe_length, at)) and not present.any(run => run.saw(pipe_length, at))
+  }
+
+  (gap, new_gap) = (unseen(pipe_length, present), unseen(pipe_length, new))
+  prove if gap.length() > 0 { gap.has(gap.from_mm) and gap.has(gap.to_mm - 1) }
+  gap.length() > 0 and (gap.from_mm < new_gap.from_mm or new_gap.to_mm < gap.to_mm)
+}
+
 // How much of the pipe two surveys both saw.
 pub fn shared_length(pipe_length: Length, ours: [Run], theirs: [Run]) -> Millimetres {
   // Each millimetre that both saw counts once, and no other does.

@@ -394,6 +394,22 @@ test "a survey that names a round as the next one opens is in that round, or els
   })
 }
 
+test "a survey that's lengthened as the next round opens is either changed in full, or refused" {
+  with_city(() => {
+    (acme, p) = (contractor("Acme"), add_pipe("P"))
+    id = submit(acme, p, [run(:upstream, 1)]).int_at("id")
+    statuses = race(
+      each(0ms, 2ms, 20ms),
+      () => scenes.resubmit(acme, id, [run(:upstream, 100_000)]),
+      () => admin().post("/rounds", round_json("2027", [entry(p)])),
+    )
+
+    shown = acme.get("/surveys/{id}")
+    expect (statuses, shown.int_at("revision"), shown.int_at("seen_mm")) is ((200, 201), 2, 100_000)
+      | ((409, 201), 1, 1)
+  })
+}
+
 test "whatever fails, a retry opens a round once, with all its pipes" {
   set_time_limit(120s)
   with_server(() => {

@@ -193,13 +193,33 @@ fn changeable(edit tx: Tx, contractor: Contractor, id: Int) -> Survey {
   survey
 }
 
+// Once its pipe is in a later round, a survey may not come to see more. Otherwise one drive could
+// be paid for in both rounds.
+fn revisable(edit tx: Tx, contractor: Contractor, id: Int, new: [Run]) -> Survey {
+  claim if succeeds { result.status is not :accepted }
+
+  survey = changeable(edit tx, contractor, id)
+  pipe = row.required(tx.find<Pipe>(access.pipes(), survey.pipe_id))
+  if pipe.round_id == survey.round_id { return survey }
+
+  present = runs.load(edit tx, access.own_parent(contractor, id))
+  if axis.sees_more(survey.pipe_length(edit tx), new, present) {
+    fail error.conflict(
+      "the pipe is now in round {pipe.round_id}, so this survey can't see more of it than it does",
+      code: "round_closed",
+    )
+  }
+
+  survey
+}
+
 data Revision is Json { runs: Runs }
 
 // The new runs replace the old. The last reason for a return stays, for the next reviewer to read.
 fn resubmit(contractor: Contractor, edit tx: Tx, id: Int, revision: Revision) -> Receipt {
-  claim before Db.write { changeable(_, _, id) returned _ }
+  claim before Db.write { revisable(_, _, id, revision.runs) returned _ }
 
-  survey = changeable(edit tx, contractor, id)
+  survey = revisable(edit tx, contractor, id, revision.runs)
   receipt = row.required(tx.execute_one<Receipt>("""
     update {access.own_surveys(contractor)}
     set status = 'submitted', revision = revision + 1, submitted_at = now(),
