@@ -2,8 +2,8 @@ import keys
 import tasks
 import server/scenarios { Reply, TestClient, anonymous }
 import ./scenes {
-  accept, add_pipe, admin, contractor, entry, get_accepted, pipe_json, reviewer, round_json, run,
-  server_keys, submit, with_city, with_server,
+  accept, add_pipe, admin, contractor, correct_in, entry, get_accepted, pipe_json, reviewer,
+  round_json, run, server_keys, submit, with_city, with_server,
 }
 
 with scenarios, Keys, keys.KeyChecks = server_keys()
@@ -233,6 +233,27 @@ test "a survey that's left over can be corrected or shortened, and then can't gr
 
     expect accept(admin(), id, revision: 3).int_at("amount_cents") == 15_000
     expect acme.get("/surveys/{id}").int_at("score") == 3
+  })
+}
+
+test "sending an earlier round's fields back with a new name doesn't undo this round's terms" {
+  with_city(() => {
+    p = add_pipe("P")
+    expect correct_in(none, p, pipe_json("P", rate: 260)).status() == 200
+    round = scenes.open_round("2027", [entry(p, 90_000, 300)])
+
+    before = admin().get("/pipes/{p}").body
+    (stale, renamed) = (pipe_json("Q", 100_000, 260), pipe_json("Q", 90_000, 300))
+    refused: List<(Int?, Text)> = [(none, stale), (1, stale), (1, renamed)]
+    for (named, body) in refused {
+      expect refusal(correct_in(named, p, body)) == (409, "not_current_round")
+      expect admin().get("/pipes/{p}").body == before
+    }
+
+    expect correct_in(none, p, renamed).text_at("name") == "Q"
+    expect correct_in(round, p, pipe_json("Q", 90_000, 310)).status() == 200
+    expect get_accepted(contractor("Acme"), p, [run(:upstream, 100_000)]).int_at("amount_cents")
+      == 27_900
   })
 }
 

@@ -42,6 +42,12 @@ pub fn pipe_json(name: Str, length_mm: Int = 100_000, rate: Int = 250) -> Text {
 // It's 100 m long, and pays 250 cents a metre.
 pub fn add_pipe(name: Str) -> Int { admin().post("/pipes", pipe_json(name)).int_at("id") }
 
+// `pipe` is from `pipe_json`.
+pub fn correct_in(round_id: Int?, pipe_id: Int, pipe: Str) -> Reply {
+  named = if round_id is some(id) { ",\"round_id\":{id}" } else { "" }
+  admin().put("/pipes/{pipe_id}", "{pipe.trim_suffix("}")}{named}\}")
+}
+
 pub fn set_score(code: Str, score: Int) {
   expect admin().put("/defect-types/{code}", json.object().put("score", score).finish()).status()
     == 204
