@@ -149,6 +149,9 @@ type Recent = Int where 0 <= it <= 2
 
 type Listed = one(Which) | both
 
+// The round that a correction names. The one before may be none of the pipe's, or no round at all.
+type Named = unnamed | current | one_before | one_after
+
 type Action =
   | submit(Which, Which, Drives)
   | submit_and_accept(Which, Which, Drives)
@@ -156,7 +159,7 @@ type Action =
   | withdraw(Which, Recent)
   | accept(Recent)
   | send_back(Recent)
-  | correct_pipe(Which, Short, Rate)
+  | correct_pipe(Which, Named, Short?, Rate?)  // With none, it sends the present value.
   | open_round(Listed, Short?, Rate?)
 
 type Actions = List<Action> where it.size <= 12
@@ -255,6 +258,29 @@ fn World.open_round(edit self, listed: Listed, length: Short?, rate: Rate?) {
   }
 }
 
+fn World.correct(edit self, which: Which, named: Named, length: Short?, rate: Rate?) {
+  at = @current(which)
+  pipe = @pipes[at]
+  corrected = ModelPipe { ..pipe, length: length else pipe.length, rate: rate else pipe.rate }
+  round_id: Int? = match named {
+    :unnamed => none
+    :current => pipe.round
+    :one_before => pipe.round - 1
+    :one_after => pipe.round + 1
+  }
+
+  is_stale = named is :one_before | :one_after
+    or (named is :unnamed and pipe.round > 1 and corrected != pipe)
+  is_fixed = corrected.length != pipe.length
+    and @surveys.any(survey => survey.pipe == at and survey.stage is :accepted)
+
+  sent = scenes.pipe_json("Pipe {pipe.id}", corrected.length, corrected.rate)
+  reply = scenes.correct_in(round_id, pipe.id, sent)
+  expect reply.status() == if is_stale or is_fixed { 409 } else { 200 }
+  expect reply.contains("not_current_round") == is_stale
+  if reply.status() == 200 { @pipes[at] = corrected }
+}
+
 fn World.act(edit self, action: Action) {
   match action {
     :submit(crew, pipe, drives) => @submit(crew, pipe, drives)
@@ -285,14 +311,7 @@ fn World.act(edit self, action: Action) {
         survey.stage = :returned
       }
     }
-    :correct_pipe(pipe, length, rate) => {
-      (id, at) = (pipe + 1, @current(pipe))
-      is_fixed = @surveys.any(survey => survey.pipe == at and survey.stage is :accepted)
-      is_refused = is_fixed and length != @pipes[at].length
-      reply = admin().put("/pipes/{id}", scenes.pipe_json("Pipe {id}", length, rate))
-      expect reply.status() == if is_refused { 409 } else { 200 }
-      if not is_refused { @pipes[at] = ModelPipe { ..@pipes[at], length, rate } }
-    }
+    :correct_pipe(pipe, named, length, rate) => @correct(pipe, named, length, rate)
     :open_round(listed, length, rate) => @open_round(listed, length, rate)
   }
 }
@@ -446,4 +465,19 @@ test "a survey that's left over never comes to see more, whatever is sent for it
   if is_returned { actions.push(:send_back(0)) }
   for drives in revisions { actions.push(:resubmit(0, 0, drives)) }
   check_against_model(actions + [:accept(0)])
+}
+
+type Corrections = List<(Which, Named, Short?, Rate?)> where it.size <= 6
+
+test "a correction changes no round that it didn't name, except round 1" (
+  listed: Listed,
+  corrections: Corrections,
+) {
+  set_time_limit(120s)
+  var actions: List<Action> = [:open_round(listed, 5, 900)]
+  for (pipe, named, length, rate) in corrections {
+    actions.push(:correct_pipe(pipe, named, length, rate))
+  }
+
+  check_against_model(actions)
 }
