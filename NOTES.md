@@ -17,11 +17,12 @@
 11. A survey's `overlaps` never list itself, or a survey of another pipe or round.
 12. No other way of matching a run to the known defects has more matches, or as many with a smaller sum of distances.
 13. A survey that's left over from an earlier round never comes to see more of the pipe.
+14. A correction never changes the length or rate of a round that it didn't name, except round 1.
 
 ## Other rules
 - Every pipe begins in round 1, "Initial", even one that's added after later rounds have opened. Opening a round makes it the current round of each pipe that it lists, with the whole length unpaid.
 - A survey that's left over from an earlier round can still be withdrawn, returned or accepted, and resubmitted with runs that see no more than its present ones. So once it's shortened, it can't grow back. That round's length and rate can no longer be corrected.
-- Round ids rise in the order that the rounds opened, and may have gaps. An unknown `round_id` gets 409 in a new survey, and an empty list from `GET /surveys`. `?unfinished=false` lists all of a round's pipes.
+- Round ids rise in the order that the rounds opened, and may have gaps. An unknown `round_id` gets 409 in a new survey or a correction, and an empty list from `GET /surveys`. `?unfinished=false` lists all of a round's pipes.
 - The rate is the same for every contractor, and is that of the survey's round on the day of acceptance.
 - A pipe's condition covers one round, so sightings from different rounds never merge. By default it's the newest round in which the pipe has an accepted survey, or its current round if there's none.
 - An accepted survey keeps the defects and scores that it was accepted with, while a condition uses today's tolerance and scores.

@@ -39,7 +39,7 @@ Each takes a bearer token. An account is a `contractor`, a `reviewer` or an `adm
 | `POST /accounts` | admin | Takes `name` and `role`. The reply has the token, which is shown only once |
 | `GET /accounts` | admin | Lists the accounts |
 | `POST`, `DELETE /accounts/:id/token` | admin | Replaces or revokes a token. Account 1 gets 409, since its token is ADMIN_TOKEN |
-| `POST /pipes`, `PUT /pipes/:id` | admin | Adds or corrects a pipe, with all the fields shown above. A new pipe is in round 1, and a corrected length or rate is for its current round only |
+| `POST /pipes`, `PUT /pipes/:id` | admin | Adds or corrects a pipe, with all the fields shown above. A new pipe is in round 1, and a corrected length or rate is for its current round only. A correction may name that round as `round_id`, and has to if it changes the length or rate of a pipe that's past round 1. Without it then, or with another round, it gets 409 `not_current_round` |
 | `POST /rounds` | admin | Takes a unique `name` and 1 to 1000 `pipes`, each a `pipe_id` with an optional `length_mm` and `rate_cents_per_m`, which default to its present ones. It becomes their current round |
 | `PUT /defect-types/:code` | admin | Takes `score`, and adds the type if it's new |
 | `PUT /tolerance` | admin | Takes `tolerance_mm`, which starts at 500 |
@@ -79,7 +79,7 @@ A `distance_mm` is from the manhole where its run began, and every other positio
   - Two defects that one run saw are never scored as one. However many sightings a run has in a stretch, there are at least as many defects within the tolerance of that stretch.
   - With exactly two runs in all, a defect that both saw is scored once: no way of pairing their sightings within the tolerance would leave fewer defects. For a pipe's condition, that means two runs among all the round's accepted surveys.
   - With three or more runs, less is proved. If several defects end up within the tolerance of each other, then one run logged at least that many within the tolerance of that stretch. Two runs' sightings that are within the tolerance can still be scored as two defects, as NOTES.md shows.
-- **The checks before a write** (src/reviews.stet and src/surveys.stet). Accepting and returning write nothing until they have found the survey submitted, at the revision that the reviewer named. Resubmitting and withdrawing write nothing until they have found it not accepted. If a new survey names a round, nothing is written until that's found to be its pipe's current one.
+- **The checks before a write** (src/reviews.stet, src/surveys.stet and src/pipes.stet). Accepting and returning write nothing until they have found the survey submitted, at the revision that the reviewer named. Resubmitting and withdrawing write nothing until they have found it not accepted. If a new survey or a correction names a round, nothing is written until that's found to be its pipe's current one. A correction that names none writes nothing until it has found the pipe in round 1, or with the length and rate that were sent.
 
 **Checked by the database** on every write, whichever route or program makes it (src/database.stet):
 - In each of its rounds, each millimetre of a pipe is in exactly one paid stretch or else in its unpaid stretch, and no paid stretch goes past its end.

@@ -77,11 +77,11 @@ test "a crew sees its own repeats, within one pipe and round and on that round's
     expect shown(acme, g) == [entry(h, acme_id, 20_000)]
     expect shown(acme, f) == [entry(e, acme_id, 60_000)]
 
-    expect admin().put("/pipes/{q}", pipe_json("Q", 90_000)).status() == 200
+    expect scenes.correct_in(2, q, pipe_json("Q", 90_000)).status() == 200
     expect shown(acme, g) == [entry(h, acme_id, 10_000)]
     expect shown(acme, f) == [entry(e, acme_id, 60_000)]
 
-    expect admin().put("/pipes/{q}", pipe_json("Q", 100_000)).status() == 200
+    expect scenes.correct_in(2, q, pipe_json("Q", 100_000)).status() == 200
     expect shown(acme, g).is_empty()
     expect shown(acme, f) == [entry(e, acme_id, 60_000)]
   })

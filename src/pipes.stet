@@ -1,7 +1,8 @@
 // The city's pipes, with their lengths and pay rates. Anyone who's signed in may read them.
 import error
+import format
 import json { Json }
-import server/db { Page, Tx }
+import server/db { Db, Page, Tx }
 import server/http { Created, SignedIn }
 import server/owned
 import server/row
@@ -60,18 +61,49 @@ fn add_pipe(admin: Admin, edit tx: Tx, new: NewPipe) -> Created<Pipe> {
   Created(as_saved(pipe, new))
 }
 
+// A caller names the round that they have in mind, since another may have opened in the meantime.
+pub fn check_round(pipe: Pipe, named: Int?) {
+  claim succeeds == (named is none or named == pipe.round_id)
+
+  if named is some(round_id) and round_id != pipe.round_id {
+    fail error.conflict("the pipe is in round {pipe.round_id}", code: "not_current_round")
+  }
+}
+
+const first_round_id = 1
+
+data Correction is Json { pipe: format.Flat<NewPipe>, round_id: Int? = none }
+
+// A length or a rate that comes with no round is taken to be round 1's.
+fn pipe_to_correct(edit tx: Tx, id: Int, new: NewPipe, round_id: Int?) -> Pipe {
+  claim if succeeds and round_id is some(named) { result.round_id == named }
+  claim if succeeds and round_id is none and result.round_id != first_round_id {
+    new.length_mm == result.length_mm and new.rate_cents_per_m == result.rate_cents_per_m
+  }
+
+  pipe = error.found(tx.find<Pipe>(access.pipes(), id))
+  keeps_terms = new.length_mm == pipe.length_mm and new.rate_cents_per_m == pipe.rate_cents_per_m
+  check_round(pipe, if keeps_terms { round_id } else { round_id else first_round_id })
+  pipe
+}
+
 // Earlier rounds keep their length and rate. The database's rules refuse, with 409, a correction
 // that would move the axis under a survey.
-fn correct_pipe(admin: Admin, edit tx: Tx, id: Int, new: NewPipe) -> Pipe {
-  pipe = error.found(tx.execute_one<PipeRow>("""
+fn correct_pipe(admin: Admin, edit tx: Tx, id: Int, correction: Correction) -> Pipe {
+  claim before Db.write {
+    pipe_to_correct(_, id, correction.pipe.value, correction.round_id) returned _
+  }
+
+  new = correction.pipe.value
+  round_id = pipe_to_correct(edit tx, id, new, correction.round_id).round_id
+  pipe = row.required(tx.execute_one<PipeRow>("""
     update {access.editable_pipes(admin)}
     set name = {new.name}, upstream_manhole = {new.upstream_manhole},
       downstream_manhole = {new.downstream_manhole}
     where id = {id} returning *
     """))
 
-  current =
-    access.editable_round_pipes(admin).where("round_id = {pipe.round_id} and pipe_id = {id}")
+  current = access.editable_round_pipes(admin).where("round_id = {round_id} and pipe_id = {id}")
   tx.must_change("update {current} set rate_cents_per_m = {new.rate_cents_per_m}")
   tx.execute("""
     update {current}

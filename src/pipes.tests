@@ -32,11 +32,24 @@ test "a pipe needs a name of its own, a length and a rate" {
   })
 }
 
+test "a correction's fields are checked as a new pipe's are, and only it may name a round" {
+  with_server(() => {
+    id = scenes.add_pipe("Elm")
+    with_field = pipe_json("Oak").replace("}", `,"NAME":1}`)
+    expect admin().post("/pipes", with_field.replace("NAME", "round_id")).text_at("field")
+      == "round_id"
+    expect admin().put("/pipes/{id}", with_field.replace("NAME", "round")).text_at("field")
+      == "round"
+    expect scenes.correct_in(1, id, pipe_json("Oak", length_mm: 0)).text_at("field") == "length_mm"
+    expect scenes.correct_in(2, 99, pipe_json("Oak")).status() == 404
+  })
+}
+
 test "adding or correcting a pipe replies with the pipe as it's then stored" {
   with_server(() => {
     expect admin().post("/pipes", pipe_json("Elm")).body == admin().get("/pipes/1").body
-    _ = scenes.open_round("2027", [scenes.entry(1)])
-    expect admin().put("/pipes/1", pipe_json("Oak", 90_000, 300)).body
+    round = scenes.open_round("2027", [scenes.entry(1)])
+    expect scenes.correct_in(round, 1, pipe_json("Oak", 90_000, 300)).body
       == admin().get("/pipes/1").body
   })
 }

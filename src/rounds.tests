@@ -172,8 +172,8 @@ test "a survey that's left over keeps to its own round, whatever happens in the 
     // Round 1's acceptances don't lock this round's length, but its surveys do lock the manholes.
     before = (acme.get("/surveys/1").body, acme.get("/surveys/2").body)
     corrected = pipe_json("Q", 102_000, 400)
-    expect admin().put("/pipes/{q}", corrected.replace("MH-1", "MH-3")).status() == 409
-    expect admin().put("/pipes/{q}", corrected).status() == 200
+    expect correct_in(remeasured, q, corrected.replace("MH-1", "MH-3")).status() == 409
+    expect correct_in(remeasured, q, corrected).status() == 200
     expect shown_terms(q) == (remeasured, 102_000, 400)
     expect progress(1) == [(100_000, 250, 100_000, 25_000)]
 
@@ -187,7 +187,7 @@ test "a survey that's left over keeps to its own round, whatever happens in the 
       == `[{"defect_type":"crack","position_mm":20000,"times_seen":2,"score":3}]`
     expect accept(admin(), id).int_at("amount_cents") == 40_800
 
-    expect admin().put("/pipes/{q}", pipe_json("Q", 103_000, 400)).status() == 409
+    expect correct_in(remeasured, q, pipe_json("Q", 103_000, 400)).status() == 409
     expect (acme.get("/surveys/1").body, acme.get("/surveys/2").body) == before
   })
 }
@@ -317,7 +317,7 @@ test "the city sees what each pipe that was ever in a round has been paid there"
     round = scenes.open_round("2027", [entry(r), entry(q, 10_000, 100), entry(p, 10_000, 100)])
     _ = get_accepted(acme, p, [run(:upstream, 10_500)])
     _ = get_accepted(acme, q, [run(:upstream, 4000)])
-    expect admin().put("/pipes/{q}", pipe_json("Quay", 10_000, 300)).status() == 200
+    expect correct_in(round, q, pipe_json("Quay", 10_000, 300)).status() == 200
     _ = get_accepted(acme, q, [run(:downstream, 1000)])
     _ = (submit(acme, r, [run(:upstream, 100)]), scenes.open_round("2028", [entry(q, 7, 7)]))
 
@@ -371,18 +371,19 @@ test "an acceptance that races a round's opening is paid in its own round" {
   })
 }
 
-test "a correction that races a round's opening isn't lost" {
+test "a correction that races a round's opening is made before it, or else refused" {
   with_city(() => {
-    p = add_pipe("P")
-    expect race(
+    (p, named) = (add_pipe("P"), each(none, some(1)))
+    statuses = race(
       each(0ms, 2ms, 20ms),
-      () => admin().put("/pipes/{p}", pipe_json("P", 90_000, 300)),
+      () => correct_in(named, p, pipe_json("P", 90_000, 300)),
       () => admin().post("/rounds", round_json("2027", [entry(p)])),
-    ) == (200, 201)
+    )
 
-    // Either the round began with the corrected terms, or the correction was made in it.
+    // The new round takes its terms from round 1, so the two agree either way.
     (round_id, length_mm, rate) = shown_terms(p)
-    expect round_id > 1 and (length_mm, rate) == (90_000, 300)
+    expect (statuses, length_mm, rate) is ((200, 201), 90_000, 300) | ((409, 201), 100_000, 250)
+    expect round_id > 1 and progress(1) == [(length_mm, rate, 0, 0)]
   })
 }
 

@@ -13,6 +13,7 @@ import ./axis { Length, Millimetres, Run }
 import ./defects { Defect }
 import ./overlaps { Overlap }
 import ./payments { Payment }
+import ./pipes
 import ./runs
 import ./scoring
 
@@ -147,7 +148,6 @@ fn submit(contractor: Contractor, edit tx: Tx, new: NewSurvey) -> Created<Receip
   Created(receipt)
 }
 
-// A crew can name the round that it worked in, since another may have opened in the meantime.
 fn pipe_to_survey(edit tx: Tx, pipe_id: Int, round_id: Int?) -> Pipe {
   claim if succeeds and round_id is some(named) { result.round_id == named }
 
@@ -157,10 +157,7 @@ fn pipe_to_survey(edit tx: Tx, pipe_id: Int, round_id: Int?) -> Pipe {
     "isn't one of the city's pipes",
   )
 
-  if round_id is some(named) and named != pipe.round_id {
-    fail error.conflict("the pipe is in round {pipe.round_id}", code: "not_current_round")
-  }
-
+  pipes.check_round(pipe, round_id)
   pipe
 }
 
