@@ -36,3 +36,46 @@ test "a filter that's misspelt or empty is refused, and doesn't give every round
     }
   })
 }
+
+// Each route that has filters, with a valid value for each of them, and whether it has pages.
+fn filtered_routes() -> List<(Text, List<(Text, Text)>, Bool)> {
+  [
+    ("/earnings", [("round_id", "1")], true),
+    (
+      "/surveys",
+      [("status", "accepted"), ("pipe_id", "1"), ("round_id", "1"), ("contractor_id", "2")],
+      true,
+    ),
+    ("/pipes", [("name", "Elm")], true),
+    ("/rounds/1/pipes", [("unfinished", "true")], true),
+    ("/pipes/1/condition", [("round_id", "1")], false),
+  ]
+}
+
+type AnyName = Text where 1 <= it.char_count() <= 12
+
+test "a route with filters takes its own, each with a value, and no other name" (drawn: AnyName) {
+  set_time_limit(120s)
+  with_city(() => {
+    _ = add_pipe("Elm")
+    every_filter = filtered_routes().flat_map(((_, filters, _)) => filters.map(((name, _)) => name))
+    for (path, filters, has_pages) in filtered_routes() {
+      valid = filters.map(((name, value)) => "{name}={value}").join("&")
+      expect admin().get("{path}?{valid}&").status() == 200
+
+      for name in Set.of(every_filter + [drawn, "after", "limit", "Round_id", "id"]) {
+        is_filter = filters.any(((own, _)) => own == name)
+        is_paging = has_pages and name is "after" | "limit"
+        refused: Text? = if is_paging { none } else { name }
+        sent = name.percent_encode()
+        for query in ["{sent}=", sent] {
+          expect (path, query, bad_field(admin().get("{path}?{query}"))) == (path, query, refused)
+        }
+
+        if not is_filter and not is_paging {
+          expect (path, bad_field(admin().get("{path}?{valid}&{sent}=1"))) == (path, refused)
+        }
+      }
+    }
+  })
+}
