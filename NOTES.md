@@ -23,6 +23,7 @@
 - Every pipe begins in round 1, "Initial", even one that's added after later rounds have opened. Opening a round makes it the current round of each pipe that it lists, with the whole length unpaid.
 - A survey that's left over from an earlier round can still be withdrawn, returned or accepted, and resubmitted with runs that see no more than its present ones. So once it's shortened, it can't grow back. That round's length and rate can no longer be corrected.
 - Round ids rise in the order that the rounds opened, and may have gaps. An unknown `round_id` gets 409 in a new survey or a correction, and an empty list from `GET /surveys`. `?unfinished=false` lists all of a round's pipes.
+- A condition has no pages, so it refuses `after` and `limit` as it does any other name that it doesn't take. A route with no filters passes over such names.
 - The rate is the same for every contractor, and is that of the survey's round on the day of acceptance.
 - A pipe's condition covers one round, so sightings from different rounds never merge. By default it's the newest round in which the pipe has an accepted survey, or its current round if there's none.
 - An accepted survey keeps the defects and scores that it was accepted with, while a condition uses today's tolerance and scores.

@@ -55,7 +55,7 @@ Each takes a bearer token. An account is a `contractor`, a `reviewer` or an `adm
 | `GET /rounds/:id/pipes` | city | Each pipe that was ever in the round, with that round's length, rate, `paid_mm` and `amount_cents`. `?unfinished=true` keeps those with any length unpaid |
 | `GET /pipes/:id/condition` | city | The defects and score from one round's accepted surveys together, and any stretch still `unseen`. It's for `?round_id=`, or else the newest round with an accepted survey, or else the current one |
 
-A `distance_mm` is from the manhole where its run began, and every other position is from the upstream manhole. A list has up to 100 `items`, and if there are more, a `next` to send as `?after=`. An error is `{"error": …}`, sometimes with a `code` or a `field`. To retry a write safely, send it with an `Idempotency-Key` header. `GET /healthz` needs no token.
+A `distance_mm` is from the manhole where its run began, and every other position is from the upstream manhole. A list has up to 100 `items`, and if there are more, a `next` to send as `?after=`. On the five routes that have filters, a query name that the route doesn't take, or a filter with an empty value, gets 400 with that name as `field`. An error is `{"error": …}`, sometimes with a `code` or a `field`. To retry a write safely, send it with an `Idempotency-Key` header. `GET /healthz` needs no token.
 
 **A run that overshoots** the recorded length is taken, and the reviewer sees by how much. Pay stops at the far manhole, and a defect that's logged beyond it is placed there. NOTES.md has the finer rules.
 
@@ -95,6 +95,7 @@ A `distance_mm` is from the manhole where its run began, and every other positio
 - That a new survey joins its pipe's current round and is shown on that round's length, and that a condition has the right round and no other's sightings.
 - That a survey that's left over from an earlier round is refused if it would see more, and otherwise can be resubmitted. The model covers that.
 - That `overlaps` has the right surveys, in order: never the survey itself, nor one of another pipe or round, and none left out of the first 20. Also that each is measured by its present runs, on its round's length. The model covers all of that but the limit of 20.
+- That a misspelt or empty filter is refused.
 - That a round opens with all its pipes or not at all, and that an upgrade keeps what was stored.
 - That the runs, defects and payment shown with a survey are its own, and who may call each route.
 - That every route that writes refuses a token that was revoked or replaced while its request was under way.

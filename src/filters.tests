@@ -66,7 +66,9 @@ test "a route with filters takes its own, each with a value, and no other name" 
       for name in Set.of(every_filter + [drawn, "after", "limit", "Round_id", "id"]) {
         is_filter = filters.any(((own, _)) => own == name)
         is_paging = has_pages and name is "after" | "limit"
-        refused: Text? = if is_paging { none } else { name }
+
+        // An empty `after` asks for the first page, but `limit` has to be a number.
+        refused: Text? = if is_paging and name == "after" { none } else { name }
         sent = name.percent_encode()
         for query in ["{sent}=", sent] {
           expect (path, query, bad_field(admin().get("{path}?{query}"))) == (path, query, refused)

@@ -9,6 +9,7 @@ import server/row
 import server/verbs { Verbs }
 import ./access { Admin, Pipe, PipeRow, User }
 import ./axis { Length }
+import ./filters
 import ./pay { CentsPerMetre }
 
 pub fn add_routes(edit router: http.Router<User>) {
@@ -22,7 +23,13 @@ type Label = Text where 1 <= it.char_count() <= 100
 
 data Filter is http.Query { name: Label? = none }
 
-fn list_pipes(_: SignedIn<User>, filter: Filter, paging: owned.Wanted<100>) -> Page<Pipe> {
+fn list_pipes(
+  _: SignedIn<User>,
+  request: http.Request,
+  filter: Filter,
+  paging: owned.Wanted<100>,
+) -> Page<Pipe> {
+  filters.check<Filter>(request, has_pages: true)
   var rows = access.pipes()
   if filter.name is some(name) { rows = rows.where("name = {name}") }
   db.page<Pipe>(rows, "id", paging.page())

@@ -10,6 +10,7 @@ import server/verbs { Verbs }
 import ./access { Round, User }
 import ./axis { Length, Millimetres, Stretch }
 import ./defects { Defect }
+import ./filters
 import ./pay { CentsPerMetre }
 import ./payments
 import ./runs
@@ -34,6 +35,7 @@ data Earnings is Json, Row {
 
 fn list_earnings(
   user: MaybeStaff<User>,
+  request: http.Request,
   wanted: InRound,
   paging: owned.Wanted<100>,
 ) -> Page<Earnings> {
@@ -41,6 +43,7 @@ fn list_earnings(
     every line in result.items { access.may_see(user, line.contractor_id) }
   }
 
+  filters.check<InRound>(request, has_pages: true)
   var counted = access.visible_surveys(user)
   if wanted.round_id is some(id) {
     // A round is never deleted, so this needn't share a snapshot with the page.
@@ -80,10 +83,12 @@ data ProgressFilter is http.Query { unfinished: Bool = false }
 fn list_progress(
   staff: Staff<User>,
   edit tx: Tx,
+  request: http.Request,
   id: Int,
   filter: ProgressFilter,
   paging: owned.Wanted<100>,
 ) -> Page<Progress> {
+  filters.check<ProgressFilter>(request, has_pages: true)
   round = error.found(tx.find<Round>(access.rounds(), id))
   var listed = access.terms_with_unpaid(staff).where("round_id = {round.id}")
   if filter.unfinished { listed = listed.where("unpaid_from_mm < unpaid_to_mm") }
@@ -118,6 +123,7 @@ fn show_condition(
   id: Int,
   wanted: InRound,
 ) -> Condition {
+  filters.check<InRound>(request, has_pages: false)
   (round_id, offer, logged, settings) = db.snapshot(tx => {
     chosen = wanted.round_id else default_round(edit tx, staff, id)
     accepted =

@@ -11,6 +11,7 @@ import server/verbs { Verbs }
 import ./access { Contractor, Pipe, User }
 import ./axis { Length, Millimetres, Run }
 import ./defects { Defect }
+import ./filters
 import ./overlaps { Overlap }
 import ./payments { Payment }
 import ./pipes
@@ -59,11 +60,17 @@ data Filter is http.Query {
   contractor_id: Int? = none,
 }
 
-fn list_surveys(user: MaybeStaff<User>, filter: Filter, paging: owned.Wanted<100>) -> Page<Survey> {
+fn list_surveys(
+  user: MaybeStaff<User>,
+  request: http.Request,
+  filter: Filter,
+  paging: owned.Wanted<100>,
+) -> Page<Survey> {
   claim if succeeds {
     every survey in result.items { access.may_see(user, survey.contractor_id) }
   }
 
+  filters.check<Filter>(request, has_pages: true)
   var rows = access.visible_surveys(user)
   if filter.status is some(status) { rows = rows.where("status = {status}") }
   if filter.pipe_id is some(id) { rows = rows.where("pipe_id = {id}") }
