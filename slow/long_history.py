@@ -23,7 +23,7 @@ def run(sightings):
     return {"start": "upstream", "length_mm": LENGTH, "defects": defects}
 
 
-# Each history is a number of surveys, and what the runs of each saw. They grow in different ways.
+# Each history says what the runs of each survey saw. They grow in different ways.
 def same_defects(_survey):
     return [[(CODES[0], at) for at in range(first, 10_000, 10)] for first in range(10)]
 
@@ -40,30 +40,53 @@ def small_surveys(survey):
     return [[(CODES[0], survey % 100)], [(CODES[1], 5)]]
 
 
-HISTORIES = [(150, same_defects), (40, new_defects), (20, many_types), (3000, small_surveys)]
+# Each has the counts of surveys at which it has to be answered, and then those at which it may
+# get 507 instead.
+HISTORIES = [
+    (new_defects, [30, 40], [60, 90]),
+    (same_defects, [150], []),
+    (many_types, [20], []),
+    (small_surveys, [3000], []),
+]
 
 
-def check_history(crew, count, logs_of):
+def read_condition(pipe, may_be_refused):
+    try:
+        return call(ADMIN, "GET", f"/pipes/{pipe}/condition")
+    except AssertionError as refusal:
+        if may_be_refused and "/condition: 507 " in str(refusal):
+            return None
+        raise
+
+
+def check_condition(crew, pipe, seen, may_be_refused):
     """Several reviewers at once get the exact condition, and a contractor is served meanwhile."""
-    pipe, seen = add_pipe(logs_of.__name__, LENGTH, 1000), Counter()
-    for survey in range(count):
-        logs = logs_of(survey)
-        seen.update(sighting for log in logs for sighting in log)
-        runs = [run(log) for log in logs]
-        accept(call(crew, "POST", "/surveys", {"pipe_id": pipe, "runs": runs})["id"])
-
     start = time.monotonic()
     with ThreadPoolExecutor(4) as pool:
-        replies = [pool.submit(call, ADMIN, "GET", f"/pipes/{pipe}/condition") for _ in range(4)]
+        replies = [pool.submit(read_condition, pipe, may_be_refused) for _ in range(4)]
         while not all(reply.done() for reply in replies):
             assert call(crew, "GET", "/earnings")["items"]
             time.sleep(0.05)
 
-    print(f"{logs_of.__name__}: {time.monotonic() - start:.1f} s")
-    for reply in replies:
-        defects = reply.result()["defects"]
-        assert len(defects) == len(seen)
+    answers = [reply.result() for reply in replies if reply.result() is not None]
+    print(f"  {seen.total()} sightings: {len(answers)} answered in {time.monotonic() - start:.1f} s")
+    for answer in answers:
+        defects = answer["defects"]
+        assert len(defects) == answer["score"] == len(seen)
         assert {(d["defect_type"], d["position_mm"]): d["times_seen"] for d in defects} == seen
+
+
+def check_history(crew, logs_of, answered_at, refusable_at):
+    print(logs_of.__name__)
+    pipe, seen = add_pipe(logs_of.__name__, LENGTH, 1000), Counter()
+    counts = answered_at + refusable_at
+    for survey in range(1, max(counts) + 1):
+        logs = logs_of(survey)
+        seen.update(sighting for log in logs for sighting in log)
+        runs = [run(log) for log in logs]
+        accept(call(crew, "POST", "/surveys", {"pipe_id": pipe, "runs": runs})["id"])
+        if survey in counts:
+            check_condition(crew, pipe, seen, survey in refusable_at)
 
 
 with serving():
@@ -73,5 +96,5 @@ with serving():
         call(ADMIN, "PUT", f"/defect-types/{code}", {"score": 1})
 
     crew = add_contractor("crew")
-    for count, logs_of in HISTORIES:
-        check_history(crew, count, logs_of)
+    for history in HISTORIES:
+        check_history(crew, *history)
