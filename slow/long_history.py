@@ -1,7 +1,7 @@
 #!/usr/bin/env python3
 """An accepted survey stays for good, so a pipe's condition has to cope as they pile up.
 
-This takes a few minutes, so the gate doesn't run it. After `stet build`:
+This takes about 15 minutes, so the gate doesn't run it. After `stet build`:
 
     PROGRAM=tmp/main PORT=8090 DATA=$(mktemp -d) kit/bin/with-database slow/long_history.py
 """
@@ -40,13 +40,31 @@ def small_surveys(survey):
     return [[(CODES[0], survey % 100)], [(CODES[1], 5)]]
 
 
+# Each run's defects are upstream of all the earlier runs', which is the most work to keep in order.
+def short_runs(survey):
+    firsts = [30_010 - survey * 10 - turn for turn in range(10)]
+    return [[(CODES[0], at) for at in range(first, LENGTH, 1_000_000)] for first in firsts]
+
+
+def shortest_runs(survey):
+    return [[(CODES[0], 300_010 - survey * 10 - turn)] for turn in range(10)]
+
+
+# A sighting could then be of any of 1000 known defects.
+def one_spot(_survey):
+    return [[(CODES[0], 5000)] * 1000] * 10
+
+
 # Each has the counts of surveys at which it has to be answered, and then those at which it may
-# get 507 instead.
+# get 507 instead. README.md says that 300,000 sightings are answered, however they're spread.
 HISTORIES = [
     (new_defects, [30, 40], [60, 90]),
     (same_defects, [150], []),
-    (many_types, [20], []),
+    (many_types, [20, 30], []),
+    (one_spot, [30], []),
     (small_surveys, [3000], []),
+    (short_runs, [3000], []),
+    (shortest_runs, [30_000], []),
 ]
 
 
@@ -59,7 +77,7 @@ def read_condition(pipe, may_be_refused):
         raise
 
 
-def check_condition(crew, pipe, seen, may_be_refused):
+def check_condition(crew, pipe, seen, defect_count, may_be_refused):
     """Several reviewers at once get the exact condition, and a contractor is served meanwhile."""
     start = time.monotonic()
     with ThreadPoolExecutor(4) as pool:
@@ -72,21 +90,28 @@ def check_condition(crew, pipe, seen, may_be_refused):
     print(f"  {seen.total()} sightings: {len(answers)} answered in {time.monotonic() - start:.1f} s")
     for answer in answers:
         defects = answer["defects"]
-        assert len(defects) == answer["score"] == len(seen)
-        assert {(d["defect_type"], d["position_mm"]): d["times_seen"] for d in defects} == seen
+        assert len(defects) == answer["score"] == defect_count
+        listed = Counter()
+        for defect in defects:
+            listed[defect["defect_type"], defect["position_mm"]] += defect["times_seen"]
+        assert listed == seen
 
 
 def check_history(crew, logs_of, answered_at, refusable_at):
     print(logs_of.__name__)
-    pipe, seen = add_pipe(logs_of.__name__, LENGTH, 1000), Counter()
+    pipe = add_pipe(logs_of.__name__, LENGTH, 1000)
+    seen, most_in_one_run = Counter(), Counter()
     counts = answered_at + refusable_at
     for survey in range(1, max(counts) + 1):
         logs = logs_of(survey)
-        seen.update(sighting for log in logs for sighting in log)
+        for log in logs:
+            seen.update(log)
+            for sighting, count in Counter(log).items():
+                most_in_one_run[sighting] = max(most_in_one_run[sighting], count)
         runs = [run(log) for log in logs]
         accept(call(crew, "POST", "/surveys", {"pipe_id": pipe, "runs": runs})["id"])
         if survey in counts:
-            check_condition(crew, pipe, seen, survey in refusable_at)
+            check_condition(crew, pipe, seen, most_in_one_run.total(), survey in refusable_at)
 
 
 with serving():
