@@ -4,6 +4,7 @@ part proofs/defects
 import json { Json }
 import sql { Row }
 import ./axis { Length, Millimetres, Run }
+import ./inserting
 import ./pairing { Pair, count_between, is_in_order, is_pairing }
 
 pub type Score = Int where 0 <= it <= 1_000_000
@@ -120,25 +121,41 @@ pub fn merge(pipe_length: Length, runs: [Run], scoring: Scoring) -> List<Defect>
     }
   }
 
-  by_type = merge_by_type(pipe_length, runs, scoring)
+  by_type = merge_by_type(pipe_length, runs, scoring.tolerance_mm)
   var merged = List<Defect>()
-  for _, found in by_type {
-    invariant every code: Text {
-      of_type(merged, code) == if _rest.has(code) { [] } else { by_type.get(code) else [] }
+  for defect_type, known in by_type {
+    invariant every defect in merged {
+      scoring.scores.get(defect.defect_type) == some(defect.score)
     }
 
-    merged.extend(found)
+    invariant every code: Text {
+      is_listing(
+        of_type(merged, code),
+        if _rest.has(code) { Known {} } else { known_of(by_type, code) },
+      )
+    }
+
+    score = scoring.scores.get(defect_type) else panic("a sighting's type is one of the city's")
+    listed = known.list(defect_type, score)
+    proof only_one_type(merged, listed, defect_type)
+    merged.append(listed)
   }
 
   spec grouped = merged
   merged.sort_by(defect => (defect.position_mm, defect.defect_type[..]))
   prove every code: Text {
-    meets_rules(of_type(merged, code), logs_of(runs, pipe_length, code), scoring.tolerance_mm)
+    accounts_for(of_type(merged, code), logs_of(runs, pipe_length, code))
+      and are_placed(
+        positions_of(of_type(merged, code)),
+        logs_of(runs, pipe_length, code),
+        scoring.tolerance_mm,
+      )
   } by {
     prove is_permutation(of_type(merged, code), of_type(grouped, code))
     order_is_ignored(
       of_type(merged, code),
       of_type(grouped, code),
+      known_of(by_type, code),
       logs_of(runs, pipe_length, code),
       scoring.tolerance_mm,
     )
@@ -147,35 +164,54 @@ pub fn merge(pipe_length: Length, runs: [Run], scoring: Scoring) -> List<Defect>
   merged
 }
 
-fn merge_by_type(pipe_length: Length, runs: [Run], scoring: Scoring) -> Map<Text, List<Defect>> {
-  claim every code: Text { has_merged(result, code, runs, pipe_length, scoring) }
+// The defects of one type so far, in order along the pipe, with an item in each list for each. A
+// condition may have a great many runs, so these are bare numbers that are quick to move up.
+data Known { positions: List<Millimetres> = [], times_seen: List<u32> = [] }
 
-  var by_type = Map<Text, List<Defect>>()
+fn Known.list(self, defect_type: Text, score: Score) -> List<Defect> {
+  proved require @times_seen.size == @positions.size
+  claim is_listing(result, self)
+  claim every defect in result { defect.defect_type == defect_type and defect.score == score }
+
+  List.filled_by(@positions.size, at => Defect {
+    defect_type,
+    position_mm: @positions[at],
+    times_seen: @times_seen[at],
+    score,
+  })
+}
+
+fn merge_by_type(pipe_length: Length, runs: [Run], tolerance: Millimetres) -> Map<Text, Known> {
+  claim every code: Text { has_merged(result, code, runs, pipe_length, tolerance) }
+
+  var by_type = Map<Text, Known>()
   for at, run in runs {
-    invariant every code: Text { has_merged(by_type, code, runs[..at], pipe_length, scoring) }
+    invariant every code: Text {
+      has_merged(by_type, code, runs[..at], pipe_length, tolerance)
+    }
 
     prove every code: Text {
       if log_of(run, pipe_length, code).is_empty() {
-        has_merged(by_type, code, runs[..at + 1], pipe_length, scoring)
+        has_merged(by_type, code, runs[..at + 1], pipe_length, tolerance)
       }
     } by {
-      run_saw_none(by_type.get(code) else [], code, runs, at, pipe_length, scoring)
+      run_saw_none(known_of(by_type, code), code, runs, at, pipe_length, tolerance)
     }
 
     logged = positions_by_type(pipe_length, run)
     for defect_type, seen in logged {
       invariant every code: Text {
         if _rest.has(code) {
-          has_merged(by_type, code, runs[..at], pipe_length, scoring)
+          has_merged(by_type, code, runs[..at], pipe_length, tolerance)
         } else {
-          has_merged(by_type, code, runs[..at + 1], pipe_length, scoring)
+          has_merged(by_type, code, runs[..at + 1], pipe_length, tolerance)
         }
       }
 
-      edit known = by_type.get_or_insert(defect_type, [])
+      edit known = by_type.get_or_insert(defect_type, Known {})
       spec before = known
-      add_run(edit known, defect_type, seen, scoring)
-      proof one_more_run(before, known, defect_type, runs, at, pipe_length, scoring)
+      add_run(edit known, seen, tolerance)
+      proof one_more_run(before, known, defect_type, runs, at, pipe_length, tolerance)
     }
   }
 
@@ -183,40 +219,36 @@ fn merge_by_type(pipe_length: Length, runs: [Run], scoring: Scoring) -> Map<Text
 }
 
 // Adds what one run saw of a type to the known defects of that type.
-fn add_run(edit known: List<Defect>, defect_type: Text, seen: [Millimetres], scoring: Scoring) {
-  // The pairing only finds every pair if both lists are in order.
-  proved require is_in_order(positions_of(known)), is_in_order(seen)
-  claim is_fewest(known.size, positions_of(old known), seen, scoring.tolerance_mm)
-  claim is_added(old known, known, defect_type, seen, scoring)
-  claim is_placed(positions_of(old known), positions_of(known), seen, scoring.tolerance_mm)
+fn add_run(edit known: Known, seen: [Millimetres], tolerance: Millimetres) {
+  proved require is_in_order(known.positions), is_in_order(seen)
+  proved require known.times_seen.size == known.positions.size
+  claim is_fewest(known.positions.size, old known.positions, seen, tolerance)
+  claim is_added(old known, known, seen)
+  claim is_placed(old known.positions, known.positions, seen, tolerance)
 
-  score = scoring.scores.get(defect_type) else panic("a sighting's type is one of the city's")
-  pairs = pairing.pair_up(known.map(defect => defect.position_mm), seen, scoring.tolerance_mm)
-  count_seen_again(edit known, pairs)
+  pairs = pairing.pair_up(known.positions, seen, tolerance)
+  count_seen_again(edit known.times_seen, pairs)
 
   fresh = pairing.unpaired(seen, pairs)
-  known.extend(fresh.map(position_mm => Defect { defect_type, position_mm, times_seen: 1, score }))
-  known.sort_by_int(defect => defect.position_mm)
-  proof fresh_are_placed(
-    pairs,
-    positions_of(old known),
-    positions_of(known),
-    seen,
-    scoring.tolerance_mm,
-  )
+  places = fresh.map(new => known.positions.partition_point(position => position <= new))
+  proof places_keep_order(known.positions, places, fresh)
+  inserting.insert_all(edit known.positions, places, fresh)
+  inserting.insert_all(edit known.times_seen, places, List.filled(fresh.size, u32(1)))
+  proof fresh_are_placed(pairs, old known.positions, known.positions, seen, tolerance)
 }
 
-fn count_seen_again(edit known: List<Defect>, pairs: [Pair]) {
+fn count_seen_again(edit times_seen: List<u32>, pairs: [Pair]) {
   proved require pairs.all_distinct(pair => pair.known)
-  claim are_same_defects(old known, known)
-  claim sightings_in(known) == sightings_in(old known) + pairs.size
+  claim times_seen.size == (old times_seen).size
+  claim every at in 0..times_seen.size { 0 <= times_seen[at] - (old times_seen)[at] <= 1 }
+  claim times_seen.sum() == (old times_seen).sum() + pairs.size
 
   for done, pair in pairs {
     invariant every later in pairs[done..] {
-      if later.known < known.size { known[later.known] == (old known)[later.known] }
+      if later.known < times_seen.size { times_seen[later.known] == (old times_seen)[later.known] }
     }
 
-    known[pair.known].times_seen += 1
+    times_seen[pair.known] += 1
   }
 }
 

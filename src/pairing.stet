@@ -245,6 +245,7 @@ pub fn unpaired(seen: [Millimetres], pairs: [Pair]) -> List<Millimetres> {
     every pair in pairs { pair.seen < seen.size }
   claim result == left_out(seen, pairs.map(pair => pair.seen), seen.size)
   claim result.size == seen.size - pairs.size
+  claim if is_in_order(seen) { is_in_order(result) }
   claim every position in result { seen.has(position) }
 
   spec paired = pairs.map(pair => pair.seen)

@@ -4,42 +4,68 @@ part of defects
 // Its ends have no limit, so it can be any stretch that's been widened by the tolerance.
 spec data Span { from: Int, to: Int }
 
+spec fn known_of(by_type: Map<Text, Known>, code: Text) -> Known { by_type.get(code) else Known {} }
+
 spec fn has_merged(
-  by_type: Map<Text, List<Defect>>,
+  by_type: Map<Text, Known>,
   code: Text,
   runs: [Run],
   pipe_length: Length,
-  scoring: Scoring,
+  tolerance: Int,
 ) -> Bool {
-  is_merged(by_type.get(code) else [], code, logs_of(runs, pipe_length, code), scoring)
+  is_merged(known_of(by_type, code), logs_of(runs, pipe_length, code), tolerance)
 }
 
 // Whether these are the defects of one type, given each run's log of that type.
-spec fn is_merged(
-  known: [Defect],
-  code: Text,
+spec fn is_merged(known: Known, logs: [List<Millimetres>], tolerance: Int) -> Bool {
+  opaque
+  is_in_order(known.positions)
+    and is_counted(known, logs)
+    and are_placed(known.positions, logs, tolerance)
+    and (logs.size != 1 or known.positions == logs[0])
+}
+
+spec fn is_counted(known: Known, logs: [List<Millimetres>]) -> Bool {
+  known.times_seen.size == known.positions.size
+    and known.times_seen.sum() == logs.sum(log => log.size)
+    and (every times in known.times_seen { 1 <= times <= logs.size })
+    and every position in known.positions {
+      any log in logs { log.has(position) }
+    }
+}
+
+spec fn are_placed(positions: [Millimetres], logs: [List<Millimetres>], tolerance: Int) -> Bool {
+  opaque
+  (every log in logs { keeps_apart(positions, log, tolerance) })
+    and repeats_none(positions, logs, tolerance)
+    and (logs.size == 0 or keeps_apart(positions, logs[0], tolerance: 0))
+    and (logs.size != 2 or is_fewest(positions.size, logs[0], logs[1], tolerance))
+}
+
+spec fn is_listing(defects: [Defect], known: Known) -> Bool {
+  positions_of(defects) == known.positions
+    and defects.map(defect => defect.times_seen) == known.times_seen.map(times => Int(times))
+}
+
+proof fn only_one_type(merged: [Defect], listed: [Defect], defect_type: Text) {
+  require every defect in listed { defect.defect_type == defect_type }
+  claim every code: Text {
+    of_type(merged + listed, code)
+      == of_type(merged, code) + if code == defect_type { listed } else { [] }
+  }
+}
+
+proof fn order_is_ignored(
+  a: [Defect],
+  b: [Defect],
+  known: Known,
   logs: [List<Millimetres>],
-  scoring: Scoring,
-) -> Bool {
-  opaque
-  is_in_order(positions_of(known))
-    and meets_rules(known, logs, scoring.tolerance_mm)
-    and (logs.size != 1 or positions_of(known) == logs[0])
-    and every defect in known { is_scored_as(defect, code, scoring) }
-}
+  tolerance: Int,
+) {
+  require is_permutation(a, b), is_listing(b, known), is_merged(known, logs, tolerance)
+  claim accounts_for(a, logs) and are_placed(positions_of(a), logs, tolerance)
 
-spec fn meets_rules(defects: [Defect], logs: [List<Millimetres>], tolerance: Int) -> Bool {
-  opaque
-  accounts_for(defects, logs)
-    and (every log in logs { keeps_apart(positions_of(defects), log, tolerance) })
-    and repeats_none(positions_of(defects), logs, tolerance)
-    and (logs.size == 0 or keeps_apart(positions_of(defects), logs[0], tolerance: 0))
-    and (logs.size != 2 or is_fewest(defects.size, logs[0], logs[1], tolerance))
-}
-
-proof fn order_is_ignored(a: [Defect], b: [Defect], logs: [List<Millimetres>], tolerance: Int) {
-  require is_permutation(a, b), meets_rules(b, logs, tolerance)
-  claim meets_rules(a, logs, tolerance)
+  prove accounts_for(b, logs)
 
   same_counts(positions_of(a), positions_of(b))
 }
@@ -156,111 +182,107 @@ proof fn counts_add_up(
   claim count_between(whole, from, to) == count_between(a, from, to) + count_between(b, from, to)
 }
 
-spec fn is_scored_as(defect: Defect, code: Text, scoring: Scoring) -> Bool {
-  defect.defect_type == code and scoring.scores.get(code) == some(defect.score)
+// Each fresh sighting goes after the known defects that aren't beyond it.
+proof fn places_keep_order(known: [Millimetres], places: [Int], fresh: [Millimetres]) {
+  require is_in_order(known), is_in_order(fresh), places.size == fresh.size
+  require every at in 0..places.size {
+    0 <= places[at] <= known.size
+      and every k in 0..known.size { (k < places[at]) == (known[k] <= fresh[at]) }
+  }
+
+  claim inserting.are_places(places, known.size)
+  claim is_in_order(inserting.inserted(known, places, fresh))
+  claim every position in inserting.inserted(known, places, fresh) {
+    known.has(position) or fresh.has(position)
+  }
+
+  decreases places.size
+
+  last = places.size - 1
+  if last >= 0 {
+    places_keep_order(known[..places[last]], places[..last], fresh[..last])
+  }
 }
 
 // How one run's sightings change the defects of their type.
-spec fn is_added(
-  before: [Defect],
-  after: [Defect],
-  code: Text,
-  seen: [Millimetres],
-  scoring: Scoring,
-) -> Bool {
+spec fn is_added(before: Known, after: Known, seen: [Millimetres]) -> Bool {
   opaque
-  is_in_order(positions_of(after))
-    and sightings_in(after) == sightings_in(before) + seen.size
-    and every defect in after {
-      (any was in before { is_same_defect(was, defect) })
-        or (is_scored_as(defect, code, scoring)
-          and seen.has(defect.position_mm)
-          and defect.times_seen == 1)
+  is_in_order(after.positions)
+    and after.times_seen.size == after.positions.size
+    and after.times_seen.sum() == before.times_seen.sum() + seen.size
+    and (every position in after.positions { before.positions.has(position) or seen.has(position) })
+    and every times in after.times_seen {
+      times == 1 or any was in before.times_seen { was <= times <= was + 1 }
     }
 }
 
-// It may have been seen once more.
-spec fn is_same_defect(was: Defect, now: Defect) -> Bool {
-  now.defect_type == was.defect_type
-    and now.position_mm == was.position_mm
-    and now.score == was.score
-    and 0 <= now.times_seen - was.times_seen <= 1
-}
-
-spec fn are_same_defects(before: [Defect], after: [Defect]) -> Bool {
-  after.size == before.size and every at in 0..after.size { is_same_defect(before[at], after[at]) }
-}
-
 proof fn run_saw_none(
-  known: [Defect],
+  known: Known,
   code: Text,
   runs: [Run],
   at: Size,
   pipe_length: Length,
-  scoring: Scoring,
+  tolerance: Millimetres,
 ) {
   require at < runs.size, log_of(runs[at], pipe_length, code).is_empty()
-  require is_merged(known, code, logs_of(runs[..at], pipe_length, code), scoring)
-  claim is_merged(known, code, logs_of(runs[..at + 1], pipe_length, code), scoring)
+  require is_merged(known, logs_of(runs[..at], pipe_length, code), tolerance)
+  claim is_merged(known, logs_of(runs[..at + 1], pipe_length, code), tolerance)
 
-  prove is_added(known, known, code, log_of(runs[at], pipe_length, code), scoring)
+  prove is_added(known, known, log_of(runs[at], pipe_length, code))
 
-  one_more_run(known, known, code, runs, at, pipe_length, scoring)
+  one_more_run(known, known, code, runs, at, pipe_length, tolerance)
 }
 
 proof fn one_more_run(
-  before: [Defect],
-  after: [Defect],
+  before: Known,
+  after: Known,
   code: Text,
   runs: [Run],
   at: Size,
   pipe_length: Length,
-  scoring: Scoring,
+  tolerance: Millimetres,
 ) {
-  require at < runs.size, is_merged(before, code, logs_of(runs[..at], pipe_length, code), scoring)
-  require is_added(before, after, code, log_of(runs[at], pipe_length, code), scoring)
+  require at < runs.size, is_merged(before, logs_of(runs[..at], pipe_length, code), tolerance)
+  require is_added(before, after, log_of(runs[at], pipe_length, code))
   require is_placed(
-    positions_of(before),
-    positions_of(after),
+    before.positions,
+    after.positions,
     log_of(runs[at], pipe_length, code),
-    scoring.tolerance_mm,
+    tolerance,
   )
   require is_fewest(
-    after.size,
-    positions_of(before),
+    after.positions.size,
+    before.positions,
     log_of(runs[at], pipe_length, code),
-    scoring.tolerance_mm,
+    tolerance,
   )
-  claim is_merged(after, code, logs_of(runs[..at + 1], pipe_length, code), scoring)
+  claim is_merged(after, logs_of(runs[..at + 1], pipe_length, code), tolerance)
 
   logs = logs_of(runs[..at], pipe_length, code)
   seen = log_of(runs[at], pipe_length, code)
-  one_more_log(before, after, code, logs, seen, scoring)
+  one_more_log(before, after, logs, seen, tolerance)
 }
 
 proof fn one_more_log(
-  before: [Defect],
-  after: [Defect],
-  code: Text,
+  before: Known,
+  after: Known,
   logs: [List<Millimetres>],
   seen: List<Millimetres>,
-  scoring: Scoring,
+  tolerance: Millimetres,
 ) {
-  require is_merged(before, code, logs, scoring), is_added(before, after, code, seen, scoring)
-  require is_placed(positions_of(before), positions_of(after), seen, scoring.tolerance_mm)
-  require is_fewest(after.size, positions_of(before), seen, scoring.tolerance_mm)
-  claim is_merged(after, code, logs + [seen], scoring)
+  require is_merged(before, logs, tolerance), is_added(before, after, seen)
+  require is_placed(before.positions, after.positions, seen, tolerance)
+  require is_fewest(after.positions.size, before.positions, seen, tolerance)
+  claim is_merged(after, logs + [seen], tolerance)
 
-  prove accounts_for(after, logs + [seen])
-  prove every log in logs { keeps_apart(positions_of(after), log, scoring.tolerance_mm) } by {
-    stays_apart(positions_of(before), positions_of(after), log, scoring.tolerance_mm)
+  prove is_counted(after, logs + [seen])
+  prove every log in logs { keeps_apart(after.positions, log, tolerance) } by {
+    stays_apart(before.positions, after.positions, log, tolerance)
   }
 
-  if logs.size > 0 {
-    stays_apart(positions_of(before), positions_of(after), logs[0], 0)
-  }
+  if logs.size > 0 { stays_apart(before.positions, after.positions, logs[0], 0) }
 
-  prove repeats_none(positions_of(after), logs + [seen], scoring.tolerance_mm)
+  prove repeats_none(after.positions, logs + [seen], tolerance)
 }
 
 proof fn stays_apart(
