@@ -46,4 +46,4 @@
 - ADMIN_TOKEN signs in as account 1. That account has no other token, and only changing the setting revokes it.
 - A defect type's code is 1 to 40 of a-z, 0-9, `-` and `_`.
 - The limits are 10 km for a length, 1,000,000 for a score or a rate in cents per metre, 10 runs in a survey, 1000 defects in a run, 1000 pipes in a new round, 100 characters in a name and 2000 in a reason. A contractor can have 10,000 surveys that aren't accepted.
-- A pipe's condition can be read until its accepted surveys in that round have about 3 million sightings in all, which is 300 of the largest. Past that it gets 507, for memory.
+- A pipe's condition is always answered up to 300,000 sightings, as README.md says. Past that, memory allows about 900,000 different defects, or 3 million sightings of far fewer. One that runs out of time gets 507 with the code `took_too_long`. It never gets 500 for its size.

@@ -63,6 +63,8 @@ A `distance_mm` is from the manhole where its run began, and every other positio
 - **Defects of one type that are within the tolerance of each other can be undercounted.** With cracks at 49.6, 50.0, 50.4 and 50.8 m, a run that's blocked after the first three and one from the other end that sees the last three score as three cracks.
 - **Accepting an older survey can lower a condition's score,** since its runs are merged ahead of newer ones. Two surveys with a crack at 50.0 and at 50.8 m give two cracks, and accepting an older one with a crack at 50.4 m makes them one.
 
+**A condition is always answered up to 300,000 sightings,** counted over the round's accepted surveys of that pipe, in up to as many runs. That takes about a second, or half a minute if each sighting has a run of its own. A larger one is answered if it fits in a request's 256 MiB and in two minutes, and otherwise gets 507.
+
 **`overlaps`** lists the other surveys of the same pipe and round that saw any of what this one saw, whatever their status. The city sees every contractor's there, and a contractor only their own. Each entry has `survey_id`, `contractor_id`, `status` and `shared_mm`, which is the length that both saw, paid for or not, by their present runs and their round's length. Surveys that only meet at a point don't overlap. The list is in order of id and stops at 20. It's only for information, and has no effect on pay or scores.
 
 **A round can't be undone,** so one that's opened by mistake still makes its pipes payable again. **An earlier round's length and rate can't be corrected** once the pipe has moved on, and a survey that's left over from that round is paid by them.
@@ -102,5 +104,5 @@ A `distance_mm` is from the manhole where its run began, and every other positio
 - That a contractor can't infer another's work from a reply or a refusal. Two things do show, as NOTES.md says: a new survey's id, and the stretches that a payment leaves out.
 - That a decision changes nothing but its own survey, its payment and defects, and its pipe's unpaid stretch in its own round.
 - That the merge counts each sighting toward the defect that the pairing chose, where a later run's defects are put, and that sending a run again adds no defect.
-- That a pipe's condition can still be read after a long history. slow/long_history.py tries that, and is run by hand.
+- That a condition of 300,000 sightings is answered, however they're spread, and that a larger one is answered or gets 507. slow/long_history.py tries that with four readers at once, and is run by hand.
 - Saving and loading runs, scores and defects; that valid requests succeed; and races, retries and crashes.

@@ -3,6 +3,7 @@
 import error
 import json { Json }
 import sql { Row }
+import tasks
 import server/db { Page, Tx }
 import server/http { MaybeStaff, Staff }
 import server/owned
@@ -19,7 +20,12 @@ import ./scoring
 pub fn add_routes(edit router: http.Router<User>) {
   router.read("GET /earnings", list_earnings)
   router.query("GET /rounds/:id/pipes", list_progress)
-  router.read("GET /pipes/:id/condition", show_condition)
+
+  // A time limit of its own lifts the cap on a request's total CPU time, past which it gets 500.
+  // `cpu` then only limits each stretch in which it holds up other requests.
+  router.with(http.Options { time_limit: condition_time + 10s, cpu: 2s }, slow => {
+    slow.read("GET /pipes/:id/condition", show_condition)
+  })
 }
 
 data InRound is http.Query { round_id: Int? = none }
@@ -115,15 +121,30 @@ data Condition is Json {
   score: Int,
 }
 
-// This merges the runs afresh, since adding up the surveys' scores would count a defect once for
-// each survey that saw it. It's for the city alone, as it draws on every contractor's work.
+const condition_time = 2m
+
+// Nothing limits how many surveys a pipe has. The library answers 507 if a condition takes too much
+// memory, and this does if it takes too long.
 fn show_condition(
   staff: Staff<User>,
   request: http.Request,
   id: Int,
   wanted: InRound,
-) -> Condition {
+) -> http.Response {
   filters.check<InRound>(request, has_pages: false)
+  tasks.limit_waits(condition_time, () => {
+    body = condition_json(staff, request, id, wanted) catch e {
+      if tasks.cancel_reason() is some(:timed_out) { fail error.new(507, code: "took_too_long") }
+      fail e
+    }
+
+    http.json(200, body)
+  })
+}
+
+// This merges the runs afresh, since adding up the surveys' scores would count a defect once for
+// each survey that saw it. It's for the city alone, as it draws on every contractor's work.
+fn condition_json(staff: Staff<User>, request: http.Request, id: Int, wanted: InRound) -> Text {
   (round_id, offer, logged, settings) = db.snapshot(tx => {
     chosen = wanted.round_id else default_round(edit tx, staff, id)
     accepted =
@@ -136,16 +157,17 @@ fn show_condition(
     )
   })
 
-  // Nothing limits how many surveys a pipe has, so this mustn't hold up other requests.
-  merged = request.compute(() => defects.merge(offer.pipe_length, logged, settings))
-
-  Condition {
-    round_id,
-    seen_mm: offer.pipe_length - offer.unpaid.length(),
-    unseen: if offer.unpaid.length() > 0 { offer.unpaid } else { none },
-    score: defects.total_score(merged),
-    defects: merged,
-  }
+  // Neither the merge nor writing out its defects may hold up other requests.
+  request.compute(() => {
+    merged = defects.merge(offer.pipe_length, logged, settings)
+    json.encode(Condition {
+      round_id,
+      seen_mm: offer.pipe_length - offer.unpaid.length(),
+      unseen: if offer.unpaid.length() > 0 { offer.unpaid } else { none },
+      score: defects.total_score(merged),
+      defects: merged,
+    })
+  })
 }
 
 // The newest round in which the pipe has an accepted survey, or else its current one.
