@@ -1,7 +1,7 @@
 # Notes
 
 ## Open questions about the spec
-- Should a contractor's `overlaps` show other contractors' surveys? The ticket that added it says "the other surveys of the same pipe", with no exception, but SPEC.md and rule 4 say that a contractor sees only their own. The rule is kept: a contractor's list has only their own surveys, and the city's has everyone's. So a crew is warned of its own repeats, but not that another crew may take the pay.
+None.
 
 ## Rules that must always hold
 1. Within a round, no stretch of a pipe is paid for twice, whoever surveys it, from whichever end, and however often.
@@ -39,8 +39,9 @@
 - Two sightings that are exactly the tolerance apart match. If two ways of matching a run tie on both matches and distance, a fixed rule picks one, which needn't be the same with the pipe's ends swapped.
 - A survey's score covers that survey alone, so the scores of one pipe's surveys shouldn't be added up. The pipe's condition has the total.
 - A survey can be resubmitted while it's waiting, as well as after a return. Its earlier runs aren't kept, and it can't move to another pipe. A returned survey has to be resubmitted before it can be accepted.
+- A contractor's `overlaps` warn of their own repeats, but not that another crew may take the pay.
 - The 20 entries of `overlaps` are the first 20 that overlap and that the reader may see, so a contractor's list can have one that the city's stops short of. Nothing says whether there are more.
-- The last reason for a return stays on the survey until it's accepted.
+- The last reason for a return stays on the survey until it's accepted. Withdrawing a survey deletes it, with that reason.
 - A correction changes a pipe's length and rate for its current round only. The length can be corrected until one of its surveys in that round is accepted, and its manholes while it has no surveys in any round. Its name and rate can always change, and its name is unique.
 - Rounds, pipes, defect types and accounts are never deleted, and an account's role never changes. The city's staff can't submit surveys.
 - ADMIN_TOKEN signs in as account 1. That account has no other token, and only changing the setting revokes it.
