@@ -93,7 +93,6 @@ pub fn sees_more(pipe_length: Length, new: [Run], present: [Run]) -> Bool {
   }
 
   (gap, new_gap) = (unseen(pipe_length, present), unseen(pipe_length, new))
-  prove if gap.length() > 0 { gap.has(gap.from_mm) and gap.has(gap.to_mm - 1) }
   gap.length() > 0 and (gap.from_mm < new_gap.from_mm or new_gap.to_mm < gap.to_mm)
 }
 

@@ -124,10 +124,6 @@ pub fn merge(pipe_length: Length, runs: [Run], scoring: Scoring) -> List<Defect>
   by_type = merge_by_type(pipe_length, runs, scoring.tolerance_mm)
   var merged = List<Defect>()
   for defect_type, known in by_type {
-    invariant every defect in merged {
-      scoring.scores.get(defect.defect_type) == some(defect.score)
-    }
-
     invariant every code: Text {
       is_listing(
         of_type(merged, code),

@@ -25,16 +25,12 @@ pub fn insert_all<T: Plain>(edit items: List<T>, places: [Int], new: [T]) {
   var end = items.size
   items.extend(new)
   for at, place in reverse places {
-    invariant items.size == (old items).size + new.size
     invariant 0 <= end <= (old items).size and are_places(places[..at], end)
-    invariant items[..end] == (old items)[..end]
     invariant inserted(items[..end], places[..at], new[..at]) + items[end + at..]
       == inserted(old items, places, new)
 
-    spec before = items
     items.copy_items(place, place + at + 1, end - place)
     items[place + at] = new[at]
-    prove items[place + at..] == [new[at]] + before[place..end] + before[end + at + 1..]
     end = place
   }
 }

@@ -144,7 +144,6 @@ fn pair_for_most_worth(
     spec from = k
     k = max(k, choices.first)
     while choices.should_pair.get(k - choices.first) == some(false) and known[k] < seen[s] {
-      invariant choices.first <= k <= known.size and from <= k
       invariant most_worth(known, k, seen, s, tolerance, full)
         == most_worth(known, from, seen, s, tolerance, full)
 
@@ -178,10 +177,8 @@ fn choose(
   var chosen = List.filled(seen.size, Choices { first: 0, should_pair: [] })
   var later = Best { first: known.size, worths: [0] }
   for s in reverse 0..seen.size {
-    invariant chosen.size == seen.size and is_best(later, known, seen, s, tolerance, full)
-    invariant every done in s..seen.size {
-      are_right(chosen[done], known, seen, done, tolerance, full)
-    }
+    // `later` has what the sightings that are done can be worth.
+    invariant is_best(later, known, seen, s, tolerance, full)
 
     (choices, best) = choose_for(known, seen, s, tolerance, full, later)
     chosen[s] = choices
@@ -218,7 +215,6 @@ fn choose_for(
   var worth = later.from(end)
   var worths = List.filled(end - first + 1, worth), should_pair = List.filled(end - first, false)
   for k in reverse first..end {
-    invariant worths.size == end - first + 1 and should_pair.size == end - first
     invariant worth == most_worth(known, k, seen, s, tolerance, full)
     invariant every at in k - first..worths.size {
       worths[at] == most_worth(known, first + at, seen, s, tolerance, full)

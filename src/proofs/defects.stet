@@ -276,25 +276,7 @@ proof fn one_more_log(
   claim is_merged(after, logs + [seen], tolerance)
 
   prove is_counted(after, logs + [seen])
-  prove every log in logs { keeps_apart(after.positions, log, tolerance) } by {
-    stays_apart(before.positions, after.positions, log, tolerance)
-  }
-
-  if logs.size > 0 { stays_apart(before.positions, after.positions, logs[0], 0) }
+  prove every log in logs { keeps_apart(after.positions, log, tolerance) }
 
   prove repeats_none(after.positions, logs + [seen], tolerance)
-}
-
-proof fn stays_apart(
-  before: [Millimetres],
-  after: [Millimetres],
-  log: [Millimetres],
-  tolerance: Int,
-) {
-  require keeps_apart(before, log, tolerance)
-  require every span: Span {
-    count_between(before, span.from, span.to) <= count_between(after, span.from, span.to)
-  }
-
-  claim keeps_apart(after, log, tolerance)
 }

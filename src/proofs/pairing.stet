@@ -124,7 +124,6 @@ proof fn none_is_worth_more(
     sum_without(swapped, b, pair => full - distance_in(pair, known, seen))
     none_is_worth_more(swapped.without(b), known, k + 1, seen, s + 1, tolerance, full)
   } else if of_first is some(at) {
-    sum_without(pairs, at, pair => full - distance_in(pair, known, seen))
     none_is_worth_more(pairs.without(at), known, k + 1, seen, s + 1, tolerance, full)
   } else if known[k] < seen[s] {
     none_is_worth_more(pairs, known, k + 1, seen, s, tolerance, full)
@@ -168,6 +167,8 @@ proof fn none_is_better(
     }
   } by {
     none_is_worth_more(other, known, 0, seen, 0, tolerance, full)
+
+    // Neither one's distances add up to the worth of a pair, so they can only settle a tie.
     worth_in_parts(pairs, known, seen, full)
     worth_in_parts(other, known, seen, full)
     distance_is_small(pairs, known, seen, tolerance)
@@ -199,9 +200,7 @@ proof fn none_is_left(pairs: [Pair], known: [Millimetres], seen: [Millimetres], 
     if is_within(tolerance, known[k], seen[s])
         and every pair in pairs { pair.known != k and pair.seen != s } {
       more = pairs + [Pair { known: k, seen: s }]
-      prove is_pairing(more, known, seen, tolerance)
       pigeonhole_in_range(more, pair => pair.seen, 0, seen.size)
-      is_no_larger(more, pairs, known, seen, tolerance)
     }
   }
 }
