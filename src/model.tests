@@ -4,6 +4,7 @@ import json
 import keys
 import server/scenarios { Reply, TestClient }
 import ./axis { Manhole }
+import ./replies
 import ./scenes { admin, contractor, run, server_keys, with_city }
 
 with scenarios, Keys, keys.KeyChecks = server_keys()
@@ -278,9 +279,8 @@ fn World.check_line_of_earnings(self, crew: Crew, query: Str, counted: [Survey])
 
 fn World.check_surveys(self, crew: Crew) {
   own = @surveys_of(crew)
-  listed = @clients[crew].get("/surveys")
-  expect List.filled_by(listed.int_at("items.size"), at => listed.int_at("items.{at}.id"))
-    == own.map(one => one.id)
+  listed = replies.items(@clients[crew].get("/surveys"))
+  expect listed.map(one => one.int_at("id")) == own.map(one => one.id)
 
   for survey in own {
     longest = survey.drives.list().map(((_, length)) => Int(length)).max() else 0

@@ -1,5 +1,6 @@
 import keys
 import server/scenarios { TestClient }
+import ./replies
 import ./scenes {
   accept, add_pipe, admin, contractor, pipe_json, reviewer, run, server_keys, submit, with_city,
 }
@@ -20,8 +21,7 @@ fn entry(survey_id: Int, contractor_id: Int, shared_mm: Int, status: Str = "subm
 }
 
 fn shown(reader: TestClient, id: Int) -> List<Text> {
-  reply = reader.get("/surveys/{id}")
-  List.filled_by(reply.int_at("overlaps.size"), at => reply.json_at("overlaps.{at}"))
+  replies.items(reader.get("/surveys/{id}"), "overlaps").map(one => one.body)
 }
 
 // Submits a survey of one run, and returns its id.

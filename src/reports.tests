@@ -1,6 +1,7 @@
 import keys
 import server/scenarios { Reply, TestClient }
 import ./axis { Manhole }
+import ./replies { findings, items }
 import ./scenes {
   add_pipe, admin, contractor, get_accepted, reviewer, run, server_keys, submit, with_city,
 }
@@ -56,16 +57,6 @@ test "a pipe's condition scores a defect once, however many surveys saw it" {
   })
 }
 
-// Each defect's position and times seen, and the score.
-fn findings(shown: Reply) -> (List<(Int, Int)>, Int) {
-  listed = List.filled_by(
-    shown.int_at("defects.size"),
-    at => (shown.int_at("defects.{at}.position_mm"), shown.int_at("defects.{at}.times_seen")),
-  )
-
-  (listed, shown.int_at("score"))
-}
-
 test "three close cracks stay three, though the first run was blocked among them" {
   with_city(() => {
     (ann, pipe, is_swapped) = (contractor("ann"), add_pipe("Elm"), each(false, true))
@@ -114,9 +105,7 @@ test "a pipe's condition has each run's own sightings, however many reads they t
 
     shown = admin().get("/pipes/{elm}/condition")
     expect shown.int_at("defects.0.times_seen") == 56
-    expect List.filled_by(
-      shown.int_at("defects.size"),
-      at => shown.int_at("defects.{at}.position_mm"),
-    ) == List.filled_by(57, at => 1000 * at)
+    expect items(shown, "defects").map(defect => defect.int_at("position_mm"))
+      == List.filled_by(57, at => 1000 * at)
   })
 }

@@ -1,6 +1,7 @@
 import keys
 import tasks
 import server/scenarios { Reply, TestClient, anonymous }
+import ./replies { items, refusal, shown_condition, shown_progress, shown_terms }
 import ./scenes {
   accept, add_pipe, admin, contractor, correct_in, entry, get_accepted, pipe_json, reviewer,
   round_json, run, server_keys, submit, with_city, with_server,
@@ -13,12 +14,6 @@ test "anyone who's signed in can list the rounds, which begin with Initial" {
     expect contractor("Acme").get("/rounds").json_at("items") == `[{"id":1,"name":"Initial"}]`
     expect anonymous().get("/rounds").status() == 401
   })
-}
-
-// The pipe's current round, length and rate.
-fn shown_terms(pipe_id: Int) -> (Int, Int, Int) {
-  pipe = admin().get("/pipes/{pipe_id}")
-  (pipe.int_at("round_id"), pipe.int_at("length_mm"), pipe.int_at("rate_cents_per_m"))
 }
 
 test "a round takes over the pipes that it lists, at their present terms unless it gives others" {
@@ -77,26 +72,6 @@ test "a round that's refused changes nothing" {
   })
 }
 
-// The round that a pipe's condition covers, and its score.
-fn shown_condition(pipe_id: Int, query: Str = "") -> (Int, Int) {
-  condition = admin().get("/pipes/{pipe_id}/condition{query}")
-  (condition.int_at("round_id"), condition.int_at("score"))
-}
-
-// Each pipe's length, rate, paid length and cents, from the round's first page.
-fn progress(round_id: Int, query: Str = "") -> List<(Int, Int, Int, Int)> {
-  page = admin().get("/rounds/{round_id}/pipes{query}")
-  List.filled_by(
-    page.int_at("items.size"),
-    at => (
-      page.int_at("items.{at}.length_mm"),
-      page.int_at("items.{at}.rate_cents_per_m"),
-      page.int_at("items.{at}.paid_mm"),
-      page.int_at("items.{at}.amount_cents"),
-    ),
-  )
-}
-
 // P is paid for in full in round 1 to Acme, and in round 2, "2027", to Bolt.
 fn inspect_p_twice(acme: TestClient, bolt: TestClient) -> Int {
   p = add_pipe("P")
@@ -120,15 +95,9 @@ test "a pipe is paid for once in each round, and roots that were cleared leave i
 
 // Each line's accepted surveys, length and cents.
 fn earned(client: TestClient, query: Str = "") -> List<(Int, Int, Int)> {
-  page = client.get("/earnings{query}")
-  List.filled_by(
-    page.int_at("items.size"),
-    at => (
-      page.int_at("items.{at}.accepted_surveys"),
-      page.int_at("items.{at}.accepted_mm"),
-      page.int_at("items.{at}.owed_cents"),
-    ),
-  )
+  items(client.get("/earnings{query}")).map(line => {
+    (line.int_at("accepted_surveys"), line.int_at("accepted_mm"), line.int_at("owed_cents"))
+  })
 }
 
 test "earnings cover all rounds or one, with the same lines either way" {
@@ -167,7 +136,7 @@ test "a survey that's left over keeps to its own round, whatever happens in the 
     expect paid.json_at("stretches") == `[{"from_mm":60000,"to_mm":100000}]`
     expect paid.int_at("amount_cents") == 10_000
     expect acme.get("/surveys/{left_over}").json_at("defects") == waiting.json_at("defects")
-    expect progress(remeasured) == [(101_000, 400, 0, 0)]
+    expect shown_progress(remeasured) == [(101_000, 400, 0, 0)]
 
     // Round 1's acceptances don't lock this round's length, but its surveys do lock the manholes.
     before = (acme.get("/surveys/1").body, acme.get("/surveys/2").body)
@@ -175,7 +144,7 @@ test "a survey that's left over keeps to its own round, whatever happens in the 
     expect correct_in(remeasured, q, corrected.replace("MH-1", "MH-3")).status() == 409
     expect correct_in(remeasured, q, corrected).status() == 200
     expect shown_terms(q) == (remeasured, 102_000, 400)
-    expect progress(1) == [(100_000, 250, 100_000, 25_000)]
+    expect shown_progress(1) == [(100_000, 250, 100_000, 25_000)]
 
     id = submit(bolt, q, [
       run(:upstream, 102_000, [("crack", 20_000)]),
@@ -190,10 +159,6 @@ test "a survey that's left over keeps to its own round, whatever happens in the 
     expect correct_in(remeasured, q, pipe_json("Q", 103_000, 400)).status() == 409
     expect (acme.get("/surveys/1").body, acme.get("/surveys/2").body) == before
   })
-}
-
-fn refusal(reply: Reply) -> (Int, Text) {
-  (reply.status(), if reply.status() == 409 { reply.text_at("code") } else { "" })
 }
 
 test "a drive that's made in a later round can't also be put in a survey that's left over" {
@@ -322,14 +287,14 @@ test "the city sees what each pipe that was ever in a round has been paid there"
     _ = (submit(acme, r, [run(:upstream, 100)]), scenes.open_round("2028", [entry(q, 7, 7)]))
 
     lines = [(10_000, 100, 10_000, 1000), (10_000, 300, 5000, 700), (100_000, 250, 0, 0)]
-    expect progress(round) == lines and progress(round, "?unfinished=false") == lines
-    expect progress(round, "?unfinished=true") == [lines[1], lines[2]]
+    expect shown_progress(round) == lines and shown_progress(round, "?unfinished=false") == lines
+    expect shown_progress(round, "?unfinished=true") == [lines[1], lines[2]]
 
     path = "/rounds/{round}/pipes?unfinished=true"
     first = reviewer("rita").get("{path}&limit=1")
     expect first.json_at("items")
       == `[{"pipe_id":2,"name":"Quay","length_mm":10000,"rate_cents_per_m":300,"paid_mm":5000,"amount_cents":700}]`
-    expect progress(round, "?unfinished=true&after={first.text_at("next")}") == [lines[2]]
+    expect shown_progress(round, "?unfinished=true&after={first.text_at("next")}") == [lines[2]]
 
     expect acme.get(path).status() == 403 and admin().get("/rounds/999999/pipes").status() == 404
   })
@@ -366,8 +331,8 @@ test "an acceptance that races a round's opening is paid in its own round" {
       () => accept(admin(), id),
     ) == (201, 200)
 
-    expect progress(1) == [(100_000, 250, 60_000, 15_000)]
-    expect progress(shown_terms(p).0) == [(50_000, 400, 0, 0)]
+    expect shown_progress(1) == [(100_000, 250, 60_000, 15_000)]
+    expect shown_progress(shown_terms(p).0) == [(50_000, 400, 0, 0)]
   })
 }
 
@@ -383,7 +348,7 @@ test "a correction that races a round's opening is made before it, or else refus
     // The new round takes its terms from round 1, so the two agree either way.
     (round_id, length_mm, rate) = shown_terms(p)
     expect (statuses, length_mm, rate) is ((200, 201), 90_000, 300) | ((409, 201), 100_000, 250)
-    expect round_id > 1 and progress(1) == [(length_mm, rate, 0, 0)]
+    expect round_id > 1 and shown_progress(1) == [(length_mm, rate, 0, 0)]
   })
 }
 
