@@ -123,7 +123,7 @@ test "a decision changes only its own survey, and one that's refused changes not
     (id, _, _) =
       (submit(ann, elm, sent).int_at("id"), submit(ann, elm, sent), submit(ann, oak, sent))
     if each(false, true) {
-      _ = (scenes.open_round("2027", [scenes.entry(elm)]), submit(ann, elm, sent))
+      _ = (scenes.open_round("2027", [scenes.round_entry(elm)]), submit(ann, elm, sent))
     }
 
     (everything, the_rest) = (rows_apart_from(0), rows_apart_from(id))

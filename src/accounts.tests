@@ -99,7 +99,7 @@ fn valid_write(route: Str) -> (Role, Text) {
     "POST /accounts" => (:admin, `{"name":"al","role":"admin"}`)
     "POST /accounts/:id/token" | "DELETE /accounts/:id/token" => (:admin, "\{      \}")
     "POST /pipes" | "PUT /pipes/:id" => (:admin, scenes.pipe_json(route))
-    "POST /rounds" => (:admin, scenes.round_json("2027", [scenes.entry(1)]))
+    "POST /rounds" => (:admin, scenes.round_json("2027", [scenes.round_entry(1)]))
     "PUT /defect-types/:code" => (:admin, `{"score":1}`)
     "PUT /tolerance" => (:admin, `{"tolerance_mm":1}`)
     "POST /surveys" => (:contractor, "\{\"pipe_id\":1,{runs}\}")

@@ -180,7 +180,7 @@ test "the database takes a survey's scored defects only as it's being accepted" 
 
 test "the database keeps a later round from changing an earlier one" {
   with_accepted_survey(() => {
-    expect scenes.open_round("2027", [scenes.entry(1, 120_000, 400)]) == 2
+    expect scenes.open_round("2027", [scenes.round_entry(1, 120_000, 400)]) == 2
     expect is_refused_by("survey_stays_in_its_round", "update survey set round_id = 2 where id = 2")
     expect is_refused_by("pipe_never_goes_back_a_round", "update pipe set round_id = 1")
     expect is_refused_by(
@@ -190,7 +190,7 @@ test "the database keeps a later round from changing an earlier one" {
 
     // This pipe has no accepted survey to lock its length.
     oak = add_pipe("Oak")
-    _ = scenes.open_round("2028", [scenes.entry(oak)])
+    _ = scenes.open_round("2028", [scenes.round_entry(oak)])
     expect is_refused_by(
       "earlier_rounds_keep_their_terms",
       "update round_pipe set length_mm = 9, unpaid_to_mm = 9 where pipe_id = {oak}",

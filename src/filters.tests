@@ -13,7 +13,7 @@ test "a filter that's misspelt or empty is refused, and doesn't give every round
   with_city(() => {
     (crew, pipe) = (contractor("Acme"), add_pipe("Elm"))
     _ = get_accepted(crew, pipe, [run(:upstream, 100_000)])
-    round = scenes.open_round("2027", [scenes.entry(pipe)])
+    round = scenes.open_round("2027", [scenes.round_entry(pipe)])
     _ = get_accepted(crew, pipe, [run(:upstream, 10_000)])
 
     for (query, cents) in [("", 27_500), ("?after=&limit=5", 27_500), ("?round_id=2", 2500)] {

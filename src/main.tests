@@ -38,8 +38,8 @@ fn set_up_contractor(name: Str) -> Customer {
   ids = List.filled_by(4, _ => submit(crew, pipe, sent).int_at("id"))
   _ = accept(city, ids[0])
   _ = city.post("/surveys/{ids[1]}/return", "\{\"revision\":1,\"reason\":\"Too dark, {name}.\"\}")
-  round = scenes.open_round("Round of pipe {pipe}", [scenes.entry(pipe, rate: 300)])
-  _ = scenes.correct_in(round, pipe, scenes.pipe_json("Avenue {pipe}", rate: 310))
+  round = scenes.open_round("Round of pipe {pipe}", [scenes.round_entry(pipe, rate: 300)])
+  _ = scenes.correct(pipe, scenes.pipe_json("Avenue {pipe}", rate: 310, round_id: round))
   _ = scenes.resubmit(crew, ids[2], sent)
   _ = crew.get("/surveys?after={crew.get("/surveys?limit=1").text_at("next")}")
 

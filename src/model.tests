@@ -220,8 +220,8 @@ fn World.correct(edit self, pipe: Pipe, named: Named, length: Short?, rate: Rate
     or (named is :unnamed and present.round_id > 1 and corrected != present)
   is_fixed = corrected.length != present.length and not @accepted_in(present).is_empty()
 
-  sent = scenes.pipe_json(pipe.name, corrected.length, corrected.rate)
-  reply = scenes.correct_in(round_id, pipe.id, sent)
+  sent = scenes.pipe_json(pipe.name, corrected.length, corrected.rate, round_id)
+  reply = scenes.correct(pipe.id, sent)
   expect reply.status() == if is_stale or is_fixed { 409 } else { 200 }
   expect reply.contains("not_current_round") == is_stale
   if reply.status() == 200 { @save(corrected) }
@@ -234,7 +234,7 @@ fn World.open_round(edit self, listed: Listed, length: Short?, rate: Rate?) {
   }
 
   @newest_round_id += 1
-  entries = pipes.map(pipe => scenes.entry(pipe.id, length, rate))
+  entries = pipes.map(pipe => scenes.round_entry(pipe.id, length, rate))
   expect scenes.open_round("Round {@newest_round_id}", entries) == @newest_round_id
   for pipe in pipes {
     present = @current(pipe)

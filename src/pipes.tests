@@ -1,14 +1,14 @@
 import keys
 import server/scenarios { anonymous }
-import ./scenes { add_account, admin, pipe_json, server_keys, with_server }
+import ./scenes { add_account, admin, correct, pipe_json, server_keys, with_server }
 
 with scenarios, Keys, keys.KeyChecks = server_keys()
 
 test "an admin keeps the pipes, and the others read them" {
   with_server(() => {
     (_, id) = (scenes.add_pipe("Elm"), scenes.add_pipe("Oak"))
-    expect admin().put("/pipes/{id}", pipe_json("Oak", length_mm: 90_000)).status() == 200
-    expect admin().put("/pipes/99", pipe_json("Ash")).status() == 404
+    expect correct(id, pipe_json("Oak", length_mm: 90_000)).status() == 200
+    expect correct(99, pipe_json("Ash")).status() == 404
     expect anonymous().get("/pipes").status() == 401
 
     for role in ["contractor", "reviewer"] {
@@ -26,7 +26,7 @@ test "a pipe needs a name of its own, a length and a rate" {
   with_server(() => {
     (_, id) = (scenes.add_pipe("Elm"), scenes.add_pipe("Oak"))
     expect admin().post("/pipes", pipe_json("Elm")).status() == 409
-    expect admin().put("/pipes/{id}", pipe_json("Elm")).status() == 409
+    expect correct(id, pipe_json("Elm")).status() == 409
     expect admin().post("/pipes", pipe_json("Ash", length_mm: 0)).status() == 400
     expect admin().post("/pipes", pipe_json("Ash", rate: -1)).status() == 400
   })
@@ -38,18 +38,17 @@ test "a correction's fields are checked as a new pipe's are, and only it may nam
     with_field = pipe_json("Oak").replace("}", `,"NAME":1}`)
     expect admin().post("/pipes", with_field.replace("NAME", "round_id")).text_at("field")
       == "round_id"
-    expect admin().put("/pipes/{id}", with_field.replace("NAME", "round")).text_at("field")
-      == "round"
-    expect scenes.correct_in(1, id, pipe_json("Oak", length_mm: 0)).text_at("field") == "length_mm"
-    expect scenes.correct_in(2, 99, pipe_json("Oak")).status() == 404
+    expect correct(id, with_field.replace("NAME", "round")).text_at("field") == "round"
+    expect correct(id, pipe_json("Oak", length_mm: 0, round_id: 1)).text_at("field") == "length_mm"
+    expect correct(99, pipe_json("Oak", round_id: 2)).status() == 404
   })
 }
 
 test "adding or correcting a pipe replies with the pipe as it's then stored" {
   with_server(() => {
     expect admin().post("/pipes", pipe_json("Elm")).body == admin().get("/pipes/1").body
-    round = scenes.open_round("2027", [scenes.entry(1)])
-    expect scenes.correct_in(round, 1, pipe_json("Oak", 90_000, 300)).body
+    round = scenes.open_round("2027", [scenes.round_entry(1)])
+    expect correct(1, pipe_json("Oak", 90_000, 300, round_id: round)).body
       == admin().get("/pipes/1").body
   })
 }

@@ -1,5 +1,5 @@
 import keys
-import server/scenarios { Reply, TestClient }
+import server/scenarios
 import ./axis { Manhole }
 import ./replies { findings, items }
 import ./scenes {

@@ -1,5 +1,4 @@
 import keys
-import tasks
 import server/scenarios
 import ./scenes {
   accept, add_pipe, contractor, resubmit, reviewer, run, send_back, server_keys, submit, with_city,
@@ -81,22 +80,18 @@ test "when an acceptance races a resubmission, only what was reviewed is paid fo
     id = submit(ann, add_pipe("Elm"), [run(:upstream, 30_000)]).int_at("id")
 
     // An acceptance usually wins if they start together, so some runs hold it back.
-    delay = each(0ms, 1ms, 2ms, 4ms, 20ms)
-    statuses = simulate(only: [], () => tasks.map_index(2, turn => {
-      if turn == 0 {
-        scenarios.wait(delay)
-        accept(rita, id).status()
-      } else {
-        resubmit(ann, id, [run(:upstream, 90_000)]).status()
-      }
-    }))
+    statuses = scenes.race(
+      each(0ms, 1ms, 2ms, 4ms, 20ms),
+      () => accept(rita, id),
+      () => resubmit(ann, id, [run(:upstream, 90_000)]),
+    )
 
     shown = ann.get("/surveys/{id}")
-    if statuses[0] == 200 {
-      expect statuses[1] == 409
+    if statuses.0 == 200 {
+      expect statuses.1 == 409
       expect shown.int_at("seen_mm") == 30_000 and shown.int_at("payment.paid_mm") == 30_000
     } else {
-      expect statuses == [409, 200]
+      expect statuses == (409, 200)
       expect shown.int_at("seen_mm") == 90_000 and not shown.contains("payment")
     }
   })

@@ -1,10 +1,9 @@
 import keys
-import tasks
-import server/scenarios { Reply, TestClient, anonymous }
+import server/scenarios { TestClient, anonymous }
 import ./replies { items, refusal, shown_condition, shown_progress, shown_terms }
 import ./scenes {
-  accept, add_pipe, admin, contractor, correct_in, entry, get_accepted, pipe_json, reviewer,
-  round_json, run, server_keys, submit, with_city, with_server,
+  accept, add_pipe, admin, contractor, correct, get_accepted, pipe_json, race, reviewer,
+  round_entry, round_json, run, server_keys, submit, with_city, with_server,
 }
 
 with scenarios, Keys, keys.KeyChecks = server_keys()
@@ -19,12 +18,13 @@ test "anyone who's signed in can list the rounds, which begin with Initial" {
 test "a round takes over the pipes that it lists, at their present terms unless it gives others" {
   with_server(() => {
     (p, q, r) = (add_pipe("P"), add_pipe("Q"), add_pipe("R"))
-    opened = admin().post("/rounds", round_json("2027", [entry(q, 90_000), entry(p, rate: 0)]))
+    opened =
+      admin().post("/rounds", round_json("2027", [round_entry(q, 90_000), round_entry(p, rate: 0)]))
     expect opened.status() == 201 and opened.body == `{"id":2,"name":"2027"}`
     expect shown_terms(p) == (2, 100_000, 0) and shown_terms(q) == (2, 90_000, 250)
     expect shown_terms(r) == (1, 100_000, 250) and shown_terms(add_pipe("S")) == (1, 100_000, 250)
 
-    expect scenes.open_round("2026", [entry(p), entry(q)]) == 3
+    expect scenes.open_round("2026", [round_entry(p), round_entry(q)]) == 3
     expect shown_terms(p) == (3, 100_000, 0) and shown_terms(q) == (3, 90_000, 250)
     expect admin().get("/pipes").int_at("items.size") == 4
     expect admin().get("/pipes?name=Q").json_at("items") == "[{admin().get("/pipes/{q}").body}]"
@@ -39,18 +39,18 @@ test "a round takes over the pipes that it lists, at their present terms unless 
 test "a round that's refused changes nothing" {
   with_server(() => {
     (p, q, others) = (add_pipe("P"), add_pipe("Q"), [reviewer("rita"), contractor("Acme")])
-    _ = scenes.open_round("2027", [entry(p, rate: 300)])
+    _ = scenes.open_round("2027", [round_entry(p, rate: 300)])
     before = (admin().get("/pipes").body, admin().get("/rounds").body)
 
-    good = entry(p, 5, 5)
+    good = round_entry(p, 5, 5)
     refusals: List<(Text, Int)> = [
-      (round_json("2028", [good, entry(99)]), 400),
-      (round_json("2028", [good, entry(q), entry(p)]), 400),
+      (round_json("2028", [good, round_entry(99)]), 400),
+      (round_json("2028", [good, round_entry(q), round_entry(p)]), 400),
       (round_json("2028", []), 400),
-      (round_json("2028", [good, entry(q, 0)]), 400),
-      (round_json("2028", [good, entry(q, 10_000_001)]), 400),
-      (round_json("2028", [good, entry(q, rate: -1)]), 400),
-      (round_json("2028", [good, entry(q, rate: 1_000_001)]), 400),
+      (round_json("2028", [good, round_entry(q, 0)]), 400),
+      (round_json("2028", [good, round_entry(q, 10_000_001)]), 400),
+      (round_json("2028", [good, round_entry(q, rate: -1)]), 400),
+      (round_json("2028", [good, round_entry(q, rate: 1_000_001)]), 400),
       (round_json("", [good]), 400),
       (round_json(" \t", [good]), 400),
       (round_json("é".repeat(101), [good]), 400),
@@ -79,7 +79,7 @@ fn inspect_p_twice(acme: TestClient, bolt: TestClient) -> Int {
     == 25_000
   expect shown_terms(p) == (1, 100_000, 250)
 
-  expect scenes.open_round("2027", [entry(p, rate: 300)]) == 2
+  expect scenes.open_round("2027", [round_entry(p, rate: 300)]) == 2
   expect shown_terms(p) == (2, 100_000, 300) and shown_condition(p) == (1, 5)
 
   expect get_accepted(bolt, p, [run(:upstream, 100_000)]).int_at("amount_cents") == 30_000
@@ -127,7 +127,7 @@ test "a survey that's left over keeps to its own round, whatever happens in the 
     left_over = submit(acme, q, sent).int_at("id")
     expect scenes.send_back(admin(), left_over).status() == 204
 
-    remeasured = scenes.open_round("Remeasured", [entry(q, 101_000, 400)])
+    remeasured = scenes.open_round("Remeasured", [round_entry(q, 101_000, 400)])
     expect scenes.resubmit(acme, left_over, sent).status() == 200
     waiting = acme.get("/surveys/{left_over}")
     expect waiting.int_at("round_id") == 1 and waiting.int_at("defects.0.position_mm") == 90_000
@@ -140,9 +140,9 @@ test "a survey that's left over keeps to its own round, whatever happens in the 
 
     // Round 1's acceptances don't lock this round's length, but its surveys do lock the manholes.
     before = (acme.get("/surveys/1").body, acme.get("/surveys/2").body)
-    corrected = pipe_json("Q", 102_000, 400)
-    expect correct_in(remeasured, q, corrected.replace("MH-1", "MH-3")).status() == 409
-    expect correct_in(remeasured, q, corrected).status() == 200
+    corrected = pipe_json("Q", 102_000, 400, round_id: remeasured)
+    expect correct(q, corrected.replace("MH-1", "MH-3")).status() == 409
+    expect correct(q, corrected).status() == 200
     expect shown_terms(q) == (remeasured, 102_000, 400)
     expect shown_progress(1) == [(100_000, 250, 100_000, 25_000)]
 
@@ -156,7 +156,7 @@ test "a survey that's left over keeps to its own round, whatever happens in the 
       == `[{"defect_type":"crack","position_mm":20000,"times_seen":2,"score":3}]`
     expect accept(admin(), id).int_at("amount_cents") == 40_800
 
-    expect correct_in(remeasured, q, pipe_json("Q", 103_000, 400)).status() == 409
+    expect correct(q, pipe_json("Q", 103_000, 400, round_id: remeasured)).status() == 409
     expect (acme.get("/surveys/1").body, acme.get("/surveys/2").body) == before
   })
 }
@@ -165,7 +165,7 @@ test "a drive that's made in a later round can't also be put in a survey that's 
   with_city(() => {
     (acme, p) = (contractor("Acme"), admin().post("/pipes", pipe_json("P", rate: 900)).int_at("id"))
     left_over = submit(acme, p, [run(:upstream, 1)]).int_at("id")
-    _ = scenes.open_round("2027", [entry(p, rate: 250)])
+    _ = scenes.open_round("2027", [round_entry(p, rate: 250)])
     id = submit(acme, p, [run(:upstream, 100_000)]).int_at("id")
 
     before = acme.get("/surveys/{left_over}").body
@@ -185,7 +185,7 @@ test "a survey that's left over can be corrected or shortened, and then can't gr
     (acme, p) = (contractor("Acme"), add_pipe("P"))
     id = submit(acme, p, [run(:upstream, 60_000), run(:downstream, 45_000)]).int_at("id")
     expect scenes.send_back(admin(), id).status() == 204
-    _ = scenes.open_round("2027", [entry(p, 120_000)])
+    _ = scenes.open_round("2027", [round_entry(p, 120_000)])
 
     // On its own round's length, this sees just what the two runs did.
     expect scenes.resubmit(acme, id, [run(:upstream, 110_000)]).int_at("revision") == 2
@@ -204,19 +204,21 @@ test "a survey that's left over can be corrected or shortened, and then can't gr
 test "sending an earlier round's fields back with a new name doesn't undo this round's terms" {
   with_city(() => {
     p = add_pipe("P")
-    expect correct_in(none, p, pipe_json("P", rate: 260)).status() == 200
-    round = scenes.open_round("2027", [entry(p, 90_000, 300)])
+    expect correct(p, pipe_json("P", rate: 260)).status() == 200
+    round = scenes.open_round("2027", [round_entry(p, 90_000, 300)])
 
     before = admin().get("/pipes/{p}").body
-    (stale, renamed) = (pipe_json("Q", 100_000, 260), pipe_json("Q", 90_000, 300))
-    refused: List<(Int?, Text)> = [(none, stale), (1, stale), (1, renamed)]
-    for (named, body) in refused {
-      expect refusal(correct_in(named, p, body)) == (409, "not_current_round")
+    for body in [
+      pipe_json("Q", 100_000, 260),
+      pipe_json("Q", 100_000, 260, round_id: 1),
+      pipe_json("Q", 90_000, 300, round_id: 1),
+    ] {
+      expect refusal(correct(p, body)) == (409, "not_current_round")
       expect admin().get("/pipes/{p}").body == before
     }
 
-    expect correct_in(none, p, renamed).text_at("name") == "Q"
-    expect correct_in(round, p, pipe_json("Q", 90_000, 310)).status() == 200
+    expect correct(p, pipe_json("Q", 90_000, 300)).text_at("name") == "Q"
+    expect correct(p, pipe_json("Q", 90_000, 310, round_id: round)).status() == 200
     expect get_accepted(contractor("Acme"), p, [run(:upstream, 100_000)]).int_at("amount_cents")
       == 27_900
   })
@@ -226,9 +228,9 @@ test "a condition has one round's sightings, on that round's length" {
   with_city(() => {
     (acme, p, q) = (contractor("Acme"), add_pipe("P"), add_pipe("Q"))
     left_over = submit(acme, q, [run(:downstream, 50_000, [("crack", 10_000)])]).int_at("id")
-    remeasured = scenes.open_round("Remeasured", [entry(q, 101_000)])
+    remeasured = scenes.open_round("Remeasured", [round_entry(q, 101_000)])
     id = submit(acme, q, [run(:downstream, 20_000, [("crack", 11_000)])]).int_at("id")
-    latest = scenes.open_round("2028", [entry(q)])
+    latest = scenes.open_round("2028", [round_entry(q)])
     expect shown_condition(q) == (latest, 0)  // Nothing is accepted yet.
 
     // The newest round counts, and not the latest acceptance. Each saw the crack at 90 m.
@@ -250,18 +252,18 @@ test "a new survey may name only its pipe's current round, and lists can filter 
   with_city(() => {
     (acme, q, sent) = (contractor("Acme"), add_pipe("Q"), run(:upstream, 100))
     first = submit(acme, q, [sent]).int_at("id")
-    remeasured = scenes.open_round("Remeasured", [entry(q)])
-    without_q = scenes.open_round("2028", [entry(add_pipe("P"))])
+    remeasured = scenes.open_round("Remeasured", [round_entry(q)])
+    without_q = scenes.open_round("2028", [round_entry(add_pipe("P"))])
 
     before = acme.get("/surveys").body
     for wrong in [1, without_q, 999_999] {
-      refused = scenes.submit_in(acme, wrong, q, [sent])
+      refused = submit(acme, q, [sent], round_id: wrong)
       expect refused.status() == 409 and refused.text_at("code") == "not_current_round"
     }
 
     expect acme.get("/surveys").body == before
 
-    named = scenes.submit_in(acme, remeasured, q, [sent])
+    named = submit(acme, q, [sent], round_id: remeasured)
     expect named.status() == 201
     for (round_id, id) in [(1, first), (remeasured, named.int_at("id"))] {
       listed = acme.get("/surveys?round_id={round_id}")
@@ -279,12 +281,16 @@ test "the city sees what each pipe that was ever in a round has been paid there"
   with_city(() => {
     (acme, p, q, r) = (contractor("Acme"), add_pipe("P"), add_pipe("Q"), add_pipe("R"))
     _ = get_accepted(acme, q, [run(:upstream, 100_000)])
-    round = scenes.open_round("2027", [entry(r), entry(q, 10_000, 100), entry(p, 10_000, 100)])
+    round = scenes.open_round("2027", [
+      round_entry(r),
+      round_entry(q, 10_000, 100),
+      round_entry(p, 10_000, 100),
+    ])
     _ = get_accepted(acme, p, [run(:upstream, 10_500)])
     _ = get_accepted(acme, q, [run(:upstream, 4000)])
-    expect correct_in(round, q, pipe_json("Quay", 10_000, 300)).status() == 200
+    expect correct(q, pipe_json("Quay", 10_000, 300, round_id: round)).status() == 200
     _ = get_accepted(acme, q, [run(:downstream, 1000)])
-    _ = (submit(acme, r, [run(:upstream, 100)]), scenes.open_round("2028", [entry(q, 7, 7)]))
+    _ = (submit(acme, r, [run(:upstream, 100)]), scenes.open_round("2028", [round_entry(q, 7, 7)]))
 
     lines = [(10_000, 100, 10_000, 1000), (10_000, 300, 5000, 700), (100_000, 250, 0, 0)]
     expect shown_progress(round) == lines and shown_progress(round, "?unfinished=false") == lines
@@ -302,29 +308,11 @@ test "the city sees what each pipe that was ever in a round has been paid there"
 
 // ## Races
 
-// Starts both requests, the first after `delay`, and returns their statuses.
-fn race(
-  delay: Duration,
-  first: concurrent fn() -> Reply,
-  second: concurrent fn() -> Reply,
-) -> (Int, Int) {
-  simulate(
-    only: [],
-    () => tasks.all(
-      () => {
-        scenarios.wait(delay)
-        first().status()
-      },
-      () => second().status(),
-    ),
-  )
-}
-
 test "an acceptance that races a round's opening is paid in its own round" {
   with_city(() => {
     (acme, p) = (contractor("Acme"), add_pipe("P"))
     id = submit(acme, p, [run(:upstream, 60_000)]).int_at("id")
-    opening = round_json("2027", [entry(p, 50_000, 400)])
+    opening = round_json("2027", [round_entry(p, 50_000, 400)])
     expect race(
       each(0ms, 2ms, 20ms),
       () => admin().post("/rounds", opening),
@@ -341,8 +329,8 @@ test "a correction that races a round's opening is made before it, or else refus
     (p, named) = (add_pipe("P"), each(none, some(1)))
     statuses = race(
       each(0ms, 2ms, 20ms),
-      () => correct_in(named, p, pipe_json("P", 90_000, 300)),
-      () => admin().post("/rounds", round_json("2027", [entry(p)])),
+      () => correct(p, pipe_json("P", 90_000, 300, round_id: named)),
+      () => admin().post("/rounds", round_json("2027", [round_entry(p)])),
     )
 
     // The new round takes its terms from round 1, so the two agree either way.
@@ -357,8 +345,10 @@ test "of two rounds that open at once, the one that's listed last is current" {
     (p, q) = (add_pipe("P"), add_pipe("Q"))
     expect race(
       each(0ms, 2ms, 20ms),
-      () => admin().post("/rounds", round_json("Longer", [entry(p, 110_000), entry(q)])),
-      () => admin().post("/rounds", round_json("Dearer", [entry(q), entry(p, rate: 400)])),
+      () => admin()
+        .post("/rounds", round_json("Longer", [round_entry(p, 110_000), round_entry(q)])),
+      () => admin()
+        .post("/rounds", round_json("Dearer", [round_entry(q), round_entry(p, rate: 400)])),
     ) == (201, 201)
 
     last = admin().get("/rounds").int_at("items.2.id")
@@ -371,8 +361,8 @@ test "a survey that names a round as the next one opens is in that round, or els
     (acme, p) = (contractor("Acme"), add_pipe("P"))
     statuses = race(
       each(0ms, 2ms, 20ms),
-      () => scenes.submit_in(acme, 1, p, [run(:upstream, 100)]),
-      () => admin().post("/rounds", round_json("2027", [entry(p)])),
+      () => submit(acme, p, [run(:upstream, 100)], round_id: 1),
+      () => admin().post("/rounds", round_json("2027", [round_entry(p)])),
     )
 
     saved = acme.get("/surveys").int_at("items.size")
@@ -388,7 +378,7 @@ test "a survey that's lengthened as the next round opens is either changed in fu
     statuses = race(
       each(0ms, 2ms, 20ms),
       () => scenes.resubmit(acme, id, [run(:upstream, 100_000)]),
-      () => admin().post("/rounds", round_json("2027", [entry(p)])),
+      () => admin().post("/rounds", round_json("2027", [round_entry(p)])),
     )
 
     shown = acme.get("/surveys/{id}")
@@ -401,8 +391,10 @@ test "whatever fails, a retry opens a round once, with all its pipes" {
   set_time_limit(120s)
   with_server(() => {
     (p, q) = (add_pipe("P"), add_pipe("Q"))
-    (city, opening) =
-      (admin().with_header("idempotency-key", "open"), round_json("2027", [entry(p), entry(q)]))
+    (city, opening) = (
+      admin().with_header("idempotency-key", "open"),
+      round_json("2027", [round_entry(p), round_entry(q)]),
+    )
     simulate(() => { _ = city.post("/rounds", opening) })
 
     id = city.post("/rounds", opening).int_at("id")

@@ -2,6 +2,7 @@
 // simulated network and clock.
 import json
 import keys { FakeKeys }
+import tasks
 import server/db { Schema }
 import server/scenarios { Reply, TestClient, as_user }
 import server/test_db
@@ -29,24 +30,31 @@ pub fn add_account(name: Str, role: Str) -> TestClient {
   with_token(name, added.text_at("token"))
 }
 
-pub fn pipe_json(name: Str, length_mm: Int = 100_000, rate: Int = 250) -> Text {
-  json.object()
+// Leaves the field out if there's no value, where `put` would write a null.
+fn put_if_given(take fields: json.Writer, name: Str, value: Int?) -> json.Writer {
+  if value is some(given) { fields.put(name, given) } else { fields }
+}
+
+// Only a correction may name a round.
+pub fn pipe_json(
+  name: Str,
+  length_mm: Int = 100_000,
+  rate: Int = 250,
+  round_id: Int? = none,
+) -> Text {
+  fields = json.object()
     .put("name", name)
     .put("upstream_manhole", "MH-1")
     .put("downstream_manhole", "MH-2")
     .put("length_mm", length_mm)
     .put("rate_cents_per_m", rate)
-    .finish()
+  put_if_given(fields, "round_id", round_id).finish()
 }
 
 // It's 100 m long, and pays 250 cents a metre.
 pub fn add_pipe(name: Str) -> Int { admin().post("/pipes", pipe_json(name)).int_at("id") }
 
-// `pipe` is from `pipe_json`.
-pub fn correct_in(round_id: Int?, pipe_id: Int, pipe: Str) -> Reply {
-  named = if round_id is some(id) { ",\"round_id\":{id}" } else { "" }
-  admin().put("/pipes/{pipe_id}", "{pipe.trim_suffix("}")}{named}\}")
-}
+pub fn correct(pipe_id: Int, body: Str) -> Reply { admin().put("/pipes/{pipe_id}", body) }
 
 pub fn set_score(code: Str, score: Int) {
   expect admin().put("/defect-types/{code}", json.object().put("score", score).finish()).status()
@@ -75,22 +83,16 @@ pub fn run(start: Manhole, length_mm: Int, defects: [(Str, Int)] = []) -> Text {
     json.object().put("defect_type", defect_type).put("distance_mm", distance_mm).finish()
   })
 
-  "\{\"start\":\"{start.name}\",\"length_mm\":{length_mm},\"defects\":[{logged.join(",")}]\}"
+  json.object().put("start", start).put("length_mm", length_mm).raw_list("defects", logged).finish()
 }
 
-pub fn submit(client: TestClient, pipe_id: Int, runs: [Text]) -> Reply {
-  client.post("/surveys", "\{\"pipe_id\":{pipe_id},\"runs\":[{runs.join(",")}]\}")
-}
-
-pub fn submit_in(client: TestClient, round_id: Int, pipe_id: Int, runs: [Text]) -> Reply {
-  client.post(
-    "/surveys",
-    "\{\"pipe_id\":{pipe_id},\"round_id\":{round_id},\"runs\":[{runs.join(",")}]\}",
-  )
+pub fn submit(client: TestClient, pipe_id: Int, runs: [Text], round_id: Int? = none) -> Reply {
+  fields = json.object().put("pipe_id", pipe_id).raw_list("runs", runs)
+  client.post("/surveys", put_if_given(fields, "round_id", round_id).finish())
 }
 
 pub fn resubmit(client: TestClient, id: Int, runs: [Text]) -> Reply {
-  client.put("/surveys/{id}", "\{\"runs\":[{runs.join(",")}]\}")
+  client.put("/surveys/{id}", json.object().raw_list("runs", runs).finish())
 }
 
 pub fn send_back(client: TestClient, id: Int, revision: Int = 1) -> Reply {
@@ -108,18 +110,34 @@ pub fn get_accepted(client: TestClient, pipe_id: Int, runs: [Text]) -> Reply {
 }
 
 // A pipe's entry in a new round.
-pub fn entry(pipe_id: Int, length_mm: Int? = none, rate: Int? = none) -> Text {
-  var fields: List<Text> = ["\"pipe_id\":{pipe_id}"]
-  if length_mm is some(mm) { fields.push("\"length_mm\":{mm}") }
-  if rate is some(cents) { fields.push("\"rate_cents_per_m\":{cents}") }
-  "\{{fields.join(",")}\}"
+pub fn round_entry(pipe_id: Int, length_mm: Int? = none, rate: Int? = none) -> Text {
+  fields = put_if_given(json.object().put("pipe_id", pipe_id), "length_mm", length_mm)
+  put_if_given(fields, "rate_cents_per_m", rate).finish()
 }
 
 pub fn round_json(name: Str, entries: [Text]) -> Text {
-  "\{\"name\":{json.quote(name)},\"pipes\":[{entries.join(",")}]\}"
+  json.object().put("name", name).raw_list("pipes", entries).finish()
 }
 
 // Returns the new round's id.
 pub fn open_round(name: Str, entries: [Text]) -> Int {
   admin().post("/rounds", round_json(name, entries)).int_at("id")
+}
+
+// Starts both requests, the first after `delay`, and returns their statuses.
+pub fn race(
+  delay: Duration,
+  first: concurrent fn() -> Reply,
+  second: concurrent fn() -> Reply,
+) -> (Int, Int) {
+  simulate(
+    only: [],
+    () => tasks.all(
+      () => {
+        scenarios.wait(delay)
+        first().status()
+      },
+      () => second().status(),
+    ),
+  )
 }
