@@ -61,6 +61,10 @@ test "after any two changes of token, an account answers only to what the last s
   })
 }
 
+// `send_around` holds a request up by sending its body slowly, so it needs one even for a route
+// that reads none.
+const unread_body: Str = `{}`
+
 // Lets a request sign in, and runs `meanwhile` before its body has arrived.
 fn send_around(
   client: TestClient,
@@ -83,7 +87,7 @@ fn send_around(
 test "an admin can't undo their own revocation with a request that's under way" {
   with_server(() => {
     eve = scenes.add_account("eve", "admin")
-    reply = send_around(eve, "POST", "/accounts/2/token", "\{      \}", () => {
+    reply = send_around(eve, "POST", "/accounts/2/token", unread_body, () => {
       expect admin().delete("/accounts/2/token").status() == 204
     })
 
@@ -97,14 +101,14 @@ fn valid_write(route: Str) -> (Role, Text) {
   runs = "\"runs\":[{scenes.run(:upstream, 100)}]"
   match route {
     "POST /accounts" => (:admin, `{"name":"al","role":"admin"}`)
-    "POST /accounts/:id/token" | "DELETE /accounts/:id/token" => (:admin, "\{      \}")
+    "POST /accounts/:id/token" | "DELETE /accounts/:id/token" => (:admin, unread_body)
     "POST /pipes" | "PUT /pipes/:id" => (:admin, scenes.pipe_json(route))
     "POST /rounds" => (:admin, scenes.round_json("2027", [scenes.round_entry(1)]))
     "PUT /defect-types/:code" => (:admin, `{"score":1}`)
     "PUT /tolerance" => (:admin, `{"tolerance_mm":1}`)
     "POST /surveys" => (:contractor, "\{\"pipe_id\":1,{runs}\}")
     "PUT /surveys/:id" => (:contractor, "\{{runs}\}")
-    "DELETE /surveys/:id" => (:contractor, "\{      \}")
+    "DELETE /surveys/:id" => (:contractor, unread_body)
     "POST /surveys/:id/accept" => (:reviewer, `{"revision":1}`)
     "POST /surveys/:id/return" => (:reviewer, `{"revision":1,"reason":"Too dark."}`)
     else => panic("valid_write has no request for {route}")

@@ -4,16 +4,17 @@ fn scoring(tolerance_mm: Millimetres) -> Scoring {
   Scoring { tolerance_mm, scores: Map.of_pairs([("crack", 3), ("roots", 5)]) }
 }
 
-fn run(start: Manhole, logged: [(Str, Millimetres)]) -> Run {
+fn run(start: Manhole, logged: [(Str, Millimetres)], length_mm: Length = 2000) -> Run {
   defects = logged.map(((defect_type, distance_mm)) => Sighting { defect_type, distance_mm })
-  Run { start, length_mm: 2000, defects }
+  Run { start, length_mm, defects }
 }
 
-// On a pipe of 1000 mm, with a tolerance of 10.
-fn described(runs: [Run]) -> Text {
-  merge(1000, runs, scoring(10))
-    .map(defect => "{defect.defect_type} at {defect.position_mm} x{defect.times_seen}")
-    .join(", ")
+// A merged defect's type, position and times seen.
+type Listed = (Text, Int, Int)
+
+fn listed(runs: [Run], pipe_length: Length = 1000, tolerance_mm: Millimetres = 10) -> List<Listed> {
+  merge(pipe_length, runs, scoring(tolerance_mm))
+    .map(defect => (copy defect.defect_type, Int(defect.position_mm), defect.times_seen))
 }
 
 test "a defect that's seen from both directions is scored once" {
@@ -21,61 +22,53 @@ test "a defect that's seen from both directions is scored once" {
     run(:upstream, [("roots", 600), ("crack", 100)]),
     run(:downstream, [("crack", 50), ("roots", 390)]),
   ]
-  expect described(runs) == "crack at 100 x1, roots at 600 x2, crack at 950 x1"
+  expect listed(runs) == [("crack", 100, 1), ("roots", 600, 2), ("crack", 950, 1)]
   expect total_score(merge(1000, runs, scoring(10))) == 11
 }
 
 test "sightings of another type, or too far apart, are different defects" {
   first = run(:upstream, [("roots", 600)])
-  expect described([first, run(:downstream, [("crack", 400)])])
-    == "crack at 600 x1, roots at 600 x1"
-  expect described([first, run(:downstream, [("roots", 389)])])
-    == "roots at 600 x1, roots at 611 x1"
+  expect listed([first, run(:downstream, [("crack", 400)])])
+    == [("crack", 600, 1), ("roots", 600, 1)]
+  expect listed([first, run(:downstream, [("roots", 389)])])
+    == [("roots", 600, 1), ("roots", 611, 1)]
 }
 
 test "the same distance from opposite manholes isn't the same place" {
   runs = [run(:upstream, [("crack", 100)]), run(:downstream, [("crack", 100)])]
-  expect described(runs) == "crack at 100 x1, crack at 900 x1"
+  expect listed(runs) == [("crack", 100, 1), ("crack", 900, 1)]
 }
 
 test "two defects that one run saw stay two" {
   runs = [run(:upstream, [("crack", 495), ("crack", 500)]), run(:downstream, [("crack", 500)])]
-  expect described(runs) == "crack at 495 x1, crack at 500 x2"
+  expect listed(runs) == [("crack", 495, 1), ("crack", 500, 2)]
 }
 
 test "a defect that's logged past the end is at the far manhole" {
   runs = [run(:upstream, [("crack", 1040)]), run(:downstream, [("crack", 5)])]
-  expect described(runs) == "crack at 1000 x2"
+  expect listed(runs) == [("crack", 1000, 2)]
 }
 
 test "a defect doesn't creep along the pipe with each run that sees it" {
-  expect described([100, 108, 116].map(at => run(:upstream, [("crack", at)])))
-    == "crack at 100 x2, crack at 116 x1"
-}
-
-fn cracks(start: Manhole, length_mm: Length, distances: [Millimetres]) -> Run {
-  defects = distances.map(distance_mm => Sighting { defect_type: "crack", distance_mm })
-  Run { start, length_mm, defects }
-}
-
-// Each defect's position and times seen, on a pipe of 100 m with a tolerance of 0.5 m.
-fn listed(runs: [Run]) -> List<(Int, Int)> {
-  merge(100_000, runs, scoring(500)).map(defect => (defect.position_mm, defect.times_seen))
+  expect listed([100, 108, 116].map(at => run(:upstream, [("crack", at)])))
+    == [("crack", 100, 2), ("crack", 116, 1)]
 }
 
 test "a run that's blocked in a long row of cracks moves none of them" {
-  blocked = cracks(:downstream, 50_100, List.filled_by(6, at => 48_000 + 400 * at))
-  row = List.filled_by(31, at => Millimetres(40_000 + 400 * at))
-  expect listed([blocked, cracks(:upstream, 60_000, row)])
-    == row.map(position => (Int(position), if position >= 50_000 { 2 } else { 1 }))
+  blocked = run(:downstream, List.filled_by(6, at => ("crack", 48_000 + 400 * at)), 50_100)
+  row = List.filled_by(31, at => 40_000 + 400 * at)
+  whole = run(:upstream, row.map(position => ("crack", position)), 60_000)
+  expected: List<Listed> = row.map(at => ("crack", at, if at >= 50_000 { 2 } else { 1 }))
+  expect listed([blocked, whole], pipe_length: 100_000, tolerance_mm: 500) == expected
 }
 
 test "the most matches come before the smallest distances" {
   runs = [
-    cracks(:upstream, 50_500, [49_600, 50_000, 50_400]),
-    cracks(:downstream, 50_100, [49_200, 49_600, 50_000]),
+    run(:upstream, [("crack", 49_600), ("crack", 50_000), ("crack", 50_400)], 50_500),
+    run(:downstream, [("crack", 49_200), ("crack", 49_600), ("crack", 50_000)], 50_100),
   ]
-  expect listed(runs) == [(49_600, 2), (50_000, 2), (50_400, 2)]
+  expect listed(runs, pipe_length: 100_000, tolerance_mm: 500)
+    == [("crack", 49_600, 2), ("crack", 50_000, 2), ("crack", 50_400, 2)]
 }
 
 type Kind = crack | roots
@@ -125,11 +118,13 @@ test "runs that measure exactly list each crack where it is, if one of two saw t
 ) {
   // The cracks are 0.1 m apart or more, and the Bool says whether the other run saw one too.
   is_in_both = Map.of_pairs(real.map(((at, both)) => (Millimetres(100 * at), both)))
-  all_of_them = cracks(:upstream, 100_000, is_in_both.keys())
+  all_of_them = run(:upstream, is_in_both.keys().map(at => ("crack", at)), 100_000)
   in_both = is_in_both.keys().filter(at => is_in_both[at])
-  some_of_them = cracks(:downstream, 100_000, in_both.map(at => 100_000 - at))
+  some_of_them = run(:downstream, in_both.map(at => ("crack", 100_000 - at)), 100_000)
 
-  expected = is_in_both.map((at, both) => (Int(at), if both { 2 } else { 1 })).sorted()
-  expect listed([some_of_them, all_of_them]) == expected
-  expect listed([all_of_them, some_of_them]) == expected
+  expected: List<Listed> =
+    is_in_both.map((at, both) => ("crack", Int(at), if both { 2 } else { 1 }))
+  for runs in [[some_of_them, all_of_them], [all_of_them, some_of_them]] {
+    expect listed(runs, pipe_length: 100_000, tolerance_mm: 500) == expected.sorted()
+  }
 }
