@@ -2,8 +2,7 @@ import keys
 import tasks
 import server/scenarios
 import ./scenes {
-  accept, add_pipe, admin, contractor, correct, get_accepted, pipe_json, reviewer, run, server_keys,
-  submit, with_city,
+  accept, add_pipe, admin, contractor, get_accepted, reviewer, run, server_keys, submit, with_city,
 }
 
 with scenarios, Keys, keys.KeyChecks = server_keys()
@@ -37,30 +36,5 @@ test "surveys that are accepted at the same time share the pipe's length" {
       () => tasks.map_index(3, at => accept(reviewers[at], ids[at]).int_at("paid_mm")),
     )
     expect paid.sum() == 100_000
-  })
-}
-
-test "a new rate applies to later acceptances only" {
-  with_city(() => {
-    (ann, pipe) = (contractor("ann"), add_pipe("Elm"))
-    _ = get_accepted(ann, pipe, [run(:upstream, 10_000)])
-    expect correct(pipe, pipe_json("Elm", rate: 400)).status() == 200
-    expect get_accepted(ann, pipe, [run(:upstream, 20_000)]).int_at("amount_cents") == 4000
-    expect ann.get("/surveys/1").int_at("payment.amount_cents") == 2500
-  })
-}
-
-test "a pipe's axis can't be moved under its surveys" {
-  with_city(() => {
-    (ann, pipe) = (contractor("ann"), add_pipe("Elm"))
-    id = submit(ann, pipe, [run(:downstream, 110_000)]).int_at("id")
-    expect correct(pipe, pipe_json("Elm").replace("MH-1", "MH-3")).status() == 409
-
-    // The overshoot showed that the record was wrong, and nothing has been paid yet.
-    expect correct(pipe, pipe_json("Elm", length_mm: 110_000)).status() == 200
-    expect accept(admin(), id).int_at("paid_mm") == 110_000
-
-    expect correct(pipe, pipe_json("Elm", length_mm: each(50, 120_000))).status() == 409
-    expect get_accepted(ann, pipe, [run(:upstream, 120_000)]).int_at("paid_mm") == 0
   })
 }

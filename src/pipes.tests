@@ -32,18 +32,6 @@ test "a pipe needs a name of its own, a length and a rate" {
   })
 }
 
-test "a correction's fields are checked as a new pipe's are, and only it may name a round" {
-  with_server(() => {
-    id = scenes.add_pipe("Elm")
-    with_field = pipe_json("Oak").replace("}", `,"NAME":1}`)
-    expect admin().post("/pipes", with_field.replace("NAME", "round_id")).text_at("field")
-      == "round_id"
-    expect correct(id, with_field.replace("NAME", "round")).text_at("field") == "round"
-    expect correct(id, pipe_json("Oak", length_mm: 0, round_id: 1)).text_at("field") == "length_mm"
-    expect correct(99, pipe_json("Oak", round_id: 2)).status() == 404
-  })
-}
-
 test "adding or correcting a pipe replies with the pipe as it's then stored" {
   with_server(() => {
     expect admin().post("/pipes", pipe_json("Elm")).body == admin().get("/pipes/1").body

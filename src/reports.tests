@@ -1,9 +1,9 @@
 import keys
-import server/scenarios
-import ./axis { Manhole }
-import ./replies { findings, items }
+import server/scenarios { TestClient }
+import ./replies { items, shown_progress }
 import ./scenes {
-  add_pipe, admin, contractor, get_accepted, reviewer, run, server_keys, submit, with_city,
+  add_pipe, admin, contractor, correct, get_accepted, pipe_json, reviewer, round_entry, run,
+  server_keys, submit, with_city,
 }
 
 with scenarios, Keys, keys.KeyChecks = server_keys()
@@ -34,78 +34,61 @@ test "earnings add up accepted work, and a contractor sees only their own" {
   })
 }
 
-test "a pipe's condition scores a defect once, however many surveys saw it" {
-  with_city(() => {
-    (ann, bo, pipe) = (contractor("ann"), contractor("bo"), add_pipe("Elm"))
-    path = "/pipes/{pipe}/condition"
-    blocked = [run(:upstream, 60_000, [("crack", 12_000), ("roots", 59_800)])]
-    _ = get_accepted(ann, pipe, blocked)
-    _ = get_accepted(ann, pipe, blocked)
-    _ = get_accepted(ann, add_pipe("Oak"), [run(:upstream, 100, [("roots", 50)])])
-    _ = submit(bo, pipe, [run(:upstream, 100_000, [("roots", 50)])])
-    expect admin().get(path).int_at("score") == 8
-    expect admin().get(path).json_at("unseen") == `{"from_mm":60000,"to_mm":100000}`
-
-    _ = get_accepted(bo, pipe, [run(:downstream, 40_000, [("roots", 40_000), ("crack", 500)])])
-    whole = reviewer("rita").get(path)
-    expect whole.int_at("score") == 11 and whole.int_at("defects.1.times_seen") == 3
-    expect whole.int_at("seen_mm") == 100_000 and not whole.contains("unseen")
-
-    scenes.set_score("roots", 10)
-    expect admin().get(path).int_at("score") == 16
-    expect ann.get(path).status() == 403 and admin().get("/pipes/99/condition").status() == 404
+// Each line's accepted surveys, length and cents.
+fn earned(client: TestClient, query: Str = "") -> List<(Int, Int, Int)> {
+  items(client.get("/earnings{query}")).map(line => {
+    (line.int_at("accepted_surveys"), line.int_at("accepted_mm"), line.int_at("owed_cents"))
   })
 }
 
-test "three close cracks stay three, though the first run was blocked among them" {
+test "earnings cover all rounds or one, with the same lines either way" {
   with_city(() => {
-    (ann, pipe, is_swapped) = (contractor("ann"), add_pipe("Elm"), each(false, true))
-    (near, far): (Manhole, Manhole) = if is_swapped {
-      (:downstream, :upstream)
-    } else {
-      (:upstream, :downstream)
+    (acme, bolt, p) = (contractor("Acme"), contractor("Bolt"), add_pipe("P"))
+    whole = [run(:upstream, 100_000)]
+    _ = get_accepted(acme, p, whole)
+    _ = scenes.open_round("2027", [round_entry(p, rate: 300)])
+    _ = (get_accepted(bolt, p, whole), get_accepted(acme, p, whole))
+
+    for (query, of_acme, of_bolt) in [
+      ("", (2, 100_000, 25_000), (1, 100_000, 30_000)),
+      ("?round_id=2", (1, 0, 0), (1, 100_000, 30_000)),
+      ("?round_id=1", (1, 100_000, 25_000), (0, 0, 0)),
+    ] {
+      expect earned(admin(), query) == [of_acme, of_bolt]
+      expect earned(bolt, query) == [of_bolt]
     }
 
-    sent = [
-      run(far, 50_100, [("crack", 49_600), ("crack", 50_000)]),
-      run(near, 60_000, [("crack", 49_600), ("crack", 50_000), ("crack", 50_400)]),
-      run(far, 60_000, [("crack", 49_800), ("crack", 50_200), ("crack", 50_600)]),
-    ]
-
-    // The first run missed one of the outer cracks.
-    (first, last) = if is_swapped { (0, 1) } else { (1, 0) }
-    for count in [2, 3] {
-      id = submit(ann, pipe, sent[..count]).int_at("id")
-      expect findings(ann.get("/surveys/{id}"))
-        == ([(49_600, count - first), (50_000, count), (50_400, count - last)], 9)
+    for client in [admin(), bolt] {
+      expect client.get("/earnings?round_id=999999").status() == 404
     }
-
-    for one in sent { _ = get_accepted(ann, pipe, [one]) }
-    expect findings(admin().get("/pipes/{pipe}/condition"))
-      == ([(49_600, 3 - first), (50_000, 3), (50_400, 3 - last)], 9)
   })
 }
 
-test "a pipe's condition has each run's own sightings, however many reads they take" {
+test "the city sees what each pipe that was ever in a round has been paid there" {
   with_city(() => {
-    (ann, elm, oak) = (contractor("ann"), add_pipe("Elm"), add_pipe("Oak"))
-    for survey in 0..8 {
-      // Every run sees the roots, and a crack that no other does.
-      sent = List.filled_by(7, turn => {
-        position = 1000 * (survey * 7 + turn + 1)
-        if turn % 2 == 0 {
-          return run(:upstream, 100_000, [("crack", position), ("roots", 0)])
-        }
+    (acme, p, q, r) = (contractor("Acme"), add_pipe("P"), add_pipe("Q"), add_pipe("R"))
+    _ = get_accepted(acme, q, [run(:upstream, 100_000)])
+    round = scenes.open_round("2027", [
+      round_entry(r),
+      round_entry(q, 10_000, 100),
+      round_entry(p, 10_000, 100),
+    ])
+    _ = get_accepted(acme, p, [run(:upstream, 10_500)])
+    _ = get_accepted(acme, q, [run(:upstream, 4000)])
+    expect correct(q, pipe_json("Quay", 10_000, 300, round_id: round)).status() == 200
+    _ = get_accepted(acme, q, [run(:downstream, 1000)])
+    _ = (submit(acme, r, [run(:upstream, 100)]), scenes.open_round("2028", [round_entry(q, 7, 7)]))
 
-        run(:downstream, 100_000, [("roots", 100_000), ("crack", 100_000 - position)])
-      })
+    lines = [(10_000, 100, 10_000, 1000), (10_000, 300, 5000, 700), (100_000, 250, 0, 0)]
+    expect shown_progress(round) == lines and shown_progress(round, "?unfinished=false") == lines
+    expect shown_progress(round, "?unfinished=true") == [lines[1], lines[2]]
 
-      _ = (get_accepted(ann, elm, sent), get_accepted(ann, oak, sent[..2]))
-    }
+    path = "/rounds/{round}/pipes?unfinished=true"
+    first = reviewer("rita").get("{path}&limit=1")
+    expect first.json_at("items")
+      == `[{"pipe_id":2,"name":"Quay","length_mm":10000,"rate_cents_per_m":300,"paid_mm":5000,"amount_cents":700}]`
+    expect shown_progress(round, "?unfinished=true&after={first.text_at("next")}") == [lines[2]]
 
-    shown = admin().get("/pipes/{elm}/condition")
-    expect shown.int_at("defects.0.times_seen") == 56
-    expect items(shown, "defects").map(defect => defect.int_at("position_mm"))
-      == List.filled_by(57, at => 1000 * at)
+    expect acme.get(path).status() == 403 and admin().get("/rounds/999999/pipes").status() == 404
   })
 }

@@ -1,7 +1,9 @@
 import keys
 import server/scenarios
 import server/test_db
-import ./scenes { add_pipe, admin, contractor, reviewer, run, server_keys, with_city }
+import ./scenes {
+  add_pipe, admin, contractor, race, reviewer, round_entry, round_json, run, server_keys, with_city,
+}
 
 with scenarios, Keys, keys.KeyChecks = server_keys()
 
@@ -105,5 +107,49 @@ test "a contractor at the quota can submit again once a survey is accepted" {
     expect scenes.submit(bo, pipe, sent).status() == 201
     expect scenes.accept(admin(), last).status() == 200
     expect scenes.submit(ann, pipe, sent).status() == 201
+  })
+}
+
+test "a new survey may name only its pipe's current round, and lists can filter by round" {
+  with_city(() => {
+    (acme, q, sent) = (contractor("Acme"), add_pipe("Q"), run(:upstream, 100))
+    first = scenes.submit(acme, q, [sent]).int_at("id")
+    remeasured = scenes.open_round("Remeasured", [round_entry(q)])
+    without_q = scenes.open_round("2028", [round_entry(add_pipe("P"))])
+
+    before = acme.get("/surveys").body
+    for wrong in [1, without_q, 999_999] {
+      refused = scenes.submit(acme, q, [sent], round_id: wrong)
+      expect refused.status() == 409 and refused.text_at("code") == "not_current_round"
+    }
+
+    expect acme.get("/surveys").body == before
+
+    named = scenes.submit(acme, q, [sent], round_id: remeasured)
+    expect named.status() == 201
+    for (round_id, id) in [(1, first), (remeasured, named.int_at("id"))] {
+      listed = acme.get("/surveys?round_id={round_id}")
+      expect listed.int_at("items.size") == 1 and listed.int_at("items.0.id") == id
+      expect listed.int_at("items.0.round_id") == round_id
+    }
+
+    expect admin().get("/surveys?round_id=999999").int_at("items.size") == 0
+    expect contractor("Bolt").get("/surveys?round_id=1").int_at("items.size") == 0
+    expect acme.delete("/surveys/{first}").status() == 204
+  })
+}
+
+test "a survey that names a round as the next one opens is in that round, or else refused" {
+  with_city(() => {
+    (acme, p) = (contractor("Acme"), add_pipe("P"))
+    statuses = race(
+      each(0ms, 2ms, 20ms),
+      () => scenes.submit(acme, p, [run(:upstream, 100)], round_id: 1),
+      () => admin().post("/rounds", round_json("2027", [round_entry(p)])),
+    )
+
+    saved = acme.get("/surveys").int_at("items.size")
+    expect statuses == (if saved == 1 { 201 } else { 409 }, 201)
+    expect acme.get("/surveys?round_id=1").int_at("items.size") == saved
   })
 }
