@@ -2,6 +2,7 @@ import keys
 import tasks
 import server/scenarios { Reply, TestClient, anonymous }
 import server/test_db
+import ./replies { bad_field }
 import ./scenes { admin, server_keys, with_server, with_token }
 
 with scenarios, Keys, keys.KeyChecks = server_keys()
@@ -151,5 +152,15 @@ test "a reviewer can't list accounts or take over a token" {
     expect rita.get("/accounts").status() == 403
     expect rita.post("/accounts/1/token", "").status() == 403
     expect rita.delete("/accounts/1/token").status() == 403
+  })
+}
+
+test "an account's name has 1 to 100 characters, and may be a space" {
+  with_server(() => {
+    expect admin().post("/accounts", `{"name":" ","role":"contractor"}`).status() == 201
+    for name in ["", "é".repeat(101)] {
+      new = json.object().put("name", name).put("role", "contractor").finish()
+      expect bad_field(admin().post("/accounts", new)) == "name"
+    }
   })
 }

@@ -108,3 +108,34 @@ test "a condition has one round's sightings, on that round's length" {
     expect admin().get("/pipes/{q}/condition?round_id=999999").status() == 404
   })
 }
+
+test "a pipe whose only survey is waiting is all unseen" {
+  with_city(() => {
+    pipe = add_pipe("Elm")
+    sent = [run(:upstream, 100_000, [("crack", 50_000)])]
+    expect submit(contractor("ann"), pipe, sent).status() == 201
+    expect admin().get("/pipes/{pipe}/condition").body
+      == `{"round_id":1,"seen_mm":0,"unseen":{"from_mm":0,"to_mm":100000},"defects":[],"score":0}`
+  })
+}
+
+test "runs are merged in the order that they were last submitted, and not as they're accepted" {
+  with_city(() => {
+    (ann, pipe) = (contractor("ann"), add_pipe("Elm"))
+    path = "/pipes/{pipe}/condition"
+    sent = [50_400, 50_000, 50_800].map(at => run(:upstream, 100_000, [("crack", at)]))
+    ids = sent.map(one => submit(ann, pipe, [one]).int_at("id"))
+    for id in ids[1..] { expect accept(admin(), id).status() == 200 }
+    expect findings(admin().get(path)) == ([(50_000, 1), (50_800, 1)], 6)
+
+    is_resubmitted = each(false, true)
+    if is_resubmitted {
+      expect scenes.resubmit(ann, ids[0], [sent[0]]).status() == 200
+      expect accept(admin(), ids[0], revision: 2).status() == 200
+      expect findings(admin().get(path)) == ([(50_000, 2), (50_800, 1)], 6)
+    } else {
+      expect accept(admin(), ids[0]).status() == 200
+      expect findings(admin().get(path)) == ([(50_400, 3)], 3)
+    }
+  })
+}

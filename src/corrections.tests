@@ -83,3 +83,21 @@ test "a correction that races a round's opening is made before it, or else refus
     expect round_id > 1 and shown_progress(1) == [(length_mm, rate, 0, 0)]
   })
 }
+
+test "a new name needs no round, and doesn't make a paid stretch payable again" {
+  with_city(() => {
+    (acme, p, _) = (contractor("Acme"), add_pipe("P"), add_pipe("Taken"))
+    round = scenes.open_round("R", [round_entry(p, 90_000, 300)])
+    expect get_accepted(acme, p, [run(:upstream, 40_000)]).int_at("amount_cents") == 12_000
+
+    renamed =
+      pipe_json("Q", 90_000, 300, round_id: round).replace(`"round_id":2`, `"round_id":null`)
+    expect renamed.contains("null") and correct(p, renamed).text_at("name") == "Q"
+
+    // The round is checked before the name.
+    expect refusal(correct(p, pipe_json("Taken", 90_000, 310))) == (409, "not_current_round")
+    expect refusal(correct(p, pipe_json("Taken", 90_000, 310, round_id: round))) == (409, "")
+
+    expect get_accepted(acme, p, [run(:upstream, 90_000)]).int_at("amount_cents") == 15_000
+  })
+}

@@ -1,13 +1,9 @@
 import keys
-import server/scenarios { Reply, anonymous }
+import server/scenarios { anonymous }
+import ./replies { bad_field }
 import ./scenes { add_pipe, admin, contractor, get_accepted, run, server_keys, with_city }
 
 with scenarios, Keys, keys.KeyChecks = server_keys()
-
-// The field that a 400 names, or none for any other reply.
-fn bad_field(reply: Reply) -> Text? {
-  if reply.status() == 400 { reply.text_at("field") } else { none }
-}
 
 test "a filter that's misspelt or empty is refused, and doesn't give every round's earnings" {
   with_city(() => {
@@ -78,6 +74,17 @@ test "a route with filters takes its own, each with a value, and no other name" 
           expect (path, bad_field(admin().get("{path}?{valid}&{sent}=1"))) == (path, refused)
         }
       }
+    }
+  })
+}
+
+test "a filter is checked after the caller and before the pipe, and only on a route that has some" {
+  with_city(() => {
+    (crew, pipe) = (contractor("Acme"), add_pipe("Elm"))
+    expect crew.get("/pipes/999999/condition?round=1").status() == 403
+    expect bad_field(scenes.reviewer("rita").get("/pipes/999999/condition?round=1")) == "round"
+    for target in ["/rounds?x=1", "/defect-types?x=", "/pipes/{pipe}?x=1"] {
+      expect crew.get(target).status() == 200
     }
   })
 }

@@ -122,3 +122,20 @@ test "a survey that's lengthened as the next round opens is either changed in fu
       | ((409, 201), 1, 1)
   })
 }
+
+test "being accepted is checked before seeing more, and that before the defect types" {
+  with_city(() => {
+    (acme, p) = (contractor("Acme"), add_pipe("P"))
+    id = submit(acme, p, [run(:upstream, 40_000)]).int_at("id")
+    _ = scenes.open_round("2027", [round_entry(p)])
+
+    longer = [run(:upstream, 50_000, [("rats", 100)])]
+    as_long = [run(:upstream, 40_000, [("rats", 100)])]
+    expect refusal(resubmit(acme, id, longer)) == (409, "round_closed")
+    expect refusal(resubmit(acme, id, as_long)) == (400, "unknown_defect_type")
+    expect refusal(submit(acme, p, as_long, round_id: 1)) == (409, "not_current_round")
+
+    expect accept(admin(), id).status() == 200
+    expect refusal(resubmit(acme, id, longer)) == (409, "already_accepted")
+  })
+}

@@ -1,5 +1,6 @@
 import keys
 import server/scenarios { anonymous }
+import ./replies { bad_field }
 import ./scenes { add_account, admin, correct, pipe_json, server_keys, with_server }
 
 with scenarios, Keys, keys.KeyChecks = server_keys()
@@ -38,5 +39,18 @@ test "adding or correcting a pipe replies with the pipe as it's then stored" {
     round = scenes.open_round("2027", [scenes.round_entry(1)])
     expect correct(1, pipe_json("Oak", 90_000, 300, round_id: round)).body
       == admin().get("/pipes/1").body
+  })
+}
+
+test "a pipe's name has 1 to 100 characters and is compared exactly, and its manholes may repeat" {
+  with_server(() => {
+    for name in [" ", "Elm", "elm ", "é".repeat(100)] {
+      added = admin().post("/pipes", pipe_json(name).replace("MH-2", "MH-1"))
+      expect added.status() == 201 and added.text_at("name") == name
+    }
+
+    for name in ["", "é".repeat(101)] {
+      expect bad_field(admin().post("/pipes", pipe_json(name))) == "name"
+    }
   })
 }

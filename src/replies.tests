@@ -10,9 +10,14 @@ pub fn items(reply: Reply, path: Str = "items") -> List<Reply> {
   })
 }
 
-// The status, and the code if it's a 409.
+// The status and the error's code, which is empty if there's none.
 pub fn refusal(reply: Reply) -> (Int, Text) {
-  (reply.status(), if reply.status() == 409 { reply.text_at("code") } else { "" })
+  (reply.status(), if reply.body.contains(`"code":`) { reply.text_at("code") } else { "" })
+}
+
+// The field that a 400 names, or none for any other reply.
+pub fn bad_field(reply: Reply) -> Text? {
+  if reply.status() == 400 { reply.text_at("field") } else { none }
 }
 
 // Each defect's position and times seen, and the score, from a survey or a condition.

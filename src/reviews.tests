@@ -1,5 +1,5 @@
 import keys
-import server/scenarios
+import server/scenarios { Reply }
 import ./scenes {
   accept, add_pipe, contractor, resubmit, reviewer, run, send_back, server_keys, submit, with_city,
 }
@@ -94,5 +94,31 @@ test "when an acceptance races a resubmission, only what was reviewed is paid fo
       expect statuses == (409, 200)
       expect shown.int_at("seen_mm") == 90_000 and not shown.contains("payment")
     }
+  })
+}
+
+// Which of the fields that come and go with a decision the survey has.
+fn optional_fields(shown: Reply) -> List<Str> {
+  ["return_reason", "overlaps", "reviewer_id", "reviewed_at", "payment"].filter(
+    name => shown.body.contains("\"{name}\":")
+  )
+}
+
+test "a resubmission keeps the reason but not the reviewer, and an acceptance drops the reason" {
+  with_city(() => {
+    (ann, rita, ray) = (contractor("ann"), reviewer("rita"), reviewer("ray"))
+    sent = [run(:upstream, 100_000)]
+    id = submit(ann, add_pipe("Elm"), sent).int_at("id")
+    expect rita.post("/surveys/{id}/return", `{"revision":1,"reason":"Too dark."}`).status() == 204
+    expect resubmit(ann, id, sent).status() == 200
+
+    waiting = ann.get("/surveys/{id}")
+    expect optional_fields(waiting) == ["return_reason", "overlaps"]
+    expect waiting.text_at("return_reason") == "Too dark."
+
+    expect accept(ray, id, revision: 2).status() == 200
+    accepted = ann.get("/surveys/{id}")
+    expect optional_fields(accepted) == ["reviewer_id", "reviewed_at", "payment"]
+    expect accepted.int_at("reviewer_id") == 4  // Ray's account comes after Ann's and Rita's.
   })
 }

@@ -1,6 +1,6 @@
 import keys
 import server/scenarios { anonymous }
-import ./replies { shown_condition, shown_terms }
+import ./replies { bad_field, shown_condition, shown_terms }
 import ./scenes {
   add_pipe, admin, contractor, get_accepted, race, reviewer, round_entry, round_json, run,
   server_keys, with_city, with_server,
@@ -68,6 +68,7 @@ test "a round that's refused changes nothing" {
     }
 
     expect admin().post("/rounds", refusals[1].0).text_at("field") == "pipes[2].pipe_id"
+    expect bad_field(admin().post("/rounds", round_json(" ", [good]))) == "name"
     expect admin().post("/rounds", round_json("é".repeat(100), [good])).status() == 201
   })
 }

@@ -1,6 +1,7 @@
 import keys
 import server/scenarios
 import server/test_db
+import ./replies { findings }
 import ./scenes {
   add_pipe, admin, contractor, race, reviewer, round_entry, round_json, run, server_keys, with_city,
 }
@@ -151,5 +152,17 @@ test "a survey that names a round as the next one opens is in that round, or els
     saved = acme.get("/surveys").int_at("items.size")
     expect statuses == (if saved == 1 { 201 } else { 409 }, 201)
     expect acme.get("/surveys?round_id=1").int_at("items.size") == saved
+  })
+}
+
+test "of two matches that are equally close, the upstream one is taken" {
+  with_city(() => {
+    (ann, pipe) = (contractor("ann"), add_pipe("Elm"))
+    two = run(:upstream, 100_000, [("crack", 50_000), ("crack", 50_400)])
+    between = run(:upstream, 100_000, [("crack", 50_200)])
+    for (sent, matched_at) in [([two, between], 50_000), ([between, two], 50_200)] {
+      id = scenes.submit(ann, pipe, sent).int_at("id")
+      expect findings(ann.get("/surveys/{id}")) == ([(matched_at, 2), (50_400, 1)], 6)
+    }
   })
 }
