@@ -12,15 +12,12 @@ from collections import Counter
 from concurrent.futures import ThreadPoolExecutor
 
 sys.path.insert(0, str(pathlib.Path(__file__).parent.parent / "test"))
-from harness import ADMIN, accept, add_contractor, add_pipe, call, serving
+from harness import (
+    ADMIN, Refused, accept, add_contractor, add_pipe, call, run, serving, set_score, submit
+)
 
 LENGTH = 10_000_000
 CODES = [f"{number:040}" for number in range(1000)]
-
-
-def run(sightings):
-    defects = [{"defect_type": code, "distance_mm": at} for code, at in sightings]
-    return {"start": "upstream", "length_mm": LENGTH, "defects": defects}
 
 
 # Each history says what the runs of each survey saw. They grow in different ways.
@@ -71,8 +68,8 @@ HISTORIES = [
 def read_condition(pipe, may_be_refused):
     try:
         return call(ADMIN, "GET", f"/pipes/{pipe}/condition")
-    except AssertionError as refusal:
-        if may_be_refused and "/condition: 507 " in str(refusal):
+    except Refused as refusal:
+        if may_be_refused and refusal.status == 507:
             return None
         raise
 
@@ -108,8 +105,7 @@ def check_history(crew, logs_of, answered_at, refusable_at):
             seen.update(log)
             for sighting, count in Counter(log).items():
                 most_in_one_run[sighting] = max(most_in_one_run[sighting], count)
-        runs = [run(log) for log in logs]
-        accept(call(crew, "POST", "/surveys", {"pipe_id": pipe, "runs": runs})["id"])
+        accept(submit(crew, pipe, [run("upstream", LENGTH, log) for log in logs]))
         if survey in counts:
             check_condition(crew, pipe, seen, most_in_one_run.total(), survey in refusable_at)
 
@@ -118,7 +114,7 @@ with serving():
     # Only sightings at the very same place then match, so counting them gives the right answer.
     call(ADMIN, "PUT", "/tolerance", {"tolerance_mm": 0})
     for code in CODES:
-        call(ADMIN, "PUT", f"/defect-types/{code}", {"score": 1})
+        set_score(code, 1)
 
     crew = add_contractor("crew")
     for history in HISTORIES:

@@ -12,7 +12,16 @@ PORTS = [int(os.environ["PORT"]) + copy for copy in range(2)]
 opener = urllib.request.build_opener(urllib.request.ProxyHandler({}))
 
 
+class Refused(Exception):
+    """The server answered with an error."""
+
+    def __init__(self, method, path, status, body):
+        super().__init__(f"{method} {path}: {status} {body}")
+        self.status = status
+
+
 def call(token, method, path, body=None, server=0):
+    """Returns the reply's JSON, or raises Refused."""
     request = urllib.request.Request(
         f"http://127.0.0.1:{PORTS[server]}{path}",
         data=None if body is None else json.dumps(body).encode(),
@@ -23,7 +32,7 @@ def call(token, method, path, body=None, server=0):
         with opener.open(request, timeout=60) as reply:
             return json.loads(reply.read() or "null")
     except urllib.error.HTTPError as refusal:
-        raise AssertionError(f"{method} {path}: {refusal.code} {refusal.read()}") from None
+        raise Refused(method, path, refusal.code, refusal.read()) from None
 
 
 def wait_until_serving(server):
@@ -49,6 +58,25 @@ def add_pipe(name, length_mm, rate):
         "rate_cents_per_m": rate,
     }
     return call(ADMIN, "POST", "/pipes", pipe)["id"]
+
+
+def set_score(code, score):
+    call(ADMIN, "PUT", f"/defect-types/{code}", {"score": score})
+
+
+def run(start, length_mm, sightings=()):
+    """Each sighting is a defect's type and its distance."""
+    defects = [{"defect_type": code, "distance_mm": distance} for code, distance in sightings]
+    return {"start": start, "length_mm": length_mm, "defects": defects}
+
+
+def submit(crew, pipe, runs, server=0):
+    """Returns the new survey's id."""
+    return call(crew, "POST", "/surveys", {"pipe_id": pipe, "runs": runs}, server)["id"]
+
+
+def resubmit(crew, survey, runs, server=0):
+    call(crew, "PUT", f"/surveys/{survey}", {"runs": runs}, server)
 
 
 def accept(survey, revision=1, server=0):

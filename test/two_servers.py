@@ -2,50 +2,43 @@
 """Runs two copies of the built server on one database, with the largest inputs and with races."""
 from concurrent.futures import ThreadPoolExecutor
 
-from harness import ADMIN, accept, add_contractor, add_pipe, call, serving
+from harness import (
+    ADMIN, Refused, accept, add_contractor, add_pipe, call, resubmit, run, serving, set_score,
+    submit,
+)
 
 
 def largest_survey():
     """Ten runs of 1000 defects on the longest pipe, none of them near another."""
     length, code = 10_000_000, "c" * 40
-    call(ADMIN, "PUT", f"/defect-types/{code}", {"score": 1_000_000})
+    set_score(code, 1_000_000)
     crew, pipe = add_contractor("large"), add_pipe("Trunk", length, 1_000_000)
     runs = [
-        {
-            "start": "upstream",
-            "length_mm": length,
-            "defects": [
-                {"defect_type": code, "distance_mm": at * 10_000 + run * 1000} for at in range(1000)
-            ],
-        }
-        for run in range(10)
+        run("upstream", length, [(code, at * 10_000 + turn * 1000) for at in range(1000)])
+        for turn in range(10)
     ]
 
-    survey = call(crew, "POST", "/surveys", {"pipe_id": pipe, "runs": runs})["id"]
-    call(crew, "PUT", f"/surveys/{survey}", {"runs": runs})
+    survey = submit(crew, pipe, runs)
+    resubmit(crew, survey, runs)
     assert accept(survey, revision=2)["amount_cents"] == 10_000_000_000
     shown = call(crew, "GET", f"/surveys/{survey}", server=1)
     assert shown["runs"] == runs and shown["score"] == 10_000_000_000
 
-    again = call(crew, "POST", "/surveys", {"pipe_id": pipe, "runs": runs})["id"]
+    again = submit(crew, pipe, runs)
     assert accept(again)["amount_cents"] == 0
     assert call(ADMIN, "GET", f"/pipes/{pipe}/condition")["score"] == 10_000_000_000
 
 
 def densest_survey():
     """Each sighting of eight runs is within the tolerance of 2000 known defects, which is the most."""
-    call(ADMIN, "PUT", "/defect-types/crack", {"score": 1})
+    set_score("crack", 1)
     crew, pipe = add_contractor("dense"), add_pipe("Shattered", 100_000, 250)
     runs = [
-        {
-            "start": "upstream",
-            "length_mm": 100_000,
-            "defects": [{"defect_type": "crack", "distance_mm": at}] * 1000,
-        }
+        run("upstream", 100_000, [("crack", at)] * 1000)
         for at in [49_500, 50_500] + [50_000] * 8
     ]
 
-    survey = call(crew, "POST", "/surveys", {"pipe_id": pipe, "runs": runs})["id"]
+    survey = submit(crew, pipe, runs)
     assert call(crew, "GET", f"/surveys/{survey}")["score"] == 2000
     accept(survey)
     assert call(ADMIN, "GET", f"/pipes/{pipe}/condition")["score"] == 2000
@@ -54,15 +47,12 @@ def densest_survey():
 def largest_overlaps():
     """One of the largest surveys overlaps more of them than its list can hold."""
     length = 10_000_000
-    call(ADMIN, "PUT", "/defect-types/crack", {"score": 1})
+    set_score("crack", 1)
     crew, pipe = add_contractor("repeating"), add_pipe("Interceptor", length, 250)
-    defects = [{"defect_type": "crack", "distance_mm": at * 10_000} for at in range(1000)]
-    runs = [
-        {"start": start, "length_mm": length, "defects": defects}
-        for start in ["upstream", "downstream"] * 5
-    ]
+    cracks = [("crack", at * 10_000) for at in range(1000)]
+    runs = [run(start, length, cracks) for start in ["upstream", "downstream"] * 5]
 
-    ids = [call(crew, "POST", "/surveys", {"pipe_id": pipe, "runs": runs})["id"] for _ in range(22)]
+    ids = [submit(crew, pipe, runs) for _ in range(22)]
     for reader in [crew, ADMIN]:
         listed = call(reader, "GET", f"/surveys/{ids[-1]}", server=1)["overlaps"]
         shared = [(other["survey_id"], other["shared_mm"]) for other in listed]
@@ -85,15 +75,14 @@ def largest_round():
     entries = [{"pipe_id": pipe, "length_mm": 10_000, "rate_cents_per_m": 100} for pipe in pipes]
     try:
         call(ADMIN, "POST", "/rounds", {"name": "Too many", "pipes": entries})
-    except AssertionError as refusal:
-        assert "POST /rounds: 400" in str(refusal), refusal
+    except Refused as refusal:
+        assert refusal.status == 400, refusal
     else:
         raise AssertionError("a round of 1001 pipes opened")
 
     opened = call(ADMIN, "POST", "/rounds", {"name": "Yearly", "pipes": entries[:1000]})["id"]
     for pipe, length in zip(pipes, [10_000, 4000]):
-        runs = [{"start": "upstream", "length_mm": length, "defects": []}]
-        accept(call(crew, "POST", "/surveys", {"pipe_id": pipe, "runs": runs})["id"])
+        accept(submit(crew, pipe, [run("upstream", length)]))
 
     first = call(ADMIN, "GET", f"/rounds/{opened}/pipes", server=1)["items"]
     paid = [(line["paid_mm"], line["amount_cents"]) for line in first]
@@ -108,13 +97,12 @@ def racing_acceptances():
     for number in range(5):
         pipe = add_pipe(f"Street {number}", 100_000, 1000)
 
-        def submit(at):
+        def submit_one(at):
             start = ["upstream", "downstream"][at // 6]
-            run = {"start": start, "length_mm": 20_000 + at % 6 * 10_000, "defects": []}
-            return call(crews[at % 3], "POST", "/surveys", {"pipe_id": pipe, "runs": [run]}, at % 2)
+            return submit(crews[at % 3], pipe, [run(start, 20_000 + at % 6 * 10_000)], at % 2)
 
         with ThreadPoolExecutor(12) as pool:
-            surveys = [receipt["id"] for receipt in pool.map(submit, range(12))]
+            surveys = list(pool.map(submit_one, range(12)))
             payments = list(pool.map(lambda at: accept(surveys[at], server=at % 2), range(12)))
 
         paid = sorted((s["from_mm"], s["to_mm"]) for p in payments for s in p["stretches"])
@@ -129,25 +117,22 @@ def overlaps_during_resubmissions():
     covers the whole pipe, so it always shares just what the first one is shown to have seen."""
     pipe = add_pipe("Busy", 100_000, 250)
 
-    def run(start, length):
-        return {"start": start, "length_mm": length, "defects": []}
-
     def part(mm):
         return [run("upstream", mm)]
 
     def whole(mm):
         return [run("upstream", mm), run("downstream", 100_000 - mm)]
 
-    def resubmit(crew, survey, runs_at):
+    def keep_resubmitting(crew, survey, runs_at):
         for mm in range(1000, 100_000, 1000):
-            call(crew, "PUT", f"/surveys/{survey}", {"runs": runs_at(mm)}, server=1)
+            resubmit(crew, survey, runs_at(mm), server=1)
 
     with ThreadPoolExecutor(2) as pool:
         ids, writers = [], []
         for runs_at in [part, whole]:
             crew = add_contractor(runs_at.__name__)
-            ids.append(call(crew, "POST", "/surveys", {"pipe_id": pipe, "runs": runs_at(1)})["id"])
-            writers.append(pool.submit(resubmit, crew, ids[-1], runs_at))
+            ids.append(submit(crew, pipe, runs_at(1)))
+            writers.append(pool.submit(keep_resubmitting, crew, ids[-1], runs_at))
 
         while not all(writer.done() for writer in writers):
             shown = call(ADMIN, "GET", f"/surveys/{ids[0]}")
