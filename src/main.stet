@@ -10,6 +10,7 @@ import server/db { Db }
 import server/http
 import ./access { Role, User }
 import ./accounts
+import ./conditions
 import ./database
 import ./pipes
 import ./reports
@@ -26,6 +27,7 @@ fn add_routes(edit router: http.Router<User>) {
   surveys.add_routes(edit router)
   reviews.add_routes(edit router)
   reports.add_routes(edit router)
+  conditions.add_routes(edit router)
   router.health("/healthz", () => true)
 }
 

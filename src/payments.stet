@@ -25,12 +25,11 @@ data OfferRow is Row {
   unpaid_to_mm: Millimetres,
 }
 
-// Returns none if the pipe was never in the round.
-pub fn offer_for(edit tx: Tx, staff: Staff<User>, round_id: Int, pipe_id: Int) -> Offer? {
-  pipe = try tx.one<OfferRow>("""
+fn offer_for(edit tx: Tx, staff: Staff<User>, round_id: Int, pipe_id: Int) -> Offer {
+  pipe = row.required(tx.one<OfferRow>("""
     select * from {access.terms_with_unpaid(staff)}
     where round_id = {round_id} and pipe_id = {pipe_id}
-    """)
+    """))
 
   Offer {
     pipe_length: pipe.length_mm,
@@ -43,7 +42,7 @@ data PaidStretch is Row { round_id: Int, pipe_id: Int, stretch: Stretch }
 
 pub fn record(edit tx: Tx, reviewer: Reviewer, survey: Survey, runs: [Run]) -> Payment {
   Survey { round_id, pipe_id, .. } = survey
-  offer = row.required(offer_for(edit tx, reviewer.staff, round_id, pipe_id))
+  offer = offer_for(edit tx, reviewer.staff, round_id, pipe_id)
   settled = pay.settle(offer, runs)
 
   // This write comes first. If two of a pipe's surveys are accepted at once, it makes one of them

@@ -1,31 +1,19 @@
-// Queries across the accepted surveys: what each contractor is owed, how far each round has got,
-// and the state of each pipe.
+// The reports on pay: what each contractor is owed, and how far each round has got.
 import error
 import json { Json }
 import sql { Row }
-import tasks
 import server/db { Page, Tx }
 import server/http { MaybeStaff, Staff }
 import server/owned
 import server/verbs { Verbs }
 import ./access { Round, User }
-import ./axis { Length, Millimetres, Stretch }
-import ./defects { Defect }
+import ./axis { Length, Millimetres }
 import ./filters
 import ./pay { CentsPerMetre }
-import ./payments
-import ./runs
-import ./scoring
 
 pub fn add_routes(edit router: http.Router<User>) {
   router.read("GET /earnings", list_earnings)
   router.query("GET /rounds/:id/pipes", list_progress)
-
-  // A time limit of its own lifts the cap on a request's total CPU time, past which it gets 500.
-  // `cpu` then only limits each stretch in which it holds up other requests.
-  router.with(http.Options { time_limit: condition_time + 10s, cpu: 2s }, slow => {
-    slow.read("GET /pipes/:id/condition", show_condition)
-  })
 }
 
 data InRound is http.Query { round_id: Int? = none }
@@ -111,72 +99,4 @@ fn list_progress(
     """
 
   tx.page<Progress>(rows, "pipe_id", paging.page())
-}
-
-data Condition is Json {
-  round_id: Int,
-  seen_mm: Millimetres,
-  unseen: Stretch?,
-  defects: List<Defect>,
-  score: Int,
-}
-
-const condition_time = 2m
-
-// Nothing limits how many surveys a pipe has. The library answers 507 if a condition takes too much
-// memory, and this does if it takes too long.
-fn show_condition(
-  staff: Staff<User>,
-  request: http.Request,
-  id: Int,
-  wanted: InRound,
-) -> http.Response {
-  filters.check<InRound>(request, has_pages: false)
-  tasks.limit_waits(condition_time, () => {
-    body = condition_json(staff, request, id, wanted) catch e {
-      if tasks.cancel_reason() is some(:timed_out) { fail error.new(507, code: "took_too_long") }
-      fail e
-    }
-
-    http.json(200, body)
-  })
-}
-
-// This merges the runs afresh, since adding up the surveys' scores would count a defect once for
-// each survey that saw it. It's for the city alone, as it draws on every contractor's work.
-fn condition_json(staff: Staff<User>, request: http.Request, id: Int, wanted: InRound) -> Text {
-  (round_id, offer, logged, settings) = db.snapshot(tx => {
-    chosen = wanted.round_id else default_round(edit tx, staff, id)
-    accepted =
-      access.all_parents(staff, "pipe_id = {id} and round_id = {chosen} and status = 'accepted'")
-    (
-      chosen,
-      error.found(payments.offer_for(edit tx, staff, chosen, id)),
-      runs.load(edit tx, accepted),
-      scoring.load(edit tx),
-    )
-  })
-
-  // Neither the merge nor writing out its defects may hold up other requests.
-  request.compute(() => {
-    merged = defects.merge(offer.pipe_length, logged, settings)
-    json.encode(Condition {
-      round_id,
-      seen_mm: offer.pipe_length - offer.unpaid.length(),
-      unseen: if offer.unpaid.length() > 0 { offer.unpaid } else { none },
-      score: defects.total_score(merged),
-      defects: merged,
-    })
-  })
-}
-
-// The newest round in which the pipe has an accepted survey, or else its current one.
-fn default_round(edit tx: Tx, staff: Staff<User>, pipe_id: Int) -> Int {
-  error.found(tx.one<Int>("""
-    select coalesce(
-      (select max(survey.round_id) from {access.surveys_for_city(staff)}
-        where survey.pipe_id = {pipe_id} and survey.status = 'accepted'),
-      listed.round_id)
-    from {access.pipes()} listed where listed.id = {pipe_id}
-    """))
 }
