@@ -139,11 +139,11 @@ pub fn editable_accounts(admin: Admin) -> sql.Writable<Accounts, sql.Everyone> {
 // ## The city's records
 
 pub type Rounds {}
-pub data Round is Json, Row { id: Id<Rounds>, name: Text }
+pub data RoundRow is Row { id: Id<Rounds>, name: Text }
 
 Rounds is tables.Unowned {
   name = "round"
-  Public = Round
+  Public = RoundRow
 }
 
 pub Rounds is row_ids.Table {
@@ -151,7 +151,7 @@ pub Rounds is row_ids.Table {
   fn column() -> row_ids.Column { Rounds.whole().ids_in("id") }
 }
 
-pub fn rounds() -> sql.Rows<Round> { Rounds.readable() }
+pub fn rounds() -> sql.Rows<RoundRow> { Rounds.readable() }
 
 pub fn editable_rounds(admin: Admin) -> sql.Writable<Rounds, sql.Everyone> {
   Rounds.whole().for_staff(admin.staff)
@@ -177,25 +177,7 @@ pub Pipes is row_ids.Table {
   fn column() -> row_ids.Column { Pipes.whole().ids_in("id") }
 }
 
-// A pipe with its current round, and that round's length and rate.
-pub data Pipe is Json, Row {
-  id: Id<Pipes>,
-  name: Text,
-  upstream_manhole: Text,
-  downstream_manhole: Text,
-  length_mm: Length,
-  rate_cents_per_m: CentsPerMetre,
-  round_id: Int,
-}
-
-pub fn pipes() -> sql.Rows<Pipe> {
-  """
-    select pipe.*, round_pipe.length_mm, round_pipe.rate_cents_per_m
-    from {Pipes.readable()}
-      join {RoundPipes.readable()}
-        on round_pipe.round_id = pipe.round_id and round_pipe.pipe_id = pipe.id
-    """
-}
+pub fn pipes() -> sql.Rows<PipeRow> { Pipes.readable() }
 
 pub fn editable_pipes(admin: Admin) -> sql.Writable<Pipes, sql.Everyone> {
   Pipes.whole().for_staff(admin.staff)
@@ -217,23 +199,21 @@ RoundPipes is tables.Unowned {
   fixed = ["round_id", "pipe_id"]
 }
 
-pub fn terms(round_id: Int, pipe_id: Int) -> sql.Rows<Terms> {
-  RoundPipes.readable().where("round_id = {round_id} and pipe_id = {pipe_id}")
-}
+pub fn terms() -> sql.Rows<Terms> { RoundPipes.readable() }
 
 pub fn editable_round_pipes(admin: Admin) -> sql.Writable<RoundPipes, sql.Everyone> {
   RoundPipes.whole().for_staff(admin.staff)
 }
 
 pub type DefectTypes {}
-pub data DefectType is Json, Row { code: Text, score: Score }
+pub data DefectTypeRow is Row { code: Text, score: Score }
 
 DefectTypes is tables.Unowned {
   name = "defect_type"
-  Public = DefectType
+  Public = DefectTypeRow
 }
 
-pub fn defect_types() -> sql.Rows<DefectType> { DefectTypes.readable() }
+pub fn defect_types() -> sql.Rows<DefectTypeRow> { DefectTypes.readable() }
 
 pub fn editable_defect_types(admin: Admin) -> sql.Writable<DefectTypes, sql.Everyone> {
   DefectTypes.whole().for_staff(admin.staff)
@@ -241,14 +221,14 @@ pub fn editable_defect_types(admin: Admin) -> sql.Writable<DefectTypes, sql.Ever
 
 // This table has exactly one row.
 pub type Settings {}
-pub data Tolerance is Json, Row { tolerance_mm: Millimetres }
+pub data SettingsRow is Row { tolerance_mm: Millimetres }
 
 Settings is tables.Unowned {
   name = "settings"
-  Public = Tolerance
+  Public = SettingsRow
 }
 
-pub fn tolerance() -> sql.Rows<Tolerance> { Settings.readable() }
+pub fn tolerance() -> sql.Rows<SettingsRow> { Settings.readable() }
 
 pub fn editable_settings(admin: Admin) -> sql.Writable<Settings, sql.Everyone> {
   Settings.whole().for_staff(admin.staff)

@@ -10,6 +10,7 @@ import ./access { User }
 import ./axis { Length, Millimetres, Run, Stretch }
 import ./defects { Defect, Scoring }
 import ./filters
+import ./pipes
 import ./runs
 import ./scoring
 
@@ -42,8 +43,7 @@ data Inspection { round_id: Int, pipe_length: Length, runs: List<Run>, scoring: 
 // A pipe that was never in the round gets 404.
 fn load(edit tx: Tx, staff: Staff<User>, pipe_id: Int, named_round: Int?) -> Inspection {
   round_id = named_round else default_round(edit tx, staff, pipe_id)
-  pipe_length =
-    error.found(tx.one<Length>("select length_mm from {access.terms(round_id, pipe_id)}"))
+  pipe_length = error.found(pipes.length_in_round(edit tx, pipe_id, round_id))
   accepted = access.all_parents(
     staff,
     "pipe_id = {pipe_id} and round_id = {round_id} and status = 'accepted'",
@@ -63,7 +63,7 @@ fn default_round(edit tx: Tx, staff: Staff<User>, pipe_id: Int) -> Int {
       (select max(survey.round_id) from {access.surveys_for_city(staff)}
         where survey.pipe_id = {pipe_id} and survey.status = 'accepted'),
       listed.round_id)
-    from {access.pipes()} listed where listed.id = {pipe_id}
+    from {pipes.in_current_round()} listed where listed.id = {pipe_id}
     """))
 }
 

@@ -2,12 +2,14 @@
 import error
 import format
 import json { Json }
+import sql { Row }
 import server/db { Db, Page, Tx }
 import server/http { Created, SignedIn }
 import server/owned
 import server/row
+import server/row_ids { Id }
 import server/verbs { Verbs }
-import ./access { Admin, Pipe, PipeRow, User }
+import ./access { Admin, PipeRow, Pipes, User }
 import ./axis { Length }
 import ./filters
 import ./pay { CentsPerMetre }
@@ -17,6 +19,32 @@ pub fn add_routes(edit router: http.Router<User>) {
   router.read("GET /pipes/:id", show_pipe)
   router.change("POST /pipes", add_pipe)
   router.change("PUT /pipes/:id", correct_pipe)
+}
+
+// A pipe with its current round, and that round's length and rate.
+pub data Pipe is Json, Row {
+  id: Id<Pipes>,
+  name: Text,
+  upstream_manhole: Text,
+  downstream_manhole: Text,
+  length_mm: Length,
+  rate_cents_per_m: CentsPerMetre,
+  round_id: Int,
+}
+
+pub fn in_current_round() -> sql.Rows<Pipe> {
+  """
+    select pipe.*, round_pipe.length_mm, round_pipe.rate_cents_per_m
+    from {access.pipes()}
+      join {access.terms()}
+        on round_pipe.round_id = pipe.round_id and round_pipe.pipe_id = pipe.id
+    """
+}
+
+// Returns none if the pipe was never in the round.
+pub fn length_in_round(edit tx: Tx, pipe_id: Int, round_id: Int) -> Length? {
+  terms = access.terms().where("round_id = {round_id} and pipe_id = {pipe_id}")
+  tx.one<Length>("select length_mm from {terms}")
 }
 
 type Label = Text where 1 <= it.char_count() <= 100
@@ -30,12 +58,14 @@ fn list_pipes(
   paging: owned.Wanted<100>,
 ) -> Page<Pipe> {
   filters.check<Filter>(request, has_pages: true)
-  var rows = access.pipes()
+  var rows = in_current_round()
   if filter.name is some(name) { rows = rows.where("name = {name}") }
   db.page<Pipe>(rows, "id", paging.page())
 }
 
-fn show_pipe(_: SignedIn<User>, id: Int) -> Pipe { error.found(db.find<Pipe>(access.pipes(), id)) }
+fn show_pipe(_: SignedIn<User>, id: Int) -> Pipe {
+  error.found(db.find<Pipe>(in_current_round(), id))
+}
 
 data NewPipe is Json {
   name: Label,
@@ -88,7 +118,7 @@ fn pipe_to_correct(edit tx: Tx, id: Int, new: NewPipe, round_id: Int?) -> Pipe {
     new.length_mm == result.length_mm and new.rate_cents_per_m == result.rate_cents_per_m
   }
 
-  pipe = error.found(tx.find<Pipe>(access.pipes(), id))
+  pipe = error.found(tx.find<Pipe>(in_current_round(), id))
   keeps_terms = new.length_mm == pipe.length_mm and new.rate_cents_per_m == pipe.rate_cents_per_m
   check_round(pipe, if keeps_terms { round_id } else { round_id else first_round_id })
   pipe

@@ -6,10 +6,11 @@ import server/db { Page, Tx }
 import server/http { MaybeStaff, Staff }
 import server/owned
 import server/verbs { Verbs }
-import ./access { Round, User }
+import ./access { RoundRow, User }
 import ./axis { Length, Millimetres }
 import ./filters
 import ./pay { CentsPerMetre }
+import ./pipes
 
 pub fn add_routes(edit router: http.Router<User>) {
   router.read("GET /earnings", list_earnings)
@@ -41,7 +42,7 @@ fn list_earnings(
   var counted = access.visible_surveys(user)
   if wanted.round_id is some(id) {
     // A round is never deleted, so this needn't share a snapshot with the page.
-    round = error.found(db.find<Round>(access.rounds(), id))
+    round = error.found(db.find<RoundRow>(access.rounds(), id))
     counted = counted.where("round_id = {round.id}")
   }
 
@@ -83,7 +84,7 @@ fn list_progress(
   paging: owned.Wanted<100>,
 ) -> Page<Progress> {
   filters.check<ProgressFilter>(request, has_pages: true)
-  round = error.found(tx.find<Round>(access.rounds(), id))
+  round = error.found(tx.find<RoundRow>(access.rounds(), id))
   var listed = access.terms_with_unpaid(staff).where("round_id = {round.id}")
   if filter.unfinished { listed = listed.where("unpaid_from_mm < unpaid_to_mm") }
 
@@ -95,7 +96,7 @@ fn list_progress(
           join {access.payments_of(access.all_parents(staff, "true"))} on payment.survey_id = survey.id
         where survey.pipe_id = round_pipe.pipe_id and survey.round_id = round_pipe.round_id
       ) as amount_cents
-    from {listed} join {access.pipes()} pipe on pipe.id = round_pipe.pipe_id
+    from {listed} join {pipes.in_current_round()} pipe on pipe.id = round_pipe.pipe_id
     """
 
   tx.page<Progress>(rows, "pipe_id", paging.page())

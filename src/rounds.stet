@@ -6,15 +6,19 @@ import server/db { Page, Tx }
 import server/http { Created, SignedIn }
 import server/owned
 import server/row
+import server/row_ids { Id }
 import server/verbs { Verbs }
-import ./access { Admin, Pipe, Round, Terms, User }
+import ./access { Admin, Rounds, Terms, User }
 import ./axis { Length }
 import ./pay { CentsPerMetre }
+import ./pipes { Pipe }
 
 pub fn add_routes(edit router: http.Router<User>) {
   router.read("GET /rounds", list_rounds)
   router.with(http.Options { max_body: 1 << 20 }, large => large.change("POST /rounds", open_round))
 }
+
+data Round is Json, Row { id: Id<Rounds>, name: Text }
 
 fn list_rounds(_: SignedIn<User>, paging: owned.Wanted<100>) -> Page<Round> {
   db.page<Round>(access.rounds(), "id", paging.page())
@@ -41,8 +45,8 @@ data NewRoundPipe is Row { terms: Terms, unpaid_to_mm: Length }
 // If the name is taken, the unique key makes the reply a 409.
 fn open_round(admin: Admin, edit tx: Tx, new: NewRound) -> Created<Round> {
   ids = new.pipes.map(entry => entry.pipe_id)
-  found = tx.all<Pipe>("select * from {access.pipes().where("id = any({ids})")}")
-  pipes = in_listed_order(ids, found)
+  found = tx.all<Pipe>("select * from {pipes.in_current_round().where("id = any({ids})")}")
+  present = in_listed_order(ids, found)
 
   round = row.required(
     tx.execute_one<Round>(
@@ -53,8 +57,8 @@ fn open_round(admin: Admin, edit tx: Tx, new: NewRound) -> Created<Round> {
   round_id = round.id.value
   var rows = List<NewRoundPipe>()
   for at, entry in new.pipes {
-    length_mm = entry.length_mm else pipes[at].length_mm
-    rate_cents_per_m = entry.rate_cents_per_m else pipes[at].rate_cents_per_m
+    length_mm = entry.length_mm else present[at].length_mm
+    rate_cents_per_m = entry.rate_cents_per_m else present[at].rate_cents_per_m
     terms = Terms { round_id, pipe_id: entry.pipe_id, length_mm, rate_cents_per_m }
     rows.push(NewRoundPipe { terms, unpaid_to_mm: length_mm })
   }
@@ -69,9 +73,9 @@ fn open_round(admin: Admin, edit tx: Tx, new: NewRound) -> Created<Round> {
 // Returns the pipe for each id. The database refuses an unknown or a repeated one too, but can't
 // tell the admin which entry is wrong.
 fn in_listed_order(ids: [Int], found: [Pipe]) -> List<Pipe> {
-  var unlisted = Map.of(found, pipe => (pipe.id.value, pipe)), pipes = List<Pipe>()
+  var unlisted = Map.of(found, pipe => (pipe.id.value, pipe)), listed = List<Pipe>()
   for at, id in ids {
-    pipes.push(
+    listed.push(
       error.check_field(
         "pipes[{at}].pipe_id",
         unlisted.swap_remove(id),
@@ -80,5 +84,5 @@ fn in_listed_order(ids: [Int], found: [Pipe]) -> List<Pipe> {
     )
   }
 
-  pipes
+  listed
 }

@@ -8,7 +8,8 @@ import server/http { SignedIn }
 import server/owned
 import server/row
 import server/verbs { Verbs }
-import ./access { Admin, DefectType, Reviewer, Surveys, Tolerance, User }
+import ./access { Admin, Reviewer, Surveys, User }
+import ./axis { Millimetres }
 import ./defects { Defect, Score, Scoring }
 
 pub fn add_routes(edit router: http.Router<User>) {
@@ -25,6 +26,8 @@ fn is_code(text: Str) -> Bool {
   1 <= text.size <= 40 and text.bytes.all(byte => byte is 'a'..='z' | '0'..='9' | '-' | '_')
 }
 
+data DefectType is Json, Row { code: Text, score: Score }
+
 fn list_types(_: SignedIn<User>, paging: owned.Wanted<100>) -> Page<DefectType> {
   db.page<DefectType>(access.defect_types(), "code", paging.page())
 }
@@ -39,6 +42,8 @@ fn set_score(admin: Admin, edit tx: Tx, code: Text, new: NewScore) {
     on conflict (code) do update set score = excluded.score
     """)
 }
+
+data Tolerance is Json, Row { tolerance_mm: Millimetres }
 
 fn show_tolerance(_: SignedIn<User>, edit tx: Tx) -> Tolerance {
   row.required(tx.one<Tolerance>("select * from {access.tolerance()}"))

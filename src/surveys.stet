@@ -8,13 +8,13 @@ import server/http { Created, MaybeStaff }
 import server/owned
 import server/row
 import server/verbs { Verbs }
-import ./access { Contractor, Pipe, User }
+import ./access { Contractor, User }
 import ./axis { Length, Millimetres, Run }
 import ./defects { Defect }
 import ./filters
 import ./overlaps { Overlap }
 import ./payments { Payment }
-import ./pipes
+import ./pipes { Pipe }
 import ./runs
 import ./scoring
 
@@ -48,7 +48,7 @@ pub data Survey is Json, Row {
 
 // Its own round's length, which a later round doesn't change.
 pub fn Survey.pipe_length(self, edit tx: Tx) -> Length {
-  row.required(tx.one<Length>("select length_mm from {access.terms(@round_id, @pipe_id)}"))
+  row.required(pipes.length_in_round(edit tx, @pipe_id, @round_id))
 }
 
 // ## Reading
@@ -160,7 +160,7 @@ fn pipe_to_survey(edit tx: Tx, pipe_id: Int, round_id: Int?) -> Pipe {
 
   pipe = error.check_field(
     "pipe_id",
-    tx.find<Pipe>(access.pipes(), pipe_id),
+    tx.find<Pipe>(pipes.in_current_round(), pipe_id),
     "isn't one of the city's pipes",
   )
 
@@ -203,7 +203,7 @@ fn revisable(edit tx: Tx, contractor: Contractor, id: Int, new: [Run]) -> Survey
   claim if succeeds { result.status is not :accepted }
 
   survey = changeable(edit tx, contractor, id)
-  pipe = row.required(tx.find<Pipe>(access.pipes(), survey.pipe_id))
+  pipe = row.required(tx.find<Pipe>(pipes.in_current_round(), survey.pipe_id))
   if pipe.round_id == survey.round_id { return survey }
 
   present = runs.load(edit tx, access.own_parent(contractor, id))
