@@ -1,0 +1,140 @@
+// The gates to the tables that an admin keeps.
+part of access
+
+// ## Accounts
+
+pub type Accounts {}
+
+Accounts is tables.OfMember {
+  name = "account"
+  member_column = "id"
+  fixed = ["role"]
+}
+
+pub fn visible_accounts(user: MaybeStaff<User>) -> sql.Rows<Accounts> {
+  if user.staff is some(staff) { return Accounts.whole().for_staff(staff).read_only() }
+  Accounts.readable(user.caller.owner())
+}
+
+pub fn editable_accounts(admin: Admin) -> sql.Writable<Accounts, sql.Everyone> {
+  Accounts.whole().for_staff(admin.staff)
+}
+
+// ## Rounds and pipes
+
+pub type Rounds {}
+pub data RoundRow is Row { id: Id<Rounds>, name: Text }
+
+Rounds is tables.Unowned {
+  name = "round"
+  Public = RoundRow
+}
+
+pub Rounds is row_ids.Table {
+  Key = Int
+  fn column() -> row_ids.Column { Rounds.whole().ids_in("id") }
+}
+
+pub fn rounds() -> sql.Rows<RoundRow> { Rounds.readable() }
+
+pub fn editable_rounds(admin: Admin) -> sql.Writable<Rounds, sql.Everyone> {
+  Rounds.whole().for_staff(admin.staff)
+}
+
+pub type Pipes {}
+
+pub data PipeRow is Row {
+  id: Id<Pipes>,
+  name: Text,
+  upstream_manhole: Text,
+  downstream_manhole: Text,
+  round_id: Int,
+}
+
+Pipes is tables.Unowned {
+  name = "pipe"
+  Public = PipeRow
+}
+
+pub Pipes is row_ids.Table {
+  Key = Int
+  fn column() -> row_ids.Column { Pipes.whole().ids_in("id") }
+}
+
+pub fn pipes() -> sql.Rows<PipeRow> { Pipes.readable() }
+
+pub fn editable_pipes(admin: Admin) -> sql.Writable<Pipes, sql.Everyone> {
+  Pipes.whole().for_staff(admin.staff)
+}
+
+// A pipe has a row here for each round that it was ever in.
+pub type RoundPipes {}
+
+pub data Terms is Row {
+  round_id: Int,
+  pipe_id: Int,
+  length_mm: Length,
+  rate_cents_per_m: CentsPerMetre,
+}
+
+RoundPipes is tables.Unowned {
+  name = "round_pipe"
+  Public = Terms
+  fixed = ["round_id", "pipe_id"]
+}
+
+pub fn terms() -> sql.Rows<Terms> { RoundPipes.readable() }
+
+pub fn editable_round_pipes(admin: Admin) -> sql.Writable<RoundPipes, sql.Everyone> {
+  RoundPipes.whole().for_staff(admin.staff)
+}
+
+// What's unpaid isn't part of the `Terms`, since it shows what other contractors have surveyed.
+pub fn terms_with_unpaid(staff: Staff<User>) -> sql.Rows<RoundPipes> {
+  RoundPipes.whole().for_staff(staff).read_only()
+}
+
+// This is the only change that a reviewer may make to a pipe.
+pub fn set_unpaid(
+  reviewer: Reviewer,
+  round_id: Int,
+  pipe_id: Int,
+  unpaid: Stretch,
+) -> sql.Statement {
+  """
+    update {RoundPipes.whole().for_staff(reviewer.staff)}
+    set unpaid_from_mm = {unpaid.from_mm}, unpaid_to_mm = {unpaid.to_mm}
+    where round_id = {round_id} and pipe_id = {pipe_id}
+    """
+}
+
+// ## Scoring
+
+pub type DefectTypes {}
+pub data DefectTypeRow is Row { code: Text, score: Score }
+
+DefectTypes is tables.Unowned {
+  name = "defect_type"
+  Public = DefectTypeRow
+}
+
+pub fn defect_types() -> sql.Rows<DefectTypeRow> { DefectTypes.readable() }
+
+pub fn editable_defect_types(admin: Admin) -> sql.Writable<DefectTypes, sql.Everyone> {
+  DefectTypes.whole().for_staff(admin.staff)
+}
+
+// This table has exactly one row.
+pub type Settings {}
+pub data SettingsRow is Row { tolerance_mm: Millimetres }
+
+Settings is tables.Unowned {
+  name = "settings"
+  Public = SettingsRow
+}
+
+pub fn tolerance() -> sql.Rows<SettingsRow> { Settings.readable() }
+
+pub fn editable_settings(admin: Admin) -> sql.Writable<Settings, sql.Everyone> {
+  Settings.whole().for_staff(admin.staff)
+}
