@@ -26,7 +26,7 @@ data NewAccount is Json { name: Name, role: Role }
 fn add_account(admin: Admin, edit tx: Tx, new: NewAccount) -> http.Response {
   token = auth.new_token()
   id = row.required(tx.execute_one<Int>("""
-    insert into {access.editable_accounts(admin)} (name, role, token_hash)
+    insert into {admin.writable_accounts()} (name, role, token_hash)
     values ({new.name}, {new.role}, {token.hash}) returning id
     """))
 
@@ -36,7 +36,7 @@ fn add_account(admin: Admin, edit tx: Tx, new: NewAccount) -> http.Response {
 data Account is Json, Row { id: Int, name: Text, role: Role }
 
 fn list_accounts(admin: Admin, paging: owned.Wanted<100>) -> Page<Account> {
-  db.page<Account>(access.editable_accounts(admin), "id", paging.page())
+  db.page<Account>(admin.readable_accounts(), "id", paging.page())
 }
 
 fn check_token_is_stored(id: Int) {
@@ -49,14 +49,12 @@ fn check_token_is_stored(id: Int) {
 fn replace_token(admin: Admin, edit tx: Tx, id: Int) -> http.Response {
   check_token_is_stored(id)
   token = auth.new_token()
-  tx.must_change(
-    "update {access.editable_accounts(admin)} set token_hash = {token.hash} where id = {id}"
-  )
+  tx.must_change("update {admin.writable_accounts()} set token_hash = {token.hash} where id = {id}")
   http.json_with_token(201, "token", token)
 }
 
 // The account stays, since it may still be owed money.
 fn revoke_token(admin: Admin, edit tx: Tx, id: Int) {
   check_token_is_stored(id)
-  tx.must_change("update {access.editable_accounts(admin)} set token_hash = null where id = {id}")
+  tx.must_change("update {admin.writable_accounts()} set token_hash = null where id = {id}")
 }

@@ -44,7 +44,7 @@ data Inspection { round_id: Int, pipe_length: Length, runs: List<Run>, scoring: 
 fn load(edit tx: Tx, staff: Staff<User>, pipe_id: Int, named_round: Int?) -> Inspection {
   round_id = named_round else default_round(edit tx, staff, pipe_id)
   pipe_length = error.found(pipes.length_in_round(edit tx, pipe_id, round_id))
-  accepted = access.all_parents(
+  accepted = access.city_readable_parents(
     staff,
     "pipe_id = {pipe_id} and round_id = {round_id} and status = 'accepted'",
   )
@@ -60,7 +60,7 @@ fn load(edit tx: Tx, staff: Staff<User>, pipe_id: Int, named_round: Int?) -> Ins
 fn default_round(edit tx: Tx, staff: Staff<User>, pipe_id: Int) -> Int {
   error.found(tx.one<Int>("""
     select coalesce(
-      (select max(survey.round_id) from {access.surveys_for_city(staff)}
+      (select max(survey.round_id) from {access.city_readable_surveys(staff)}
         where survey.pipe_id = {pipe_id} and survey.status = 'accepted'),
       listed.round_id)
     from {pipes.in_current_round()} listed where listed.id = {pipe_id}

@@ -39,12 +39,12 @@ pub fn list(
 
   is_other: sql.Where<Surveys> =
     "pipe_id = {survey.pipe_id} and round_id = {survey.round_id} and id <> {survey.id}"
-  their_runs = access.runs_of(access.visible_parents(user))
+  their_runs = access.readable_runs(access.readable_parents(user))
   rows = tx.all<OtherRun>("""
     select camera_run.survey_id, listed.contractor_id, listed.status,
       camera_run.start, camera_run.length_mm
     from (
-      select * from {access.visible_surveys(user).where(is_other)}
+      select * from {access.readable_surveys(user).where(is_other)}
       where exists (select 1 from {their_runs}
         where camera_run.survey_id = survey.id
           and camera_run.length_mm > case camera_run.start

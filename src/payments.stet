@@ -27,7 +27,7 @@ data OfferRow is Row {
 
 fn offer_for(edit tx: Tx, staff: Staff<User>, round_id: Int, pipe_id: Int) -> Offer {
   pipe = row.required(tx.one<OfferRow>("""
-    select * from {access.terms_with_unpaid(staff)}
+    select * from {access.city_readable_terms_with_unpaid(staff)}
     where round_id = {round_id} and pipe_id = {pipe_id}
     """))
 
@@ -47,7 +47,7 @@ pub fn record(edit tx: Tx, reviewer: Reviewer, survey: Survey, runs: [Run]) -> P
 
   // This write comes first. If two of a pipe's surveys are accepted at once, it makes one of them
   // run again, and that one then sees what the other was paid for.
-  tx.must_change(access.set_unpaid(reviewer, round_id, pipe_id, settled.still_unpaid))
+  tx.must_change(reviewer.set_unpaid(round_id, pipe_id, settled.still_unpaid))
 
   amount = Amount {
     paid_mm: settled.paid_mm,
@@ -55,9 +55,9 @@ pub fn record(edit tx: Tx, reviewer: Reviewer, survey: Survey, runs: [Run]) -> P
     amount_cents: settled.amount_cents,
   }
 
-  tx.insert(access.all_payments(reviewer).under_parent(survey.id), amount)
+  tx.insert(reviewer.writable_payments().under_parent(survey.id), amount)
   _ = tx.insert_all(
-    access.all_paid_stretches(reviewer).under_parent(survey.id),
+    reviewer.writable_paid_stretches().under_parent(survey.id),
     settled.stretches.map(stretch => PaidStretch { round_id, pipe_id, stretch }),
   )
 
@@ -66,7 +66,8 @@ pub fn record(edit tx: Tx, reviewer: Reviewer, survey: Survey, runs: [Run]) -> P
 
 // Returns none unless the survey has been accepted.
 pub fn load(edit tx: Tx, survey: sql.Parents<Surveys>) -> Payment? {
-  amount = try tx.one<Amount>("select * from {access.payments_of(survey)}")
-  stretches = tx.all<Stretch>("select * from {access.paid_stretches_of(survey)} order by from_mm")
+  amount = try tx.one<Amount>("select * from {access.readable_payments(survey)}")
+  stretches =
+    tx.all<Stretch>("select * from {access.readable_paid_stretches(survey)} order by from_mm")
   Payment { amount: format.Flat(amount), stretches }
 }

@@ -35,15 +35,15 @@ pub data Pipe is Json, Row {
 pub fn in_current_round() -> sql.Rows<Pipe> {
   """
     select pipe.*, round_pipe.length_mm, round_pipe.rate_cents_per_m
-    from {access.pipes()}
-      join {access.terms()}
+    from {access.readable_pipes()}
+      join {access.readable_terms()}
         on round_pipe.round_id = pipe.round_id and round_pipe.pipe_id = pipe.id
     """
 }
 
 // Returns none if the pipe was never in the round.
 pub fn length_in_round(edit tx: Tx, pipe_id: Int, round_id: Int) -> Length? {
-  terms = access.terms().where("round_id = {round_id} and pipe_id = {pipe_id}")
+  terms = access.readable_terms().where("round_id = {round_id} and pipe_id = {pipe_id}")
   tx.one<Length>("select length_mm from {terms}")
 }
 
@@ -85,12 +85,12 @@ fn as_saved(take pipe: PipeRow, new: NewPipe) -> Pipe {
 // Every pipe begins in round 1. If the name is taken, the unique key makes the reply a 409.
 fn add_pipe(admin: Admin, edit tx: Tx, new: NewPipe) -> Created<Pipe> {
   pipe = row.required(tx.execute_one<PipeRow>("""
-    insert into {access.editable_pipes(admin)} (name, upstream_manhole, downstream_manhole)
+    insert into {admin.writable_pipes()} (name, upstream_manhole, downstream_manhole)
     values ({new.name}, {new.upstream_manhole}, {new.downstream_manhole}) returning *
     """))
 
   tx.execute("""
-    insert into {access.editable_round_pipes(admin)}
+    insert into {admin.writable_terms()}
       (round_id, pipe_id, length_mm, rate_cents_per_m, unpaid_to_mm)
     values ({pipe.round_id}, {pipe.id}, {new.length_mm}, {new.rate_cents_per_m}, {new.length_mm})
     """)
@@ -134,13 +134,13 @@ fn correct_pipe(admin: Admin, edit tx: Tx, id: Int, correction: Correction) -> P
   new = correction.pipe.value
   round_id = pipe_to_correct(edit tx, id, new, correction.round_id).round_id
   pipe = row.required(tx.execute_one<PipeRow>("""
-    update {access.editable_pipes(admin)}
+    update {admin.writable_pipes()}
     set name = {new.name}, upstream_manhole = {new.upstream_manhole},
       downstream_manhole = {new.downstream_manhole}
     where id = {id} returning *
     """))
 
-  current = access.editable_round_pipes(admin).where("round_id = {round_id} and pipe_id = {id}")
+  current = admin.writable_terms().where("round_id = {round_id} and pipe_id = {id}")
   tx.must_change("update {current} set rate_cents_per_m = {new.rate_cents_per_m}")
   tx.execute("""
     update {current}

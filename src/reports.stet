@@ -39,10 +39,10 @@ fn list_earnings(
   }
 
   filters.check<InRound>(request, has_pages: true)
-  var counted = access.visible_surveys(user)
+  var counted = access.readable_surveys(user)
   if wanted.round_id is some(id) {
     // A round is never deleted, so this needn't share a snapshot with the page.
-    round = error.found(db.find<RoundRow>(access.rounds(), id))
+    round = error.found(db.find<RoundRow>(access.readable_rounds(), id))
     counted = counted.where("round_id = {round.id}")
   }
 
@@ -51,9 +51,9 @@ fn list_earnings(
       count(payment.survey_id) as accepted_surveys,
       coalesce(sum(payment.paid_mm), 0)::bigint as accepted_mm,
       coalesce(sum(payment.amount_cents), 0)::bigint as owed_cents
-    from {access.visible_accounts(user)}
+    from {access.readable_accounts(user)}
       left join {counted} on survey.contractor_id = account.id
-      left join {access.payments_of(access.visible_parents(user))} on payment.survey_id = survey.id
+      left join {access.readable_payments(access.readable_parents(user))} on payment.survey_id = survey.id
     where account.role = 'contractor'
     group by account.id, account.name
     """
@@ -84,16 +84,16 @@ fn list_progress(
   paging: owned.Wanted<100>,
 ) -> Page<Progress> {
   filters.check<ProgressFilter>(request, has_pages: true)
-  round = error.found(tx.find<RoundRow>(access.rounds(), id))
-  var listed = access.terms_with_unpaid(staff).where("round_id = {round.id}")
+  round = error.found(tx.find<RoundRow>(access.readable_rounds(), id))
+  var listed = access.city_readable_terms_with_unpaid(staff).where("round_id = {round.id}")
   if filter.unfinished { listed = listed.where("unpaid_from_mm < unpaid_to_mm") }
 
   rows: sql.Rows<Progress> = """
     select round_pipe.pipe_id, pipe.name, round_pipe.length_mm, round_pipe.rate_cents_per_m,
       round_pipe.length_mm - (round_pipe.unpaid_to_mm - round_pipe.unpaid_from_mm) as paid_mm,
       (select coalesce(sum(payment.amount_cents), 0)::bigint
-        from {access.surveys_for_city(staff)}
-          join {access.payments_of(access.all_parents(staff, "true"))} on payment.survey_id = survey.id
+        from {access.city_readable_surveys(staff)}
+          join {access.readable_payments(access.city_readable_parents(staff))} on payment.survey_id = survey.id
         where survey.pipe_id = round_pipe.pipe_id and survey.round_id = round_pipe.round_id
       ) as amount_cents
     from {listed} join {pipes.in_current_round()} pipe on pipe.id = round_pipe.pipe_id

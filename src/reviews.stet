@@ -21,7 +21,7 @@ pub fn add_routes(edit router: http.Router<User>) {
 fn awaiting_review(edit tx: Tx, reviewer: Reviewer, id: Int, revision: Int) -> Survey {
   claim if succeeds { result.status is :submitted and result.revision == revision }
 
-  survey = error.found(tx.find<Survey>(access.reviewable_surveys(reviewer), id))
+  survey = error.found(tx.find<Survey>(reviewer.writable_surveys(), id))
   if survey.status is not :submitted {
     fail error.conflict("the survey is already {survey.status}", code: "already_{survey.status}")
   }
@@ -43,7 +43,7 @@ fn return_survey(reviewer: Reviewer, edit tx: Tx, id: Int, decision: Return) {
 
   survey = awaiting_review(edit tx, reviewer, id, decision.revision)
   tx.must_change("""
-    update {access.reviewable_surveys(reviewer)}
+    update {reviewer.writable_surveys()}
     set status = 'returned', return_reason = {decision.reason},
       reviewer_id = {reviewer.account_id()}, reviewed_at = now()
     where id = {survey.id}
@@ -56,7 +56,7 @@ fn accept_survey(reviewer: Reviewer, edit tx: Tx, id: Int, decision: Acceptance)
   claim before Db.write { awaiting_review(_, _, id, decision.revision) returned _ }
 
   survey = awaiting_review(edit tx, reviewer, id, decision.revision)
-  logged = runs.load(edit tx, access.all_parents(reviewer.staff, "id = {survey.id}"))
+  logged = runs.load(edit tx, access.city_readable_parents(reviewer.staff, "id = {survey.id}"))
   payment = payments.record(edit tx, reviewer, survey, logged)
 
   merged = defects.merge(survey.pipe_length(edit tx), logged, scoring.load(edit tx))
@@ -64,7 +64,7 @@ fn accept_survey(reviewer: Reviewer, edit tx: Tx, id: Int, decision: Acceptance)
 
   // This comes last, since the database takes no more scored defects after it.
   tx.must_change("""
-    update {access.reviewable_surveys(reviewer)}
+    update {reviewer.writable_surveys()}
     set status = 'accepted', return_reason = null,
       reviewer_id = {reviewer.account_id()}, reviewed_at = now()
     where id = {survey.id}

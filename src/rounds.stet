@@ -21,7 +21,7 @@ pub fn add_routes(edit router: http.Router<User>) {
 data Round is Json, Row { id: Id<Rounds>, name: Text }
 
 fn list_rounds(_: SignedIn<User>, paging: owned.Wanted<100>) -> Page<Round> {
-  db.page<Round>(access.rounds(), "id", paging.page())
+  db.page<Round>(access.readable_rounds(), "id", paging.page())
 }
 
 type Name = Text
@@ -50,7 +50,7 @@ fn open_round(admin: Admin, edit tx: Tx, new: NewRound) -> Created<Round> {
 
   round = row.required(
     tx.execute_one<Round>(
-      "insert into {access.editable_rounds(admin)} (name) values ({new.name}) returning *"
+      "insert into {admin.writable_rounds()} (name) values ({new.name}) returning *"
     )
   )
 
@@ -63,10 +63,8 @@ fn open_round(admin: Admin, edit tx: Tx, new: NewRound) -> Created<Round> {
     rows.push(NewRoundPipe { terms, unpaid_to_mm: length_mm })
   }
 
-  _ = tx.insert_all(access.editable_round_pipes(admin), rows)
-  tx.must_change(
-    "update {access.editable_pipes(admin)} set round_id = {round_id} where id = any({ids})"
-  )
+  _ = tx.insert_all(admin.writable_terms(), rows)
+  tx.must_change("update {admin.writable_pipes()} set round_id = {round_id} where id = any({ids})")
   Created(round)
 }
 

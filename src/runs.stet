@@ -12,7 +12,7 @@ pub fn save(edit tx: Tx, contractor: Contractor, survey_id: Int, runs: [Run]) {
   check_defect_types(edit tx, runs)
   for run in runs {
     run_id = row.required(tx.execute_one<Int>("""
-      insert into {access.own_runs(contractor).under_parent(survey_id)} (start, length_mm)
+      insert into {contractor.writable_runs().under_parent(survey_id)} (start, length_mm)
       values ({run.start}, {run.length_mm}) returning id
       """))
 
@@ -21,13 +21,13 @@ pub fn save(edit tx: Tx, contractor: Contractor, survey_id: Int, runs: [Run]) {
       rows.push(SightingRow { number, defect_type, distance_mm })
     }
 
-    _ = tx.insert_all(access.own_sightings(contractor).under_parent(run_id), rows)
+    _ = tx.insert_all(contractor.writable_sightings().under_parent(run_id), rows)
   }
 }
 
 // A foreign key refuses these too, but can't tell the contractor which one is wrong.
 fn check_defect_types(edit tx: Tx, runs: [Run]) {
-  codes = Set.of(tx.all<Text>("select code from {access.defect_types()}"))
+  codes = Set.of(tx.all<Text>("select code from {access.readable_defect_types()}"))
   for run_at, run in runs {
     if run.defects.find_where(sighting => not codes.has(sighting.defect_type)) is some(at) {
       fail error.with_field(
@@ -48,9 +48,9 @@ const runs_per_read = 50
 // number, so other requests get a turn between reads.
 pub fn load(edit tx: Tx, surveys: sql.Parents<Surveys>) -> List<Run> {
   var runs = List<Run>()
-  all_runs = tx.all<RunRow>("select * from {access.runs_of(surveys)} order by id")
+  all_runs = tx.all<RunRow>("select * from {access.readable_runs(surveys)} order by id")
   for batch in all_runs.chunks(runs_per_read) {
-    rows = access.sightings_of(surveys, batch.map(run => run.id))
+    rows = access.readable_sightings(surveys, batch.map(run => run.id))
     sightings = tx.all<SightingOfRun>("select * from {rows} order by run_id, number")
     for RunRow { id, start, length_mm } in batch {
       defects = sightings.filter(found => found.run_id == id).map(found => found.sighting)

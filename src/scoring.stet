@@ -29,7 +29,7 @@ fn is_code(text: Str) -> Bool {
 data DefectType is Json, Row { code: Text, score: Score }
 
 fn list_types(_: SignedIn<User>, paging: owned.Wanted<100>) -> Page<DefectType> {
-  db.page<DefectType>(access.defect_types(), "code", paging.page())
+  db.page<DefectType>(access.readable_defect_types(), "code", paging.page())
 }
 
 data NewScore is Json { score: Score }
@@ -38,7 +38,7 @@ data NewScore is Json { score: Score }
 fn set_score(admin: Admin, edit tx: Tx, code: Text, new: NewScore) {
   checked = error.check_field("code", Code.of(code), "must be 1 to 40 of a-z, 0-9, - and _")
   tx.execute("""
-    insert into {access.editable_defect_types(admin)} (code, score) values ({checked}, {new.score})
+    insert into {admin.writable_defect_types()} (code, score) values ({checked}, {new.score})
     on conflict (code) do update set score = excluded.score
     """)
 }
@@ -46,18 +46,18 @@ fn set_score(admin: Admin, edit tx: Tx, code: Text, new: NewScore) {
 data Tolerance is Json, Row { tolerance_mm: Millimetres }
 
 fn show_tolerance(_: SignedIn<User>, edit tx: Tx) -> Tolerance {
-  row.required(tx.one<Tolerance>("select * from {access.tolerance()}"))
+  row.required(tx.one<Tolerance>("select * from {access.readable_settings()}"))
 }
 
 fn set_tolerance(admin: Admin, edit tx: Tx, new: Tolerance) {
-  tx.must_change("update {access.editable_settings(admin)} set tolerance_mm = {new.tolerance_mm}")
+  tx.must_change("update {admin.writable_settings()} set tolerance_mm = {new.tolerance_mm}")
 }
 
 pub fn load(edit tx: Tx) -> Scoring {
-  types = tx.all<DefectType>("select * from {access.defect_types()}")
+  types = tx.all<DefectType>("select * from {access.readable_defect_types()}")
   Scoring {
     tolerance_mm: row.required(
-      tx.one<Tolerance>("select * from {access.tolerance()}")
+      tx.one<Tolerance>("select * from {access.readable_settings()}")
     ).tolerance_mm,
     scores: Map.of(types, each_type => (copy each_type.code, each_type.score)),
   }
@@ -69,9 +69,9 @@ data NumberedDefect is Row { number: Int, defect: Defect }
 pub fn record_accepted(edit tx: Tx, reviewer: Reviewer, survey_id: Int, merged: [Defect]) {
   var rows = List<NumberedDefect>()
   for number, defect in merged { rows.push(NumberedDefect { number, defect }) }
-  _ = tx.insert_all(access.all_accepted_defects(reviewer).under_parent(survey_id), rows)
+  _ = tx.insert_all(reviewer.writable_accepted_defects().under_parent(survey_id), rows)
 }
 
 pub fn load_accepted(edit tx: Tx, survey: sql.Parents<Surveys>) -> List<Defect> {
-  tx.all<Defect>("select * from {access.accepted_defects_of(survey)} order by number")
+  tx.all<Defect>("select * from {access.readable_accepted_defects(survey)} order by number")
 }

@@ -71,7 +71,7 @@ fn list_surveys(
   }
 
   filters.check<Filter>(request, has_pages: true)
-  var rows = access.visible_surveys(user)
+  var rows = access.readable_surveys(user)
   if filter.status is some(status) { rows = rows.where("status = {status}") }
   if filter.pipe_id is some(id) { rows = rows.where("pipe_id = {id}") }
   if filter.round_id is some(id) { rows = rows.where("round_id = {id}") }
@@ -104,11 +104,11 @@ fn show_survey(user: MaybeStaff<User>, edit tx: Tx, id: Int) -> Report {
     (result.overlaps is none) == (result.survey.value.status is :accepted)
   }
 
-  survey = error.found(tx.find<Survey>(access.visible_surveys(user), id))
+  survey = error.found(tx.find<Survey>(access.readable_surveys(user), id))
   access.check_visible(user, survey.contractor_id)
 
   pipe_length = survey.pipe_length(edit tx)
-  parent = access.visible_parents(user, "id = {id}")
+  parent = access.readable_parents(user, "id = {id}")
   logged = runs.load(edit tx, parent)
   merged = match survey.status {
     :accepted => scoring.load_accepted(edit tx, parent)
@@ -147,7 +147,7 @@ fn submit(contractor: Contractor, edit tx: Tx, new: NewSurvey) -> Created<Receip
   check_quota(edit tx, contractor)
   pipe = pipe_to_survey(edit tx, new.pipe_id, new.round_id)
   receipt = row.required(tx.execute_one<Receipt>("""
-    insert into {access.own_surveys(contractor)} (pipe_id, round_id)
+    insert into {contractor.writable_surveys()} (pipe_id, round_id)
     values ({pipe.id}, {pipe.round_id}) returning *
     """))
 
@@ -174,7 +174,7 @@ const max_unaccepted = 10_000
 fn check_quota(edit tx: Tx, contractor: Contractor) {
   unaccepted = row.required(
     tx.one<Int>(
-      "select count(*) from {access.own_surveys(contractor)} where status in ('submitted', 'returned')"
+      "select count(*) from {contractor.writable_surveys()} where status in ('submitted', 'returned')"
     )
   )
 
@@ -189,7 +189,7 @@ fn check_quota(edit tx: Tx, contractor: Contractor) {
 fn changeable(edit tx: Tx, contractor: Contractor, id: Int) -> Survey {
   claim if succeeds { result.status is not :accepted }
 
-  survey = error.found(tx.find<Survey>(access.own_surveys(contractor), id))
+  survey = error.found(tx.find<Survey>(contractor.writable_surveys(), id))
   if survey.status is :accepted {
     fail error.conflict("an accepted survey can't be changed", code: "already_accepted")
   }
@@ -206,7 +206,7 @@ fn revisable(edit tx: Tx, contractor: Contractor, id: Int, new: [Run]) -> Survey
   pipe = row.required(tx.find<Pipe>(pipes.in_current_round(), survey.pipe_id))
   if pipe.round_id == survey.round_id { return survey }
 
-  present = runs.load(edit tx, access.own_parent(contractor, id))
+  present = runs.load(edit tx, contractor.readable_parent(id))
   if axis.sees_more(survey.pipe_length(edit tx), new, present) {
     fail error.conflict(
       "the pipe is now in round {pipe.round_id}, so this survey can't see more of it than it does",
@@ -225,13 +225,13 @@ fn resubmit(contractor: Contractor, edit tx: Tx, id: Int, revision: Revision) ->
 
   survey = revisable(edit tx, contractor, id, revision.runs)
   receipt = row.required(tx.execute_one<Receipt>("""
-    update {access.own_surveys(contractor)}
+    update {contractor.writable_surveys()}
     set status = 'submitted', revision = revision + 1, submitted_at = now(),
       reviewer_id = null, reviewed_at = null
     where id = {survey.id} returning *
     """))
 
-  tx.execute("delete from {access.own_runs(contractor)} where survey_id = {survey.id}")
+  tx.execute("delete from {contractor.writable_runs()} where survey_id = {survey.id}")
   runs.save(edit tx, contractor, survey.id, revision.runs)
   receipt
 }
@@ -239,5 +239,5 @@ fn resubmit(contractor: Contractor, edit tx: Tx, id: Int, revision: Revision) ->
 fn withdraw(contractor: Contractor, edit tx: Tx, id: Int) {
   claim before Db.write { changeable(_, _, id) returned _ }
 
-  tx.delete(access.own_surveys(contractor), changeable(edit tx, contractor, id))
+  tx.delete(contractor.writable_surveys(), changeable(edit tx, contractor, id))
 }

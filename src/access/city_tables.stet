@@ -11,13 +11,16 @@ Accounts is tables.OfMember {
   fixed = ["role"]
 }
 
-pub fn visible_accounts(user: MaybeStaff<User>) -> sql.Rows<Accounts> {
+// The city reads every account, and a contractor only their own.
+pub fn readable_accounts(user: MaybeStaff<User>) -> sql.Rows<Accounts> {
   if user.staff is some(staff) { return Accounts.whole().for_staff(staff).read_only() }
   Accounts.readable(user.caller.owner())
 }
 
-pub fn editable_accounts(admin: Admin) -> sql.Writable<Accounts, sql.Everyone> {
-  Accounts.whole().for_staff(admin.staff)
+pub fn Admin.readable_accounts(self) -> sql.Rows<Accounts> { @writable_accounts().read_only() }
+
+pub fn Admin.writable_accounts(self) -> sql.Writable<Accounts, sql.Everyone> {
+  Accounts.whole().for_staff(@staff)
 }
 
 // ## Rounds and pipes
@@ -35,10 +38,10 @@ pub Rounds is row_ids.Table {
   fn column() -> row_ids.Column { Rounds.whole().ids_in("id") }
 }
 
-pub fn rounds() -> sql.Rows<RoundRow> { Rounds.readable() }
+pub fn readable_rounds() -> sql.Rows<RoundRow> { Rounds.readable() }
 
-pub fn editable_rounds(admin: Admin) -> sql.Writable<Rounds, sql.Everyone> {
-  Rounds.whole().for_staff(admin.staff)
+pub fn Admin.writable_rounds(self) -> sql.Writable<Rounds, sql.Everyone> {
+  Rounds.whole().for_staff(@staff)
 }
 
 pub type Pipes {}
@@ -61,10 +64,10 @@ pub Pipes is row_ids.Table {
   fn column() -> row_ids.Column { Pipes.whole().ids_in("id") }
 }
 
-pub fn pipes() -> sql.Rows<PipeRow> { Pipes.readable() }
+pub fn readable_pipes() -> sql.Rows<PipeRow> { Pipes.readable() }
 
-pub fn editable_pipes(admin: Admin) -> sql.Writable<Pipes, sql.Everyone> {
-  Pipes.whole().for_staff(admin.staff)
+pub fn Admin.writable_pipes(self) -> sql.Writable<Pipes, sql.Everyone> {
+  Pipes.whole().for_staff(@staff)
 }
 
 // A pipe has a row here for each round that it was ever in.
@@ -83,26 +86,21 @@ RoundPipes is tables.Unowned {
   fixed = ["round_id", "pipe_id"]
 }
 
-pub fn terms() -> sql.Rows<Terms> { RoundPipes.readable() }
+pub fn readable_terms() -> sql.Rows<Terms> { RoundPipes.readable() }
 
-pub fn editable_round_pipes(admin: Admin) -> sql.Writable<RoundPipes, sql.Everyone> {
-  RoundPipes.whole().for_staff(admin.staff)
+pub fn Admin.writable_terms(self) -> sql.Writable<RoundPipes, sql.Everyone> {
+  RoundPipes.whole().for_staff(@staff)
 }
 
 // What's unpaid isn't part of the `Terms`, since it shows what other contractors have surveyed.
-pub fn terms_with_unpaid(staff: Staff<User>) -> sql.Rows<RoundPipes> {
+pub fn city_readable_terms_with_unpaid(staff: Staff<User>) -> sql.Rows<RoundPipes> {
   RoundPipes.whole().for_staff(staff).read_only()
 }
 
 // This is the only change that a reviewer may make to a pipe.
-pub fn set_unpaid(
-  reviewer: Reviewer,
-  round_id: Int,
-  pipe_id: Int,
-  unpaid: Stretch,
-) -> sql.Statement {
+pub fn Reviewer.set_unpaid(self, round_id: Int, pipe_id: Int, unpaid: Stretch) -> sql.Statement {
   """
-    update {RoundPipes.whole().for_staff(reviewer.staff)}
+    update {RoundPipes.whole().for_staff(@staff)}
     set unpaid_from_mm = {unpaid.from_mm}, unpaid_to_mm = {unpaid.to_mm}
     where round_id = {round_id} and pipe_id = {pipe_id}
     """
@@ -118,10 +116,10 @@ DefectTypes is tables.Unowned {
   Public = DefectTypeRow
 }
 
-pub fn defect_types() -> sql.Rows<DefectTypeRow> { DefectTypes.readable() }
+pub fn readable_defect_types() -> sql.Rows<DefectTypeRow> { DefectTypes.readable() }
 
-pub fn editable_defect_types(admin: Admin) -> sql.Writable<DefectTypes, sql.Everyone> {
-  DefectTypes.whole().for_staff(admin.staff)
+pub fn Admin.writable_defect_types(self) -> sql.Writable<DefectTypes, sql.Everyone> {
+  DefectTypes.whole().for_staff(@staff)
 }
 
 // This table has exactly one row.
@@ -133,8 +131,8 @@ Settings is tables.Unowned {
   Public = SettingsRow
 }
 
-pub fn tolerance() -> sql.Rows<SettingsRow> { Settings.readable() }
+pub fn readable_settings() -> sql.Rows<SettingsRow> { Settings.readable() }
 
-pub fn editable_settings(admin: Admin) -> sql.Writable<Settings, sql.Everyone> {
-  Settings.whole().for_staff(admin.staff)
+pub fn Admin.writable_settings(self) -> sql.Writable<Settings, sql.Everyone> {
+  Settings.whole().for_staff(@staff)
 }

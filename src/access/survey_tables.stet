@@ -33,54 +33,59 @@ fn all_surveys(staff: Staff<User>) -> sql.Writable<Surveys, sql.Everyone> {
   Surveys.whole().for_staff(staff)
 }
 
-pub fn reviewable_surveys(reviewer: Reviewer) -> sql.Writable<Surveys, sql.Everyone> {
-  all_surveys(reviewer.staff)
+pub fn Reviewer.writable_surveys(self) -> sql.Writable<Surveys, sql.Everyone> {
+  all_surveys(@staff)
 }
 
-pub fn surveys_for_city(staff: Staff<User>) -> sql.Rows<Surveys> { all_surveys(staff).read_only() }
+pub fn city_readable_surveys(staff: Staff<User>) -> sql.Rows<Surveys> {
+  all_surveys(staff).read_only()
+}
 
-// Every contractor's surveys that meet the condition, as the parents of other tables' rows.
-pub fn all_parents(staff: Staff<User>, condition: sql.Where<Surveys>) -> sql.Parents<Surveys> {
+pub fn city_readable_parents(
+  staff: Staff<User>,
+  condition: sql.Where<Surveys> = "true",
+) -> sql.Parents<Surveys> {
   all_surveys(staff).where(condition).as_parents()
 }
 
 // The city sees everyone's surveys, and a contractor only their own.
-pub fn visible_surveys(user: MaybeStaff<User>) -> sql.Rows<Surveys> {
-  if user.staff is some(staff) { return surveys_for_city(staff) }
+pub fn readable_surveys(user: MaybeStaff<User>) -> sql.Rows<Surveys> {
+  if user.staff is some(staff) { return city_readable_surveys(staff) }
   Surveys.readable(user.caller.owner())
 }
 
-// Those of `visible_surveys` that meet the condition, as the parents of other tables' rows.
-pub fn visible_parents(
+pub fn readable_parents(
   user: MaybeStaff<User>,
   condition: sql.Where<Surveys> = "true",
 ) -> sql.Parents<Surveys> {
-  if user.staff is some(staff) { return all_parents(staff, condition) }
+  if user.staff is some(staff) { return city_readable_parents(staff, condition) }
   Surveys.writable(user.caller.owner()).where(condition).as_parents()
 }
 
-pub fn runs_of(surveys: sql.Parents<Surveys>) -> sql.Rows<Runs> { Runs.under(surveys).readable() }
+pub fn readable_runs(surveys: sql.Parents<Surveys>) -> sql.Rows<Runs> {
+  Runs.under(surveys).readable()
+}
 
-pub fn sightings_of(surveys: sql.Parents<Surveys>, run_ids: [Int]) -> sql.Rows<Sightings> {
+pub fn readable_sightings(surveys: sql.Parents<Surveys>, run_ids: [Int]) -> sql.Rows<Sightings> {
   Sightings.under(Runs.under(surveys).writable().where("id = any({run_ids})").as_parents())
     .readable()
 }
 
-pub fn own_surveys(contractor: Contractor) -> sql.Writable<Surveys> {
-  Surveys.writable(contractor.caller.owner())
+// A contractor's gates all keep to their own surveys.
+pub fn Contractor.writable_surveys(self) -> sql.Writable<Surveys> {
+  Surveys.writable(@caller.owner())
 }
 
-// One of them, as the parent of other tables' rows.
-pub fn own_parent(contractor: Contractor, id: Int) -> sql.Parents<Surveys> {
-  own_surveys(contractor).where("id = {id}").as_parents()
+pub fn Contractor.readable_parent(self, id: Int) -> sql.Parents<Surveys> {
+  @writable_surveys().where("id = {id}").as_parents()
 }
 
-pub fn own_runs(contractor: Contractor) -> sql.Writable<Runs, sql.Children> {
-  Runs.under(own_surveys(contractor).as_parents()).writable()
+pub fn Contractor.writable_runs(self) -> sql.Writable<Runs, sql.Children> {
+  Runs.under(@writable_surveys().as_parents()).writable()
 }
 
-pub fn own_sightings(contractor: Contractor) -> sql.Writable<Sightings, sql.Children> {
-  Sightings.under(own_runs(contractor).as_parents()).writable()
+pub fn Contractor.writable_sightings(self) -> sql.Writable<Sightings, sql.Children> {
+  Sightings.under(@writable_runs().as_parents()).writable()
 }
 
 // ## What an acceptance records
@@ -110,26 +115,26 @@ AcceptedDefects is tables.OfParent {
   parent_column = "survey_id"
 }
 
-pub fn payments_of(surveys: sql.Parents<Surveys>) -> sql.Rows<Payments> {
+pub fn readable_payments(surveys: sql.Parents<Surveys>) -> sql.Rows<Payments> {
   Payments.under(surveys).readable()
 }
 
-pub fn paid_stretches_of(surveys: sql.Parents<Surveys>) -> sql.Rows<PaidStretches> {
+pub fn readable_paid_stretches(surveys: sql.Parents<Surveys>) -> sql.Rows<PaidStretches> {
   PaidStretches.under(surveys).readable()
 }
 
-pub fn accepted_defects_of(surveys: sql.Parents<Surveys>) -> sql.Rows<AcceptedDefects> {
+pub fn readable_accepted_defects(surveys: sql.Parents<Surveys>) -> sql.Rows<AcceptedDefects> {
   AcceptedDefects.under(surveys).readable()
 }
 
-pub fn all_payments(reviewer: Reviewer) -> sql.Writable<Payments, sql.Children> {
-  Payments.under(reviewable_surveys(reviewer).as_parents()).writable()
+pub fn Reviewer.writable_payments(self) -> sql.Writable<Payments, sql.Children> {
+  Payments.under(@writable_surveys().as_parents()).writable()
 }
 
-pub fn all_paid_stretches(reviewer: Reviewer) -> sql.Writable<PaidStretches, sql.Children> {
-  PaidStretches.under(reviewable_surveys(reviewer).as_parents()).writable()
+pub fn Reviewer.writable_paid_stretches(self) -> sql.Writable<PaidStretches, sql.Children> {
+  PaidStretches.under(@writable_surveys().as_parents()).writable()
 }
 
-pub fn all_accepted_defects(reviewer: Reviewer) -> sql.Writable<AcceptedDefects, sql.Children> {
-  AcceptedDefects.under(reviewable_surveys(reviewer).as_parents()).writable()
+pub fn Reviewer.writable_accepted_defects(self) -> sql.Writable<AcceptedDefects, sql.Children> {
+  AcceptedDefects.under(@writable_surveys().as_parents()).writable()
 }
