@@ -11,6 +11,7 @@ import server/http
 import ./access { Role, User }
 import ./accounts
 import ./conditions
+import ./corrections
 import ./database
 import ./pipes
 import ./reports
@@ -22,6 +23,7 @@ import ./surveys
 fn add_routes(edit router: http.Router<User>) {
   accounts.add_routes(edit router)
   pipes.add_routes(edit router)
+  corrections.add_routes(edit router)
   rounds.add_routes(edit router)
   scoring.add_routes(edit router)
   surveys.add_routes(edit router)

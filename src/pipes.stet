@@ -1,9 +1,8 @@
 // The city's pipes, with their lengths and pay rates. Anyone who's signed in may read them.
 import error
-import format
 import json { Json }
 import sql { Row }
-import server/db { Db, Page, Tx }
+import server/db { Page, Tx }
 import server/http { Created, SignedIn }
 import server/owned
 import server/row
@@ -18,7 +17,6 @@ pub fn add_routes(edit router: http.Router<User>) {
   router.read("GET /pipes", list_pipes)
   router.read("GET /pipes/:id", show_pipe)
   router.change("POST /pipes", add_pipe)
-  router.change("PUT /pipes/:id", correct_pipe)
 }
 
 // A pipe with its current round, and that round's length and rate.
@@ -47,7 +45,7 @@ pub fn length_in_round(edit tx: Tx, pipe_id: Int, round_id: Int) -> Length? {
   tx.one<Length>("select length_mm from {terms}")
 }
 
-type Label = Text where 1 <= it.char_count() <= 100
+pub type Label = Text where 1 <= it.char_count() <= 100
 
 data Filter is http.Query { name: Label? = none }
 
@@ -75,10 +73,10 @@ data NewPipe is Json {
   rate_cents_per_m: CentsPerMetre,
 }
 
-// Reading the pipe back would cost a trip to the database, and conflict with other writers.
-fn as_saved(take pipe: PipeRow, new: NewPipe) -> Pipe {
+// Builds the reply to a write. Reading the pipe back would cost a trip to the database, and
+// conflict with other writers.
+pub fn as_saved(take pipe: PipeRow, length_mm: Length, rate_cents_per_m: CentsPerMetre) -> Pipe {
   PipeRow { id, name, upstream_manhole, downstream_manhole, round_id } = take pipe
-  NewPipe { length_mm, rate_cents_per_m, .. } = new
   Pipe { id, name, upstream_manhole, downstream_manhole, length_mm, rate_cents_per_m, round_id }
 }
 
@@ -95,58 +93,5 @@ fn add_pipe(admin: Admin, edit tx: Tx, new: NewPipe) -> Created<Pipe> {
     values ({pipe.round_id}, {pipe.id}, {new.length_mm}, {new.rate_cents_per_m}, {new.length_mm})
     """)
 
-  Created(as_saved(pipe, new))
-}
-
-// A caller names the round that they have in mind, since another may have opened in the meantime.
-pub fn check_round(pipe: Pipe, named: Int?) {
-  claim succeeds == (named is none or named == pipe.round_id)
-
-  if named is some(round_id) and round_id != pipe.round_id {
-    fail error.conflict("the pipe is in round {pipe.round_id}", code: "not_current_round")
-  }
-}
-
-const first_round_id = 1
-
-data Correction is Json { pipe: format.Flat<NewPipe>, round_id: Int? = none }
-
-// A length or a rate that comes with no round is taken to be round 1's.
-fn pipe_to_correct(edit tx: Tx, id: Int, new: NewPipe, round_id: Int?) -> Pipe {
-  claim if succeeds and round_id is some(named) { result.round_id == named }
-  claim if succeeds and round_id is none and result.round_id != first_round_id {
-    new.length_mm == result.length_mm and new.rate_cents_per_m == result.rate_cents_per_m
-  }
-
-  pipe = error.found(tx.find<Pipe>(in_current_round(), id))
-  keeps_terms = new.length_mm == pipe.length_mm and new.rate_cents_per_m == pipe.rate_cents_per_m
-  check_round(pipe, if keeps_terms { round_id } else { round_id else first_round_id })
-  pipe
-}
-
-// Earlier rounds keep their length and rate. The database's rules refuse, with 409, a correction
-// that would move the axis under a survey.
-fn correct_pipe(admin: Admin, edit tx: Tx, id: Int, correction: Correction) -> Pipe {
-  claim before Db.write {
-    pipe_to_correct(_, id, correction.pipe.value, correction.round_id) returned _
-  }
-
-  new = correction.pipe.value
-  round_id = pipe_to_correct(edit tx, id, new, correction.round_id).round_id
-  pipe = row.required(tx.execute_one<PipeRow>("""
-    update {admin.writable_pipes()}
-    set name = {new.name}, upstream_manhole = {new.upstream_manhole},
-      downstream_manhole = {new.downstream_manhole}
-    where id = {id} returning *
-    """))
-
-  current = admin.writable_terms().where("round_id = {round_id} and pipe_id = {id}")
-  tx.must_change("update {current} set rate_cents_per_m = {new.rate_cents_per_m}")
-  tx.execute("""
-    update {current}
-    set length_mm = {new.length_mm}, unpaid_from_mm = 0, unpaid_to_mm = {new.length_mm}
-    where length_mm <> {new.length_mm}
-    """)
-
-  as_saved(pipe, new)
+  Created(as_saved(pipe, new.length_mm, new.rate_cents_per_m))
 }

@@ -24,6 +24,20 @@ fn list_rounds(_: SignedIn<User>, paging: owned.Wanted<100>) -> Page<Round> {
   db.page<Round>(access.readable_rounds(), "id", paging.page())
 }
 
+// The migrations add this round, and every pipe begins in it.
+pub const first_round_id = 1
+
+// A caller names the round that they have in mind, since another may have opened in the meantime.
+pub fn check_is_current(pipe: Pipe, named: Int?) {
+  claim succeeds == (named is none or named == pipe.round_id)
+
+  if named is some(round_id) and round_id != pipe.round_id {
+    fail error.conflict("the pipe is in round {pipe.round_id}", code: "not_current_round")
+  }
+}
+
+// ## Opening a round
+
 type Name = Text
   where not it.is_blank() and it.char_count() <= 100,
     "must have 1 to 100 characters, and not be blank"

@@ -15,6 +15,7 @@ import ./filters
 import ./overlaps { Overlap }
 import ./payments { Payment }
 import ./pipes { Pipe }
+import ./rounds
 import ./runs
 import ./scoring
 
@@ -164,7 +165,7 @@ fn pipe_to_survey(edit tx: Tx, pipe_id: Int, round_id: Int?) -> Pipe {
     "isn't one of the city's pipes",
   )
 
-  pipes.check_round(pipe, round_id)
+  rounds.check_is_current(pipe, round_id)
   pipe
 }
 
