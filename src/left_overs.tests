@@ -1,4 +1,3 @@
-// A survey is left over if it isn't accepted yet when its pipe moves on to a later round.
 import keys
 import server/scenarios
 import ./replies { refusal, shown_progress, shown_terms }

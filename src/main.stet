@@ -18,6 +18,8 @@ import ./reports
 import ./reviews
 import ./rounds
 import ./scoring
+import ./submissions
+import ./survey_details
 import ./surveys
 
 fn add_routes(edit router: http.Router<User>) {
@@ -27,6 +29,8 @@ fn add_routes(edit router: http.Router<User>) {
   rounds.add_routes(edit router)
   scoring.add_routes(edit router)
   surveys.add_routes(edit router)
+  survey_details.add_routes(edit router)
+  submissions.add_routes(edit router)
   reviews.add_routes(edit router)
   reports.add_routes(edit router)
   conditions.add_routes(edit router)

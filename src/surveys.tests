@@ -1,61 +1,13 @@
 import keys
 import server/scenarios
-import server/test_db
-import ./replies { findings }
-import ./scenes {
-  add_pipe, admin, contractor, race, reviewer, round_entry, round_json, run, server_keys, with_city,
-}
+import ./scenes { add_pipe, admin, contractor, reviewer, run, server_keys, submit, with_city }
 
 with scenarios, Keys, keys.KeyChecks = server_keys()
-
-test "a survey shows its runs as logged, and merged on one axis" {
-  with_city(() => {
-    ann = contractor("ann")
-    sent = [
-      run(:upstream, 60_000, [("roots", 59_800), ("crack", 12_000)]),
-      run(:downstream, 45_000, [("roots", 40_000)]),
-    ]
-    shown = ann.get("/surveys/{scenes.submit(ann, add_pipe("Elm"), sent).int_at("id")}")
-
-    expect shown.text_at("status") == "submitted" and shown.int_at("revision") == 1
-    expect shown.json_at("runs") == "[{sent.join(",")}]"
-    expect shown.int_at("seen_mm") == 100_000 and shown.int_at("overshoot_mm") == 0
-    expect shown.int_at("defects.size") == 2 and shown.int_at("score") == 8
-    expect shown.json_at("defects.1")
-      == `{"defect_type":"roots","position_mm":59800,"times_seen":2,"score":5}`
-  })
-}
-
-test "a run past the recorded length is taken, and flagged" {
-  with_city(() => {
-    ann = contractor("ann")
-    sent = [run(:downstream, 101_500, [("crack", 101_000)])]
-    shown = ann.get("/surveys/{scenes.submit(ann, add_pipe("Elm"), sent).int_at("id")}")
-    expect shown.int_at("seen_mm") == 100_000 and shown.int_at("overshoot_mm") == 1500
-    expect shown.int_at("defects.0.position_mm") == 0
-  })
-}
-
-test "a survey that makes no sense is refused, and nothing of it is saved" {
-  with_city(() => {
-    (ann, pipe, good) = (contractor("ann"), add_pipe("Elm"), run(:upstream, 100))
-    expect scenes.submit(ann, pipe + 1, [good]).text_at("field") == "pipe_id"
-    expect scenes.submit(ann, pipe, []).status() == 400
-    expect scenes.submit(ann, pipe, List.filled(11, good)).status() == 400
-    expect scenes.submit(ann, pipe, [run(:upstream, 0)]).status() == 400
-    expect scenes.submit(ann, pipe, [run(:upstream, 100, [("crack", 101)])]).status() == 400
-    expect scenes.submit(ann, pipe, [run(:upstream, 100, [("crack", -1)])]).status() == 400
-
-    unknown = scenes.submit(ann, pipe, [good, run(:upstream, 100, [("rats", 1)])])
-    expect unknown.status() == 400 and unknown.text_at("field") == "runs[1].defects[0].defect_type"
-    expect ann.get("/surveys").int_at("items.size") == 0
-  })
-}
 
 test "the city sees every survey but submits none, and a contractor sees only their own" {
   with_city(() => {
     (ann, bo, rita, pipe) = (contractor("ann"), contractor("bo"), reviewer("rita"), add_pipe("Elm"))
-    id = scenes.submit(ann, pipe, [run(:upstream, 100)]).int_at("id")
+    id = submit(ann, pipe, [run(:upstream, 100)]).int_at("id")
     ann_id = rita.get("/surveys/{id}").int_at("contractor_id")
 
     expect rita.get("/surveys?status=submitted&pipe_id={pipe}").int_at("items.0.id") == id
@@ -65,104 +17,7 @@ test "the city sees every survey but submits none, and a contractor sees only th
 
     expect bo.get("/surveys/{id}").status() == 404
     expect bo.get("/surveys?contractor_id={ann_id}").int_at("items.size") == 0
-    expect scenes.submit(rita, pipe, [run(:upstream, 100)]).status() == 403
-    expect scenes.submit(admin(), pipe, [run(:upstream, 100)]).status() == 403
-  })
-}
-
-test "only its contractor resubmits or withdraws a survey" {
-  with_city(() => {
-    (ann, bo, rita) = (contractor("ann"), contractor("bo"), reviewer("rita"))
-    sent = [run(:upstream, 100, [("crack", 1)])]
-    id = scenes.submit(ann, add_pipe("Elm"), sent).int_at("id")
-    expect scenes.resubmit(bo, id, sent).status() == 404
-      and bo.delete("/surveys/{id}").status() == 404
-    expect scenes.resubmit(rita, id, sent).status() == 403
-      and rita.delete("/surveys/{id}").status() == 403
-
-    // A resubmission that's refused leaves the survey as it was.
-    before = ann.get("/surveys/{id}").body
-    expect scenes.resubmit(ann, id, [run(:upstream, 100, [("rats", 1)])]).status() == 400
-    expect ann.get("/surveys/{id}").body == before
-
-    expect ann.delete("/surveys/{id}").status() == 204
-    expect rita.get("/surveys/{id}").status() == 404
-  })
-}
-
-test "a contractor at the quota can submit again once a survey is accepted" {
-  set_time_limit(120s)
-  with_city(() => {
-    (ann, bo, pipe, sent) =
-      (contractor("ann"), contractor("bo"), add_pipe("Elm"), [run(:upstream, 100)])
-    with db.Pool = db.new_pool(), db.Db = test_db.of_scene() {
-      _ = db.execute(
-        db.unchecked(
-          "insert into survey (contractor_id, pipe_id, round_id) select 2, 1, 1 from generate_series(2, {max_unaccepted})"
-        )
-      )
-    }
-
-    last = scenes.submit(ann, pipe, sent).int_at("id")
-    expect scenes.submit(ann, pipe, sent).text_at("code") == "too_many_surveys"
-    expect scenes.submit(bo, pipe, sent).status() == 201
-    expect scenes.accept(admin(), last).status() == 200
-    expect scenes.submit(ann, pipe, sent).status() == 201
-  })
-}
-
-test "a new survey may name only its pipe's current round, and lists can filter by round" {
-  with_city(() => {
-    (acme, q, sent) = (contractor("Acme"), add_pipe("Q"), run(:upstream, 100))
-    first = scenes.submit(acme, q, [sent]).int_at("id")
-    remeasured = scenes.open_round("Remeasured", [round_entry(q)])
-    without_q = scenes.open_round("2028", [round_entry(add_pipe("P"))])
-
-    before = acme.get("/surveys").body
-    for wrong in [1, without_q, 999_999] {
-      refused = scenes.submit(acme, q, [sent], round_id: wrong)
-      expect refused.status() == 409 and refused.text_at("code") == "not_current_round"
-    }
-
-    expect acme.get("/surveys").body == before
-
-    named = scenes.submit(acme, q, [sent], round_id: remeasured)
-    expect named.status() == 201
-    for (round_id, id) in [(1, first), (remeasured, named.int_at("id"))] {
-      listed = acme.get("/surveys?round_id={round_id}")
-      expect listed.int_at("items.size") == 1 and listed.int_at("items.0.id") == id
-      expect listed.int_at("items.0.round_id") == round_id
-    }
-
-    expect admin().get("/surveys?round_id=999999").int_at("items.size") == 0
-    expect contractor("Bolt").get("/surveys?round_id=1").int_at("items.size") == 0
-    expect acme.delete("/surveys/{first}").status() == 204
-  })
-}
-
-test "a survey that names a round as the next one opens is in that round, or else refused" {
-  with_city(() => {
-    (acme, p) = (contractor("Acme"), add_pipe("P"))
-    statuses = race(
-      each(0ms, 2ms, 20ms),
-      () => scenes.submit(acme, p, [run(:upstream, 100)], round_id: 1),
-      () => admin().post("/rounds", round_json("2027", [round_entry(p)])),
-    )
-
-    saved = acme.get("/surveys").int_at("items.size")
-    expect statuses == (if saved == 1 { 201 } else { 409 }, 201)
-    expect acme.get("/surveys?round_id=1").int_at("items.size") == saved
-  })
-}
-
-test "of two matches that are equally close, the upstream one is taken" {
-  with_city(() => {
-    (ann, pipe) = (contractor("ann"), add_pipe("Elm"))
-    two = run(:upstream, 100_000, [("crack", 50_000), ("crack", 50_400)])
-    between = run(:upstream, 100_000, [("crack", 50_200)])
-    for (sent, matched_at) in [([two, between], 50_000), ([between, two], 50_200)] {
-      id = scenes.submit(ann, pipe, sent).int_at("id")
-      expect findings(ann.get("/surveys/{id}")) == ([(matched_at, 2), (50_400, 1)], 6)
-    }
+    expect submit(rita, pipe, [run(:upstream, 100)]).status() == 403
+    expect submit(admin(), pipe, [run(:upstream, 100)]).status() == 403
   })
 }
