@@ -7,6 +7,8 @@ import ./axis { Millimetres }
 // An index in each list.
 pub data Pair { known: Size, seen: Size }
 
+// ## What a pairing has to be
+
 pub spec fn is_in_order(positions: [Millimetres]) -> Bool {
   every a in 0..positions.size {
     every b in a..positions.size { positions[a] <= positions[b] }
@@ -48,6 +50,7 @@ spec fn total_distance(pairs: [Pair], known: [Millimetres], seen: [Millimetres])
   pairs.sum(pair => distance_in(pair, known, seen))
 }
 
+// Whether each two that could be a pair have at least one of them in a pair.
 pub spec fn leaves_no_pair(
   pairs: [Pair],
   known: [Millimetres],
@@ -73,20 +76,19 @@ spec fn agree(known: [Millimetres], seen: [Millimetres], tolerance: Int) -> Bool
     and every at in 0..known.size { is_within(tolerance, known[at], seen[at]) }
 }
 
+// ## Finding the best one
+
 // Makes as many pairs as it can, and then makes them as close as it can. Taking the nearest pairs
 // first would be wrong: with a tolerance of 10, it pairs [0, 12] and [8, 20] as just 12 with 8, and
 // scores two defects as three.
 pub fn pair_up(known: [Millimetres], seen: [Millimetres], tolerance: Millimetres) -> List<Pair> {
   proved require is_in_order(known), is_in_order(seen)
 
-  // The two of a pair are within the tolerance.
-  claim every pair in result {
-    pair.known < known.size
-      and pair.seen < seen.size
-      and is_within(tolerance, known[pair.known], seen[pair.seen])
-  }
+  // The two of a pair are within the tolerance. Nothing is in two pairs, so two defects that one
+  // run saw are never taken for one.
+  claim is_pairing(result, known, seen, tolerance)
 
-  // Nothing is in two pairs, so two defects that one run saw are never taken for one.
+  // The pairs are in order along the pipe, in both lists.
   claim never_cross(result)
 
   // No two that could be a pair are both left out.
@@ -107,50 +109,51 @@ pub fn pair_up(known: [Millimetres], seen: [Millimetres], tolerance: Millimetres
   // A run that saw just the known defects adds none, however close together they are.
   claim if agree(known, seen, tolerance) { result.size == seen.size }
 
-  // A pair is worth this, less its distance. So one more pair outweighs all the distances together.
-  full = seen.size * tolerance + 1
-  pairs = pair_for_most_worth(known, seen, tolerance, full)
-  proof none_is_better(pairs, known, seen, tolerance, full)
+  // One more pair is then worth more than all the distances together.
+  walk = Walk { known, seen, tolerance, pair_worth: seen.size * tolerance + 1 }
+  pairs = walk.best_pairs()
+  proof none_is_better(walk, pairs)
   proof none_is_left(pairs, known, seen, tolerance)
   proof all_are_paired(pairs, known, seen, tolerance)
   pairs
 }
 
-// Walks both lists from the upstream end. Each step either pairs the next two, or passes over the
-// one that comes first along the pipe.
-fn pair_for_most_worth(
-  known: [Millimetres],
-  seen: [Millimetres],
-  tolerance: Millimetres,
-  full: Int,
-) -> List<Pair> {
-  proved require is_in_order(known), is_in_order(seen)
-  claim is_pairing(result, known, seen, tolerance) and never_cross(result)
-  claim worth_of(result, known, seen, full) == most_worth(known, 0, seen, 0, tolerance, full)
+// A walk goes down both lists from the upstream end, with `k` as its index in `known` and `s` in
+// `seen`. Each step either pairs those two, or passes over the one that comes first along the pipe.
+// A pair earns `pair_worth` less its distance, and the best walk is the one that earns the most.
+data Walk { known: [Millimetres], seen: [Millimetres], tolerance: Millimetres, pair_worth: Int }
 
-  chosen = choose(known, seen, tolerance, full)
+spec fn Walk.is_in_order(self) -> Bool { is_in_order(@known) and is_in_order(@seen) }
+
+// Takes the walk, by the plan for each sighting.
+fn Walk.best_pairs(self) -> List<Pair> {
+  proved require @is_in_order()
+  claim is_pairing(result, @known, @seen, @tolerance) and never_cross(result)
+  claim @worth_of(result) == @most_worth(0, 0)
+
+  plans = @plan_each_sighting()
   var pairs = List<Pair>(), k: Size = 0
-  for s, choices in chosen {
-    invariant k <= known.size and never_cross(pairs)
+  for s, plan in plans {
+    invariant k <= @known.size and never_cross(pairs)
     invariant every pair in pairs {
-      pair.known < k and pair.seen < s and is_within(tolerance, known[pair.known], seen[pair.seen])
+      pair.known < k
+        and pair.seen < s
+        and is_within(@tolerance, @known[pair.known], @seen[pair.seen])
     }
 
     // No choice so far has cost anything.
-    invariant worth_of(pairs, known, seen, full) + most_worth(known, k, seen, s, tolerance, full)
-      == most_worth(known, 0, seen, 0, tolerance, full)
+    invariant @worth_of(pairs) + @most_worth(k, s) == @most_worth(0, 0)
 
-    proof too_far_upstream(known, choices.first, seen, s, tolerance, full)
+    proof too_far_upstream(self, plan.first, s)
     spec from = k
-    k = max(k, choices.first)
-    while choices.should_pair.get(k - choices.first) == some(false) and known[k] < seen[s] {
-      invariant most_worth(known, k, seen, s, tolerance, full)
-        == most_worth(known, from, seen, s, tolerance, full)
+    k = max(k, plan.first)
+    while plan.should_pair.get(k - plan.first) == some(false) and @known[k] < @seen[s] {
+      invariant @most_worth(k, s) == @most_worth(from, s)
 
       k += 1
     }
 
-    if choices.should_pair.get(k - choices.first) == some(true) {
+    if plan.should_pair.get(k - plan.first) == some(true) {
       pairs.push(Pair { known: k, seen: s })
       k += 1
     }
@@ -161,79 +164,65 @@ fn pair_for_most_worth(
 
 // For one sighting, whether to pair it with each known defect that's within the tolerance, should
 // the walk come to those two. `first` is the index of the first such defect.
-data Choices { first: Size, should_pair: List<Bool> }
+data Plan { first: Size, should_pair: List<Bool> }
+
+// For one sighting, the most that the rest of the walk can earn from there, for each `k` that it
+// may have reached. The known defects before `first` are too far upstream to add anything.
+data WorthAhead { first: Size, worths: List<Int> }
+
+fn WorthAhead.from(self, k: Int) -> Int { @worths[max(k - @first, 0)] }
 
 // Works back from the downstream end, so that it knows what the rest is worth after either choice.
-fn choose(
-  known: [Millimetres],
-  seen: [Millimetres],
-  tolerance: Millimetres,
-  full: Int,
-) -> List<Choices> {
-  proved require is_in_order(known), is_in_order(seen)
-  claim result.size == seen.size
-  claim every s in 0..seen.size { are_right(result[s], known, seen, s, tolerance, full) }
+fn Walk.plan_each_sighting(self) -> List<Plan> {
+  proved require @is_in_order()
+  claim result.size == @seen.size
+  claim every s in 0..@seen.size { @is_best_plan(result[s], s) }
 
-  var chosen = List.filled(seen.size, Choices { first: 0, should_pair: [] })
-  var later = Best { first: known.size, worths: [0] }
-  for s in reverse 0..seen.size {
-    // `later` has what the sightings that are done can be worth.
-    invariant is_best(later, known, seen, s, tolerance, full)
+  var plans = List.filled(@seen.size, Plan { first: 0, should_pair: [] })
+  var ahead = WorthAhead { first: @known.size, worths: [0] }
+  for s in reverse 0..@seen.size {
+    // `ahead` has what the sightings that are done can be worth.
+    invariant @is_worth_ahead(ahead, s)
 
-    (choices, best) = choose_for(known, seen, s, tolerance, full, later)
-    chosen[s] = choices
-    later = best
+    (plan, from_here) = @plan_sighting(s, ahead)
+    plans[s] = plan
+    ahead = from_here
   }
 
-  chosen
+  plans
 }
 
-// The most that one sighting and those after it can be worth, paired with the known defects from a
-// given index on. Those before `first` are too far upstream to add anything.
-data Best { first: Size, worths: List<Int> }
+// Given what's ahead of the next sighting, returns this one's plan and what's ahead of it.
+fn Walk.plan_sighting(self, s: Size, next: WorthAhead) -> (Plan, WorthAhead) {
+  proved require is_in_order(@known), s < @seen.size, @is_worth_ahead(next, s + 1)
+  claim @is_best_plan(result.0, s)
+  claim @is_worth_ahead(result.1, s)
 
-fn Best.from(self, k: Int) -> Int { @worths[max(k - @first, 0)] }
+  sighting = @seen[s]
+  first = @known.partition_point(position => position < sighting - @tolerance)
+  end = @known.partition_point(position => position <= sighting + @tolerance)
 
-// `later` is for the next sighting.
-fn choose_for(
-  known: [Millimetres],
-  seen: [Millimetres],
-  s: Size,
-  tolerance: Millimetres,
-  full: Int,
-  later: Best,
-) -> (Choices, Best) {
-  proved require is_in_order(known), s < seen.size
-  proved require is_best(later, known, seen, s + 1, tolerance, full)
-  claim are_right(result.0, known, seen, s, tolerance, full)
-  claim is_best(result.1, known, seen, s, tolerance, full)
-
-  sighting = seen[s]
-  first = known.partition_point(position => position < sighting - tolerance)
-  end = known.partition_point(position => position <= sighting + tolerance)
-
-  var worth = later.from(end)
+  var worth = next.from(end)
   var worths = List.filled(end - first + 1, worth), should_pair = List.filled(end - first, false)
   for k in reverse first..end {
-    invariant worth == most_worth(known, k, seen, s, tolerance, full)
-    invariant every at in k - first..worths.size {
-      worths[at] == most_worth(known, first + at, seen, s, tolerance, full)
-    }
-
+    invariant worth == @most_worth(k, s)
+    invariant every at in k - first..worths.size { worths[at] == @most_worth(first + at, s) }
     invariant every at in k - first..should_pair.size {
-      should_pair[at] == is_best_paired(known, first + at, seen, s, tolerance, full)
+      should_pair[at] == @is_best_paired(first + at, s)
     }
 
-    if_paired = full - (known[k] - sighting).abs() + later.from(k + 1)
-    if_passed = if known[k] < sighting { worth } else { later.from(k) }
+    if_paired = @pair_worth - (@known[k] - sighting).abs() + next.from(k + 1)
+    if_passed = if @known[k] < sighting { worth } else { next.from(k) }
     worth = max(if_paired, if_passed)
     worths[k - first] = worth
     should_pair[k - first] = if_paired >= if_passed
   }
 
-  proof too_far_upstream(known, first, seen, s, tolerance, full)
-  (Choices { first, should_pair }, Best { first, worths })
+  proof too_far_upstream(self, first, s)
+  (Plan { first, should_pair }, WorthAhead { first, worths })
 }
+
+// ## What's left out
 
 // Returns the sightings that are in no pair.
 pub fn unpaired(seen: [Millimetres], pairs: [Pair]) -> List<Millimetres> {
