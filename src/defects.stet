@@ -141,7 +141,7 @@ pub fn merge(pipe_length: Length, runs: [Run], scoring: Scoring) -> List<Defect>
   merged.sort_by(defect => (defect.position_mm, defect.defect_type[..]))
   prove every code: Text {
     accounts_for(of_type(merged, code), logs_of(runs, pipe_length, code))
-      and are_placed(
+      and positions_fit_logs(
         positions_of(of_type(merged, code)),
         logs_of(runs, pipe_length, code),
         scoring.tolerance_mm,
@@ -178,17 +178,17 @@ fn Known.list(self, defect_type: Text, score: Score) -> List<Defect> {
 }
 
 fn merge_by_type(pipe_length: Length, runs: [Run], tolerance: Millimetres) -> Map<Text, Known> {
-  claim every code: Text { has_merged(result, code, runs, pipe_length, tolerance) }
+  claim every code: Text { is_up_to_date(result, code, runs, pipe_length, tolerance) }
 
   var by_type = Map<Text, Known>()
   for at, run in runs {
     invariant every code: Text {
-      has_merged(by_type, code, runs[..at], pipe_length, tolerance)
+      is_up_to_date(by_type, code, runs[..at], pipe_length, tolerance)
     }
 
     prove every code: Text {
       if log_of(run, pipe_length, code).is_empty() {
-        has_merged(by_type, code, runs[..at + 1], pipe_length, tolerance)
+        is_up_to_date(by_type, code, runs[..at + 1], pipe_length, tolerance)
       }
     } by {
       run_saw_none(known_of(by_type, code), code, runs, at, pipe_length, tolerance)
@@ -198,9 +198,9 @@ fn merge_by_type(pipe_length: Length, runs: [Run], tolerance: Millimetres) -> Ma
     for defect_type, seen in logged {
       invariant every code: Text {
         if _rest.has(code) {
-          has_merged(by_type, code, runs[..at], pipe_length, tolerance)
+          is_up_to_date(by_type, code, runs[..at], pipe_length, tolerance)
         } else {
-          has_merged(by_type, code, runs[..at + 1], pipe_length, tolerance)
+          is_up_to_date(by_type, code, runs[..at + 1], pipe_length, tolerance)
         }
       }
 
@@ -219,8 +219,8 @@ fn add_run(edit known: Known, seen: [Millimetres], tolerance: Millimetres) {
   proved require is_in_order(known.positions), is_in_order(seen)
   proved require known.times_seen.size == known.positions.size
   claim is_fewest(known.positions.size, old known.positions, seen, tolerance)
-  claim is_added(old known, known, seen)
-  claim is_placed(old known.positions, known.positions, seen, tolerance)
+  claim counts_follow_run(old known, known, seen)
+  claim positions_follow_run(old known.positions, known.positions, seen, tolerance)
 
   pairs = pairing.pair_up(known.positions, seen, tolerance)
   count_seen_again(edit known.times_seen, pairs)
@@ -230,7 +230,7 @@ fn add_run(edit known: Known, seen: [Millimetres], tolerance: Millimetres) {
   proof places_keep_order(known.positions, places, fresh)
   inserting.insert_all(edit known.positions, places, fresh)
   inserting.insert_all(edit known.times_seen, places, List.filled(fresh.size, u32(1)))
-  proof fresh_are_placed(pairs, old known.positions, known.positions, seen, tolerance)
+  proof fresh_positions_follow_run(pairs, old known.positions, known.positions, seen, tolerance)
 }
 
 fn count_seen_again(edit times_seen: List<u32>, pairs: [Pair]) {

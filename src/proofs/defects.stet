@@ -1,4 +1,5 @@
-// Why the rules of a merge hold after each run.
+// Why the rules of a merge hold after each run. The `_fit_logs` terms say what's true of the
+// defects after any number of runs, and the `_follow_run` terms say what one more run does to them.
 part of defects
 
 // Its ends have no limit, so it can be any stretch that's been widened by the tolerance.
@@ -6,26 +7,28 @@ spec data Span { from: Int, to: Int }
 
 spec fn known_of(by_type: Map<Text, Known>, code: Text) -> Known { by_type.get(code) else Known {} }
 
-spec fn has_merged(
+// Whether the map's entry for this type of defect is the merge of just these runs.
+spec fn is_up_to_date(
   by_type: Map<Text, Known>,
   code: Text,
   runs: [Run],
   pipe_length: Length,
   tolerance: Int,
 ) -> Bool {
-  is_merged(known_of(by_type, code), logs_of(runs, pipe_length, code), tolerance)
+  is_merge_of(known_of(by_type, code), logs_of(runs, pipe_length, code), tolerance)
 }
 
 // Whether these are the defects of one type, given each run's log of that type.
-spec fn is_merged(known: Known, logs: [List<Millimetres>], tolerance: Int) -> Bool {
+spec fn is_merge_of(known: Known, logs: [List<Millimetres>], tolerance: Int) -> Bool {
   opaque
   is_in_order(known.positions)
-    and is_counted(known, logs)
-    and are_placed(known.positions, logs, tolerance)
+    and counts_fit_logs(known, logs)
+    and positions_fit_logs(known.positions, logs, tolerance)
     and (logs.size != 1 or known.positions == logs[0])
 }
 
-spec fn is_counted(known: Known, logs: [List<Millimetres>]) -> Bool {
+// Each sighting is counted once, and each defect is where some run put it.
+spec fn counts_fit_logs(known: Known, logs: [List<Millimetres>]) -> Bool {
   known.times_seen.size == known.positions.size
     and known.times_seen.sum() == logs.sum(log => log.size)
     and (every times in known.times_seen { 1 <= times <= logs.size })
@@ -34,7 +37,12 @@ spec fn is_counted(known: Known, logs: [List<Millimetres>]) -> Bool {
     }
 }
 
-spec fn are_placed(positions: [Millimetres], logs: [List<Millimetres>], tolerance: Int) -> Bool {
+// All that `merge` claims about how many defects there are in each stretch.
+spec fn positions_fit_logs(
+  positions: [Millimetres],
+  logs: [List<Millimetres>],
+  tolerance: Int,
+) -> Bool {
   opaque
   (every log in logs { keeps_apart(positions, log, tolerance) })
     and repeats_none(positions, logs, tolerance)
@@ -62,8 +70,8 @@ proof fn order_is_ignored(
   logs: [List<Millimetres>],
   tolerance: Int,
 ) {
-  require is_permutation(a, b), is_listing(b, known), is_merged(known, logs, tolerance)
-  claim accounts_for(a, logs) and are_placed(positions_of(a), logs, tolerance)
+  require is_permutation(a, b), is_listing(b, known), is_merge_of(known, logs, tolerance)
+  claim accounts_for(a, logs) and positions_fit_logs(positions_of(a), logs, tolerance)
 
   prove accounts_for(b, logs)
 
@@ -78,7 +86,7 @@ proof fn same_counts(a: [Millimetres], b: [Millimetres]) {
 }
 
 // Where the defects are after a run, given where they were before it.
-spec fn is_placed(
+spec fn positions_follow_run(
   before: [Millimetres],
   after: [Millimetres],
   seen: [Millimetres],
@@ -97,7 +105,7 @@ spec fn is_placed(
     }
 }
 
-proof fn fresh_are_placed(
+proof fn fresh_positions_follow_run(
   pairs: [Pair],
   before: [Millimetres],
   after: [Millimetres],
@@ -110,7 +118,7 @@ proof fn fresh_are_placed(
     pairing.leaves_no_pair(pairs, before, seen, tolerance)
   require is_permutation(after, before + fresh), is_in_order(after), is_in_order(seen)
 
-  claim is_placed(before, after, seen, tolerance)
+  claim positions_follow_run(before, after, seen, tolerance)
 
   fresh_keep_apart(pairs, before, after, seen, tolerance)
   prove every from: Int {
@@ -204,8 +212,8 @@ proof fn places_keep_order(known: [Millimetres], places: [Int], fresh: [Millimet
   }
 }
 
-// How one run's sightings change the defects of their type.
-spec fn is_added(before: Known, after: Known, seen: [Millimetres]) -> Bool {
+// One run's sightings each add 1 to a known defect's count, or become a defect that's seen once.
+spec fn counts_follow_run(before: Known, after: Known, seen: [Millimetres]) -> Bool {
   opaque
   is_in_order(after.positions)
     and after.times_seen.size == after.positions.size
@@ -225,10 +233,10 @@ proof fn run_saw_none(
   tolerance: Millimetres,
 ) {
   require at < runs.size, log_of(runs[at], pipe_length, code).is_empty()
-  require is_merged(known, logs_of(runs[..at], pipe_length, code), tolerance)
-  claim is_merged(known, logs_of(runs[..at + 1], pipe_length, code), tolerance)
+  require is_merge_of(known, logs_of(runs[..at], pipe_length, code), tolerance)
+  claim is_merge_of(known, logs_of(runs[..at + 1], pipe_length, code), tolerance)
 
-  prove is_added(known, known, log_of(runs[at], pipe_length, code))
+  prove counts_follow_run(known, known, log_of(runs[at], pipe_length, code))
 
   one_more_run(known, known, code, runs, at, pipe_length, tolerance)
 }
@@ -242,9 +250,9 @@ proof fn one_more_run(
   pipe_length: Length,
   tolerance: Millimetres,
 ) {
-  require at < runs.size, is_merged(before, logs_of(runs[..at], pipe_length, code), tolerance)
-  require is_added(before, after, log_of(runs[at], pipe_length, code))
-  require is_placed(
+  require at < runs.size, is_merge_of(before, logs_of(runs[..at], pipe_length, code), tolerance)
+  require counts_follow_run(before, after, log_of(runs[at], pipe_length, code))
+  require positions_follow_run(
     before.positions,
     after.positions,
     log_of(runs[at], pipe_length, code),
@@ -256,7 +264,7 @@ proof fn one_more_run(
     log_of(runs[at], pipe_length, code),
     tolerance,
   )
-  claim is_merged(after, logs_of(runs[..at + 1], pipe_length, code), tolerance)
+  claim is_merge_of(after, logs_of(runs[..at + 1], pipe_length, code), tolerance)
 
   logs = logs_of(runs[..at], pipe_length, code)
   seen = log_of(runs[at], pipe_length, code)
@@ -270,12 +278,12 @@ proof fn one_more_log(
   seen: List<Millimetres>,
   tolerance: Millimetres,
 ) {
-  require is_merged(before, logs, tolerance), is_added(before, after, seen)
-  require is_placed(before.positions, after.positions, seen, tolerance)
+  require is_merge_of(before, logs, tolerance), counts_follow_run(before, after, seen)
+  require positions_follow_run(before.positions, after.positions, seen, tolerance)
   require is_fewest(after.positions.size, before.positions, seen, tolerance)
-  claim is_merged(after, logs + [seen], tolerance)
+  claim is_merge_of(after, logs + [seen], tolerance)
 
-  prove is_counted(after, logs + [seen])
+  prove counts_fit_logs(after, logs + [seen])
   prove every log in logs { keeps_apart(after.positions, log, tolerance) }
 
   prove repeats_none(after.positions, logs + [seen], tolerance)
