@@ -20,6 +20,14 @@ test "a correction's fields are checked as a new pipe's are, and only it may nam
   })
 }
 
+test "a refusal names a bad round or an unknown field ahead of one of the pipe's own" {
+  with_server(() => {
+    (id, field) = (add_pipe("Elm"), each("round_id", "colour"))
+    body = pipe_json("Elm", length_mm: 0).replace("}", `,"NAME":true}`).replace("NAME", field)
+    expect correct(id, body).text_at("field") == field
+  })
+}
+
 test "a new rate applies to later acceptances only" {
   with_city(() => {
     (ann, pipe) = (contractor("ann"), add_pipe("Elm"))

@@ -45,7 +45,7 @@ pub fn length_in_round(edit tx: Tx, pipe_id: Int, round_id: Int) -> Length? {
   tx.one<Length>("select length_mm from {terms}")
 }
 
-pub type Label = Text where 1 <= it.char_count() <= 100
+type Label = Text where 1 <= it.char_count() <= 100
 
 data Filter is http.Query { name: Label? = none }
 
@@ -65,7 +65,8 @@ fn show_pipe(_: SignedIn<User>, id: Int) -> Pipe {
   error.found(db.find<Pipe>(in_current_round(), id))
 }
 
-data NewPipe is Json {
+// What an admin says of a pipe, to add it or to correct it.
+pub data PipeFields is Json {
   name: Label,
   upstream_manhole: Label,
   downstream_manhole: Label,
@@ -75,13 +76,14 @@ data NewPipe is Json {
 
 // Builds the reply to a write. Reading the pipe back would cost a trip to the database, and
 // conflict with other writers.
-pub fn as_saved(take pipe: PipeRow, length_mm: Length, rate_cents_per_m: CentsPerMetre) -> Pipe {
+pub fn as_saved(take pipe: PipeRow, sent: PipeFields) -> Pipe {
   PipeRow { id, name, upstream_manhole, downstream_manhole, round_id } = take pipe
+  PipeFields { length_mm, rate_cents_per_m, .. } = sent
   Pipe { id, name, upstream_manhole, downstream_manhole, length_mm, rate_cents_per_m, round_id }
 }
 
 // Every pipe begins in round 1. If the name is taken, the unique key makes the reply a 409.
-fn add_pipe(admin: Admin, edit tx: Tx, new: NewPipe) -> Created<Pipe> {
+fn add_pipe(admin: Admin, edit tx: Tx, new: PipeFields) -> Created<Pipe> {
   pipe = row.required(tx.execute_one<PipeRow>("""
     insert into {admin.writable_pipes()} (name, upstream_manhole, downstream_manhole)
     values ({new.name}, {new.upstream_manhole}, {new.downstream_manhole}) returning *
@@ -93,5 +95,5 @@ fn add_pipe(admin: Admin, edit tx: Tx, new: NewPipe) -> Created<Pipe> {
     values ({pipe.round_id}, {pipe.id}, {new.length_mm}, {new.rate_cents_per_m}, {new.length_mm})
     """)
 
-  Created(as_saved(pipe, new.length_mm, new.rate_cents_per_m))
+  Created(as_saved(pipe, new))
 }
