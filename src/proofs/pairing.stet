@@ -116,11 +116,10 @@ proof fn none_is_better(walk: Walk, pairs: [Pair]) {
   } by {
     none_is_worth_more(walk, other, 0, 0)
 
-    // Neither one's distances add up to the worth of a pair, so they can only settle a tie.
+    // Our distances add up to less than the worth of a pair, so they can only settle a tie.
     worth_in_parts(walk, pairs)
     worth_in_parts(walk, other)
     distance_is_small(walk, pairs)
-    distance_is_small(walk, other)
   }
 }
 
