@@ -19,9 +19,10 @@ Lengths are whole millimetres, and money is whole cents. A `distance_mm` is meas
 You need Stet, Postgres 14 or later, curl 7.82 or later, jq and openssl. Start the server in one shell:
 
     export ADMIN_TOKEN=a-token-just-for-trying-it
-    DATA=$(mktemp -d) stet run
+    stet build
+    DATA=$(mktemp -d) kit/bin/with-database tmp/main
 
-It serves http://127.0.0.1:8080. The new DATA folder gives it an empty database, where a plain `stet run` keeps its data from one start to the next.
+It serves http://127.0.0.1:8080. So long as DATABASE_URL isn't set, the new DATA folder gives it an empty database of its own. `stet run` also starts the server, but keeps its data from one start to the next.
 
 Run the rest in a second shell. First the admin adds a contractor, a reviewer, a type of defect and a pipe of 100 m, which pays 250 cents a metre. Each id comes from a reply, and the tag keeps the names unique, so you can run it more than once.
 
